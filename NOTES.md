@@ -1,0 +1,18 @@
+# Notes
+
+## Open questions
+- **Does the puppy's own reach help it get to its water?** SPEC.md can be read either way. Here it
+  doesn't: the tether alone has to reach each required point, and the reach only counts toward
+  hazards. A length that works this way also works under the other reading.
+- **Can a puppy pass where two obstacles only touch?** Here it can't, whether they share a side or
+  just a corner, so a fence can be built from pieces. A real gap has to be drawn as a gap.
+- **Which workable tether is best?** SPEC.md doesn't say. Here it's the shortest one, at the anchor
+  where that leaves the most room before a hazard.
+
+## Rules that must always hold
+1. On the recommended tether, my puppy can get to every required point.
+2. On the recommended tether, my puppy can't touch any hazard, even at full stretch.
+3. No path goes through a solid obstacle.
+4. The true length of the shortest path is within the bracket that's printed for it.
+5. A comparison that's too close to settle counts against the tether.
+6. If the brackets show that some tether works, I'm offered one.
