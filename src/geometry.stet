@@ -1,0 +1,52 @@
+// Points and straight legs. All of the arithmetic is exact.
+import ./lengths { Bracket }
+
+// This is a kilometer in millimeters. It lets a squared length, in millionths, fit in an Int.
+pub const max_coordinate = 1_000_000
+
+pub type Coordinate = Int where -max_coordinate <= it <= max_coordinate
+type Span = Int where -2 * max_coordinate <= it <= 2 * max_coordinate
+
+pub data Point { x: Coordinate, y: Coordinate }
+pub data Vector { x: Span, y: Span }
+
+pub fn Point.describe(self) -> Text { "{@x},{@y}" }
+
+pub fn Point.toward(self, other: Point) -> Vector { Vector { x: other.x - @x, y: other.y - @y } }
+
+pub fn Vector.dot(self, other: Vector) -> Int { @x * other.x + @y * other.y }
+
+// Positive if `other` points to the left of this vector, and negative if to the right.
+pub fn Vector.cross(self, other: Vector) -> Int { @x * other.y - @y * other.x }
+
+// Positive if `point` is to the left of the line from `a` to `b`, and negative if to the right.
+pub fn side(a: Point, b: Point, point: Point) -> Int { a.toward(b).cross(a.toward(point)) }
+
+// Whether `point` is on the segment from `a` to `b`, which includes its ends.
+pub fn is_between(a: Point, b: Point, point: Point) -> Bool {
+  side(a, b, point) == 0 and point.toward(a).dot(point.toward(b)) <= 0
+}
+
+// A straight stretch of tether. It starts on the grid, but may end off it, as it does where it
+// meets a slanted line. It ends at `from + heading * run / heading.dot(heading)`.
+pub data Leg { from: Point, heading: Vector, run: Int }
+  where run >= 0 and (heading.x != 0 or heading.y != 0)
+
+pub fn Leg.between(from: Point, to: Point) -> Leg {
+  if from == to { return Leg { from, heading: Vector { x: 1, y: 0 }, run: 0 } }
+  heading = from.toward(to)
+  Leg { from, heading, run: heading.dot(heading) }
+}
+
+pub fn Leg.length(self) -> Bracket { lengths.root(i128(@run) * @run, @heading.dot(@heading)) }
+
+// Positive if `point` is to the left of the leg's line, and negative if to the right.
+pub fn Leg.side(self, point: Point) -> Int { @heading.cross(@from.toward(point)) }
+
+// Whether the leg stays to the right of the line from `a` to `b`. Its ends may be on that line.
+pub fn Leg.is_right_of(self, a: Point, b: Point) -> Bool {
+  start = side(a, b, @from)
+  if start > 0 { return false }
+  end = i128(start) * @heading.dot(@heading) + i128(a.toward(b).cross(@heading)) * @run
+  end <= 0 and (start < 0 or end < 0 or @run == 0)
+}
