@@ -1,0 +1,44 @@
+import ./helpers { box, point, polygon }
+
+fn leg(x: Int, y: Int, to_x: Int, to_y: Int) -> Leg { Leg.between(point(x, y), point(to_x, to_y)) }
+
+test "a leg runs along a wall of several pieces, but not along the seam between them" {
+  wall = [box(0, 0, 2, 4), box(2, 0, 4, 4)]
+  expect is_clear(leg(-1, 0, 5, 0), wall)
+  expect not is_clear(leg(2, -1, 2, 5), wall)
+  expect not is_clear(leg(2, 0, 2, 4), wall)
+  expect not is_clear(leg(1, -1, 1, 5), wall)
+}
+
+test "there's no way between two corners that touch" {
+  pair = [box(0, 0, 2, 2), box(2, 2, 4, 4)]
+  expect not is_clear(leg(0, 4, 4, 0), pair)
+  expect not is_clear(leg(2, 4, 2, 0), pair)
+
+  shared_corner = bends(pair).first_where(bend => bend.at == point(2, 2)) else panic("no bend")
+  expect not shared_corner.is_grazed_by(each(leg(0, 4, 2, 2), leg(2, 4, 2, 2), leg(0, 2, 2, 2)))
+}
+
+test "a taut tether grazes a corner, and doesn't run at it head on" {
+  corner = bends([box(0, 0, 2, 2)])[0]
+  expect corner.at == point(0, 0)
+  expect corner.is_grazed_by(each(leg(-1, 1, 0, 0), leg(0, 0, 5, 0)))
+  expect not corner.is_grazed_by(leg(-1, -1, 0, 0))
+}
+
+test "a corner that's against another obstacle isn't a bend" {
+  found = bends([box(0, 0, 6, 2), box(2, 2, 4, 4), box(1, 1, 2, 2)])
+  expect found.map(bend => bend.at.describe()).join(" ") == "0,0 6,0 6,2 0,2 4,4 2,4"
+}
+
+test "a point on a wall is open, and one in a seam is buried" {
+  wall = [box(0, 0, 2, 4), box(2, 0, 4, 4), box(0, 0, 1, 1)]
+  expect footing(each(point(9, 9), point(0, 0), point(0, 2), point(2, 0)), wall) == :open
+  expect footing(each(point(1, 1), point(2, 2)), wall) == :buried
+}
+
+test "a point is pinched where a corner touches a corner or a side" {
+  expect footing(point(2, 2), [box(0, 0, 2, 2), box(2, 2, 4, 4)]) == :pinched
+  expect footing(point(2, 2), [box(0, 0, 4, 2), polygon([(2, 2), (3, 4), (1, 4)])]) == :pinched
+  expect footing(point(2, 2), [box(0, 0, 4, 2), box(2, 2, 4, 4)]) == :open
+}
