@@ -1,0 +1,163 @@
+// A yard, and the text file that describes one.
+import ./geometry { Coordinate, Leg, Point, max_coordinate }
+import ./ground
+import ./hazards { Outline }
+import ./obstacles { Obstacle }
+
+// How far the puppy can stretch past the end of its tether.
+pub type Reach = Int where 0 <= it <= max_coordinate
+
+pub data Place { name: Text, at: Point }
+pub data Hazard { name: Text, outline: Outline }
+
+pub type Yard {
+  pub readonly reach: Reach,
+  pub readonly obstacles: List<Obstacle>,
+  pub readonly anchors: List<Place>,
+  pub readonly needs: List<Place>,
+  pub readonly hazards: List<Hazard>,
+}
+
+// `line` is none for something that's missing from the whole file.
+pub data Mistake { line: Int?, message: Text }
+
+pub fn Mistake.describe(self) -> Text {
+  if @line is some(number) { "line {number}: {@message}" } else { @message }
+}
+
+table Kind | form: Str {
+  reach    | "reach LENGTH"
+  box      | "box NAME X,Y X,Y"
+  polygon  | "polygon NAME X,Y X,Y X,Y ..."
+  anchor   | "anchor NAME X,Y"
+  need     | "need NAME X,Y"
+  hazard   | "hazard NAME X,Y ..."
+}
+
+// A line of the file, without its first word and its comment.
+type Line { number: Int, kind: Kind, words: List<Text> }
+
+fn Line.mistake(self, message: Str) -> Mistake { Mistake { line: @number, message } }
+
+fn Line.misshapen(self) -> Mistake { @mistake("expected `{@kind.form}`") }
+
+// A name has no comma, so that a hazard's first point can't be taken for a name that was left out.
+fn Line.name(self) -> Text {
+  name = @words.first() else fail @misshapen()
+  if name.contains(",") { fail @misshapen() }
+  if name.char_list().any(c => c.is_unsafe_to_print()) {
+    fail @mistake("a name can't have control characters")
+  }
+
+  name
+}
+
+fn parse_point(word: Str) -> Point? {
+  (x, y) = word.cut(',')
+  Point { x: try Coordinate.of(try x.to_int()), y: try Coordinate.of(try (try y).to_int()) }
+}
+
+fn Line.points(self) -> List<Point> {
+  _ = @name()
+  @words[1..].map(word => {
+    parse_point(word) else fail @mistake(
+      "`{word}` isn't a point: write X,Y in whole numbers from -{max_coordinate} to {max_coordinate}"
+    )
+  })
+}
+
+fn Line.reach(self) -> Reach {
+  [word] = @words else fail @misshapen()
+  if word.to_int() is some(number) and Reach.of(number) is some(reach) { return reach }
+  fail @mistake("the reach has to be a whole number from 0 to {max_coordinate}")
+}
+
+fn Line.box(self) -> Obstacle {
+  [a, b] = @points() else fail @misshapen()
+  Obstacle.of([a, Point { x: b.x, y: a.y }, b, Point { x: a.x, y: b.y }])
+    else fail @mistake("a box needs both width and depth, even if it's a thin fence")
+}
+
+fn Line.polygon(self) -> Obstacle {
+  points = @points()
+  if points.size < 3 { fail @misshapen() }
+  Obstacle.of(points)
+    else fail @mistake("a polygon has to be convex and have some area: build others from pieces")
+}
+
+fn Line.place(self, obstacles: [Obstacle]) -> Place {
+  [at] = @points() else fail @misshapen()
+  footing = ground.footing(at, obstacles)
+  if footing is :buried { fail @mistake("{@name()} is inside an obstacle") }
+  if footing is :pinched {
+    fail @mistake("{@name()} is just where obstacles touch: move it to the side that it's on")
+  }
+
+  Place { name: @name(), at }
+}
+
+// A hazard inside an obstacle is probably a typo, and it would look safely out of reach.
+fn Line.hazard(self, obstacles: [Obstacle]) -> Hazard {
+  outline = Outline.of(@points()) else fail @misshapen()
+  for (a, b) in hazards.sides(outline) {
+    is_cut = obstacles.any(obstacle => obstacle.contact(Leg.between(a, b)) is :blocks)
+    if is_cut or ground.footing(a, obstacles) is :buried {
+      fail @mistake("{@name()} goes inside an obstacle: draw it only as far as the obstacle's edge")
+    }
+  }
+
+  Hazard { name: @name(), outline }
+}
+
+fn split_lines(text: Str) -> List<Line> {
+  var lines = List<Line>()
+  for index, line in text.trim_prefix("\u{feff}").lines() {
+    words: List<Text> = line.cut('#').0.words().map(word => copy word)
+    first = words.first() else continue
+    kind = Kind.from_name(first) else fail Mistake {
+      line: index + 1,
+      message: "`{first}` isn't one of {Kind.all.map(known => known.name).join(", ")}",
+    }
+
+    lines.push(Line { number: index + 1, kind, words: words[1..] })
+  }
+
+  lines
+}
+
+fn missing(kind: Kind) -> Mistake { Mistake { line: none, message: "add a line `{kind.form}`" } }
+
+pub fn parse(text: Str) -> Yard {
+  lines = split_lines(text)
+
+  // Obstacles are read first, since places are checked against them wherever they're listed.
+  var obstacles = List<Obstacle>()
+  for line in lines {
+    if line.kind is :box { obstacles.push(line.box()) }
+    if line.kind is :polygon { obstacles.push(line.polygon()) }
+  }
+
+  var reach: Reach? = none, names = Set<Text>()
+  var anchors = List<Place>(), needs = List<Place>(), dangers = List<Hazard>()
+  for line in lines {
+    match line.kind {
+      :box | :polygon => continue
+      :reach => {
+        if reach is not none { fail line.mistake("the reach was already given") }
+        reach = line.reach()
+        continue
+      }
+      :anchor => anchors.push(line.place(obstacles))
+      :need => needs.push(line.place(obstacles))
+      :hazard => dangers.push(line.hazard(obstacles))
+    }
+
+    if names.has(line.name()) { fail line.mistake("the name {line.name()} is already used") }
+    names.add(line.name())
+  }
+
+  given_reach = reach else fail missing(:reach)
+  if anchors.is_empty() { fail missing(:anchor) }
+  if needs.is_empty() { fail missing(:need) }
+  Yard { reach: given_reach, obstacles, anchors, needs, hazards: dangers }
+}

@@ -1,0 +1,71 @@
+import ./helpers { box, point }
+
+const smallest = "reach 1\nanchor post 0,0\nneed water 1,0\n"
+
+fn problem(text: Str) -> Text {
+  _ = parse(text) catch mistake { return mistake.describe() }
+  "accepted"
+}
+
+// The problem with one more line, which is line 4.
+fn problem_with(line: Str) -> Text { problem("{smallest}{line}").trim_prefix("line 4: ") }
+
+test "every kind of line is read, in any order, around comments and blank lines" {
+  yard = parse(
+    "\u{feff}# Our yard\r\nhazard gate 9,0 9,4\r\n\r\n  need\twater -3,4  # the bowl\r\n"
+      + "box shed 2,2 4,5\npolygon shed 5,5 6,5 5,6\nanchor piña 2,3\nreach 2"
+  )
+  expect yard.reach == 2
+  expect yard.obstacles.size == 2 and yard.obstacles[0] == box(2, 2, 4, 5)
+  expect yard.anchors == [Place { name: "piña", at: point(2, 3) }]
+  expect yard.needs == [Place { name: "water", at: point(-3, 4) }]
+  expect yard.hazards == [Hazard { name: "gate", outline: [point(9, 0), point(9, 4)] }]
+}
+
+test "a yard needs a reach, an anchor and a required point" {
+  expect problem("") == "add a line `reach LENGTH`"
+  expect problem("reach 1\nneed water 1,0") == "add a line `anchor NAME X,Y`"
+  expect problem("reach 1\nanchor post 1,0") == "add a line `need NAME X,Y`"
+  expect problem(smallest) == "accepted"
+}
+
+test "a line that can't be understood is refused, and never skipped" {
+  expect problem_with("hazzard pond 1,1")
+    == "`hazzard` isn't one of reach, box, polygon, anchor, need, hazard"
+  expect problem_with(each("hazard", "hazard pond", "hazard 1,1 2,2"))
+    == "expected `hazard NAME X,Y ...`"
+  expect problem_with("need shade 1,1 2,2") == "expected `need NAME X,Y`"
+  expect problem_with("box shed 1,1") == "expected `box NAME X,Y X,Y`"
+  expect problem_with("polygon bed 1,1 2,2") == "expected `polygon NAME X,Y X,Y X,Y ...`"
+  expect problem_with("need sh\u{1b}ade 1,1") == "a name can't have control characters"
+  expect problem_with("hazard water 5,5") == "the name water is already used"
+  expect problem_with("reach 2") == "the reach was already given"
+}
+
+test "numbers are whole and in range" {
+  word = each("1", "1,", "1.5,2", "1,2,3", "1000001,0", "0,-1000001", "99999999999999999999,0")
+  expect problem_with("need shade {word}")
+    == "`{word}` isn't a point: write X,Y in whole numbers from -1000000 to 1000000"
+  expect problem_with("need shade -1000000,1000000") == "accepted"
+  expect problem("reach {each("-1", "1.5", "1000001")}")
+    == "line 1: the reach has to be a whole number from 0 to 1000000"
+}
+
+test "an obstacle is convex and has some area" {
+  expect problem_with("box fence 5,0 5,9").starts_with("a box needs both width and depth")
+  expect problem_with("polygon bed 5,5 9,5 6,6 5,9").starts_with("a polygon has to be convex")
+}
+
+test "a place can be on an obstacle's edge, but not inside it" {
+  expect problem_with("anchor hook 5,6\nbox shed 5,5 7,7") == "accepted"
+  expect problem_with("need shade 6,6\nbox shed 5,5 7,7") == "shade is inside an obstacle"
+  expect problem_with("anchor hook 7,7\nbox shed 5,5 7,7\nbox bin 7,7 8,8")
+    .starts_with("hook is just where obstacles touch")
+}
+
+test "a hazard can touch or surround an obstacle, but not go inside it" {
+  shed = "box shed 5,5 7,7\nbox shed 7,5 9,7"
+  expect problem_with("hazard pond {each("5,4 5,9", "4,4 10,4 10,8 4,8")}\n{shed}") == "accepted"
+  expect problem_with("hazard pond {each("6,6", "7,6", "6,4 6,9")}\n{shed}")
+    .starts_with("pond goes inside an obstacle")
+}
