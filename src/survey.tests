@@ -1,0 +1,62 @@
+fn first_survey(lines: Str) -> Survey {
+  measure(yard.parse("reach 0\n{lines.replace("; ", "\n")}"))[0]
+}
+
+fn summary(reading: Reading) -> Text {
+  found = reading.distance else return "no way"
+  "{found.length.describe()} from {found.path.map(leg => leg.from.describe()).join(" ")}"
+}
+
+fn to_need(lines: Str) -> Text { summary(first_survey(lines).needs[0]) }
+
+fn to_hazard(lines: Str) -> Text {
+  summary(first_survey("need water 99,99; {lines}").hazards[0])
+}
+
+test "a path is straight until something is in the way" {
+  expect to_need("anchor a 0,0; need b 3,4") == "exactly 5.000 from 0,0"
+  expect to_need("anchor a 3,4; need b 3,4") == "exactly 0.000 from 3,4"
+  expect to_need("anchor a 0,0; need b 8,0; box shed 3,-9 5,4") == "exactly 12.000 from 0,0 3,4 5,4"
+  expect to_need("anchor a 0,0; need b 4,0; polygon bed 2,1 1,-9 3,-9")
+    == "4.472 to 4.474 from 0,0 2,1"
+}
+
+test "a tether that's tied to a wall goes around it" {
+  expect to_need("anchor a 0,1; need b 4,1; box shed 0,0 4,9") == "exactly 6.000 from 0,1 0,0 4,0"
+  expect to_need("anchor a 0,0; need b 4,9; box shed 0,0 4,9").starts_with("exactly 13.000")
+}
+
+test "a straight path can graze obstacles on both sides" {
+  expect to_need("anchor a 0,0; need b 9,0; box shed 1,0 3,2; box bin 5,-2 7,0")
+    .starts_with("exactly 9.000")
+}
+
+test "a path doesn't slip through a seam, or between touching corners" {
+  expect to_need("anchor a 0,0; need b 8,0; box wall 3,-9 5,0; box wall 3,0 5,4")
+    == "exactly 12.000 from 0,0 3,4 5,4"
+  expect to_need("anchor a -1,1; need b 1,-1; box shed -9,-9 0,0; box bin 0,0 1,1")
+    == "exactly 4.000 from -1,1 1,1"
+}
+
+test "a pen keeps the puppy from what's outside" {
+  pen = "box n 0,4 5,5; box s 0,0 5,1; box w -1,1 0,4; box e 5,1 6,4; anchor a 2,2"
+  expect to_need("{pen}; need b 9,9") == "no way"
+  expect to_hazard("{pen}; hazard road 8,-9 8,9") == "no way"
+}
+
+test "a hazard is measured to the nearest part that the puppy can get to" {
+  expect to_hazard("anchor a 0,0; hazard road 9,-20 9,20") == "exactly 9.000 from 0,0"
+  expect to_hazard("anchor a 0,0; hazard road 9,-20 9,20; box shed 3,-9 5,4")
+    == "exactly 11.000 from 0,0 3,4"
+  expect to_hazard("anchor a 0,0; hazard road 4,-20 4,20; polygon bed 4,3 1,0 4,-9")
+    == "exactly 5.000 from 0,0"
+  expect to_hazard("anchor a 1,1; hazard pond 0,0 5,0 0,5") == "exactly 0.000 from 1,1"
+}
+
+test "the largest yard is measured without overflow" {
+  far = "anchor a -1000000,-1000000; box house -999999,-999999 999999,999999"
+  expect to_need("{far}; need b 1000000,1000000").starts_with("3999998.000 to 3999998.002")
+  expect first_survey(
+    "{far}; need b 0,1000000; hazard c 1000000,-1000000 999999,1000000"
+  ).hazards[0].distance?.length.low == 1_999_999_999
+}
