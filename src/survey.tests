@@ -1,3 +1,6 @@
+import random
+import ./model { Model, Spot }
+
 fn first_survey(lines: Str) -> Survey {
   measure(yard.parse("reach 0\n{lines.replace("; ", "\n")}"))[0]
 }
@@ -59,4 +62,79 @@ test "the largest yard is measured without overflow" {
   expect first_survey(
     "{far}; need b 0,1000000; hazard c 1000000,-1000000 999999,1000000"
   ).hazards[0].distance?.length.low == 1_999_999_999
+}
+
+// The grid is tiny, so that obstacles often touch, overlap and line up.
+fn draw_points(edit rng: random.Rng, count: Size) -> List<Spot> {
+  List.filled_by(count, _ => Spot { x: rng.below(7) * model.hairs, y: rng.below(7) * model.hairs })
+}
+
+fn draw_solid(edit rng: random.Rng) -> List<Spot> {
+  points = draw_points(edit rng, 3)
+  if rng.chance(0.4) { return points }
+  a = points[0]
+  b = Spot { x: a.x + rng.between(1, 3) * model.hairs, y: a.y + rng.between(1, 3) * model.hairs }
+  [a, Spot { x: b.x, y: a.y }, b, Spot { x: a.x, y: b.y }]
+}
+
+// Adds the line unless the yard would be refused for it.
+fn try_adding(edit text: Text, start: Str, points: [Spot]) -> Bool {
+  words = points.map(spot => "{spot.x / model.hairs},{spot.y / model.hairs}")
+  longer = "{text}\n{start} {words.join(" ")}"
+  _ = yard.parse("{longer}\nanchor far -1,-1\nneed away -1,-1") catch _ { return false }
+  text = longer
+  true
+}
+
+// The model's rope is longer than the true one by a few hairs, and by up to `slack` more where it
+// only samples a hazard's sides.
+fn expect_agreement(reading: Reading, rope: F64?, slack: F64, text: Str) {
+  agrees = match (reading.distance, rope) {
+    (some(found), some(length)) => F64(found.length.low) / 1000.0 - 0.000001
+      <= length
+      <= F64(found.length.high) / 1000.0 + 0.001 + slack
+    (found, length) => found is none and length is none
+  }
+
+  if not agrees {
+    panic("{reading.name} is {summary(reading)}, not {rope else -1.0}, in\n{text}")
+  }
+}
+
+fn compare_with_model(seed: u64) {
+  var rng = random.new(seed), text = "reach 0", solids = List<List<Spot>>()
+  for _ in 0..rng.between(1, 7) {
+    solid = draw_solid(edit rng)
+    if try_adding(edit text, "polygon solid", solid) { solids.push(solid) }
+  }
+
+  start = draw_points(edit rng, 1)
+  if not try_adding(edit text, "anchor post", start) { return }
+
+  var needs: List<List<Spot>> = [start], dangers = List<List<Spot>>()
+  _ = try_adding(edit text, "need here", start)
+  for i in 0..9 {
+    need = draw_points(edit rng, 1)
+    if try_adding(edit text, "need n{i}", need) { needs.push(need) }
+    danger = draw_points(edit rng, 1 + i % 3)
+    if try_adding(edit text, "hazard h{i}", danger) { dangers.push(danger) }
+  }
+
+  found = measure(yard.parse(text))[0]
+  plain = Model(solids)
+  reached = plain.spread(start[0])
+  for i, need in needs {
+    expect_agreement(found.needs[i], plain.rope(reached, need), 0.0, text)
+  }
+
+  for i, danger in dangers {
+    goals = if model.includes(danger, start[0]) { start } else { model.samples(danger) }
+    slack = if danger.size == 1 { 0.0 } else { 0.071 }  // Half of a sixtieth of the longest side.
+    expect_agreement(found.hazards[i], plain.rope(reached, goals), slack, text)
+  }
+}
+
+test "distances in crowded yards agree with a plain model" {
+  set_time_limit(120s)
+  for seed in 0..2000 { compare_with_model(u64(seed)) }
 }
