@@ -97,8 +97,10 @@ fn expect_agreement(reading: Reading, rope: F64?, slack: F64, text: Str) {
   }
 
   if not agrees {
-    panic("{reading.name} is {summary(reading)}, not {rope else -1.0}, in\n{text}")
+    Log.line("{reading.name} is {summary(reading)}, not {rope else -1.0}, in {text}")
   }
+
+  expect agrees
 }
 
 fn compare_with_model(seed: u64) {
