@@ -21,7 +21,7 @@ pub fn root(top: i128, bottom: Int) -> Bracket {
   Bracket { low, high: if is_exact { low } else { low + 1 } }
 }
 
-fn in_units(bound: Int) -> Text { "{bound / per_unit}.{(bound % per_unit).zero_pad(3)}" }
+pub fn in_units(bound: Int) -> Text { "{bound / per_unit}.{(bound % per_unit).zero_pad(3)}" }
 
 pub fn Bracket.describe(self) -> Text {
   if @low == @high { "exactly {in_units(@low)}" } else { "{in_units(@low)} to {in_units(@high)}" }
