@@ -1,6 +1,8 @@
 // Points and straight legs. All of the arithmetic is exact.
 import ./lengths { Bracket }
 
+part proofs/geometry
+
 // This is a kilometer in millimeters. It lets a squared length, in millionths, fit in an Int.
 pub const max_coordinate = 1_000_000
 
@@ -32,6 +34,30 @@ pub fn is_between(a: Point, b: Point, point: Point) -> Bool {
 pub data Leg { from: Point, heading: Vector, run: Int }
   where run >= 0 and (heading.x != 0 or heading.y != 0)
 
+// For claims: the point `x / scale, y / scale`, which needn't be on the grid.
+pub spec data Spot { x: Int, y: Int, scale: Int }
+pub spec data Fraction { top: Int, bottom: Int }
+
+// The point that's `t` headings from the leg's start.
+pub spec fn Leg.spot(self, t: Fraction) -> Spot {
+  Spot {
+    x: @from.x * t.bottom + @heading.x * t.top,
+    y: @from.y * t.bottom + @heading.y * t.top,
+    scale: t.bottom,
+  }
+}
+
+// Whether that point is on the leg, which includes its ends.
+pub spec fn Leg.spans(self, t: Fraction) -> Bool {
+  t.bottom > 0
+    and t.top >= 0
+    and t.top * (@heading.x * @heading.x + @heading.y * @heading.y) <= @run * t.bottom
+}
+
+pub spec fn Spot.is_left_of(self, a: Point, b: Point) -> Bool {
+  (b.x - a.x) * (@y - a.y * @scale) - (b.y - a.y) * (@x - a.x * @scale) > 0
+}
+
 pub fn Leg.between(from: Point, to: Point) -> Leg {
   if from == to { return Leg { from, heading: Vector { x: 1, y: 0 }, run: 0 } }
   heading = from.toward(to)
@@ -45,8 +71,24 @@ pub fn Leg.side(self, point: Point) -> Int { @heading.cross(@from.toward(point))
 
 // Whether the leg stays to the right of the line from `a` to `b`. Its ends may be on that line.
 pub fn Leg.is_right_of(self, a: Point, b: Point) -> Bool {
+  claim if result {
+    every t: Fraction { not (@spans(t) and @spot(t).is_left_of(a, b)) }
+  }
+
   start = side(a, b, @from)
   if start > 0 { return false }
   end = i128(start) * @heading.dot(@heading) + i128(a.toward(b).cross(@heading)) * @run
+  prove if end <= 0 {
+    every t: Fraction {
+      if @spans(t) { not @spot(t).is_left_of(a, b) }
+    }
+  } by {
+    prove every t: Fraction {
+      if @spans(t) { not @spot(t).is_left_of(a, b) }
+    } by {
+      stays_right(self, a, b, t)
+    }
+  }
+
   end <= 0 and (start < 0 or end < 0 or @run == 0)
 }

@@ -7,6 +7,10 @@ import ./obstacles { Obstacle }
 // seam between two of them. No path is lost by this: one that grazes a corner on its left and later
 // one on its right is found as two legs, which meet at the first corner.
 pub fn is_clear(leg: Leg, obstacles: [Obstacle]) -> Bool {
+  claim if result {
+    every obstacle in obstacles { not obstacle.is_entered_by(leg) }
+  }
+
   var touches_left = false, touches_right = false
   for obstacle in obstacles {
     match obstacle.contact(leg) {

@@ -1,5 +1,7 @@
 // One solid, convex obstacle, and how a leg meets it.
-import ./geometry { Leg, Point, is_between, side }
+import ./geometry { Fraction, Leg, Point, Spot, is_between, side }
+
+part proofs/obstacles
 
 // A corner and its two neighbors, counterclockwise, so the solid is to the left of both sides.
 pub data Corner { before: Point, at: Point, after: Point } where side(before, at, after) > 0
@@ -50,15 +52,36 @@ pub fn Obstacle.covers(self, point: Point) -> Bool {
   @corners.all(corner => side(corner.at, corner.after, point) >= 0)
 }
 
+spec fn Corner.encloses(self, spot: Spot) -> Bool {
+  spot.is_left_of(@before, @at) and spot.is_left_of(@at, @after)
+}
+
+// Whether any point of the leg, on the grid or off it, is strictly inside the obstacle.
+pub spec fn Obstacle.is_entered_by(self, leg: Leg) -> Bool {
+  any t: Fraction {
+    leg.spans(t) and every corner in @corners { corner.encloses(leg.spot(t)) }
+  }
+}
+
 // Two convex shapes that don't overlap have a line between them, along a side of one or the other.
 // So this tries the leg's own line, and then each side of the obstacle.
 pub fn Obstacle.contact(self, leg: Leg) -> Contact {
+  claim result is :blocks or not @is_entered_by(leg)
+
   var contact = Contact.blocks
   for corner in @corners {
+    invariant contact is :blocks or not @is_entered_by(leg)
+
     (before, at, after) = (leg.side(corner.before), leg.side(corner.at), leg.side(corner.after))
     is_all_left = 0 <= at <= min(before, after)
     is_all_right = max(before, after) <= at <= 0
     if is_all_left or is_all_right {
+      prove every t: Fraction {
+        if leg.spans(t) { not corner.encloses(leg.spot(t)) }
+      } by {
+        line_misses_corner(leg, corner, t)
+      }
+
       if at != 0 { return :apart }
       contact = if is_all_left { :touches_left } else { :touches_right }
     }
