@@ -2,6 +2,8 @@
 import ./geometry { Leg }
 import ./lengths { Bracket }
 
+part proofs/search
+
 // A one-way step. In a network, `network[node]` lists the links that leave that node.
 pub data Link { to: Size, leg: Leg, length: Bracket }
 
@@ -9,7 +11,7 @@ pub data Link { to: Size, leg: Leg, length: Bracket }
 // the least total of the lows and the least total of the highs may belong to different routes.
 pub type Bound = low | high
 
-fn Link.cost(self, bound: Bound) -> Int {
+pub fn Link.cost(self, bound: Bound) -> Int {
   match bound {
     :low => @length.low
     :high => @length.high
@@ -18,8 +20,42 @@ fn Link.cost(self, bound: Bound) -> Int {
 
 pub data Route { links: List<Link>, total: Int }
 
+// Where a walk from `start` is after some of its links.
+pub spec fn node_after(start: Int, links: [Link], count: Int) -> Int {
+  if 0 < count <= links.size { links[count - 1].to } else { start }
+}
+
+// Whether the links lead from `start` to `end`, each leaving the node that the last one came to.
+pub spec fn is_walk(network: [List<Link>], start: Int, links: [Link], end: Int) -> Bool {
+  node_after(start, links, links.size) == end and every i in 0..links.size {
+    0 <= node_after(start, links, i) < network.size
+      and network[node_after(start, links, i)].has(links[i])
+  }
+}
+
+pub spec fn total_cost(links: [Link], bound: Bound) -> Int { links.sum(link => link.cost(bound)) }
+
+// Whether each route is a walk to its node, with the right total.
+pub spec fn are_real(routes: [Route?], network: [List<Link>], start: Int, bound: Bound) -> Bool {
+  every node, found in routes {
+    if found is some(route) {
+      is_walk(network, start, route.links, node) and route.total == total_cost(route.links, bound)
+    }
+  }
+}
+
+pub spec fn arrives_within(routes: [Route?], node: Int, total: Int) -> Bool {
+  0 <= node < routes.size and routes[node] is some(route) and route.total <= total
+}
+
 // The open node with the shortest route.
 fn nearest(routes: [Route?], is_open: [Bool]) -> Size? {
+  require is_open.size == routes.size
+  claim if result is some(node) { node < routes.size and routes[node] is not none }
+  claim if result is none {
+    every node in 0..routes.size { not is_open[node] or routes[node] is none }
+  }
+
   var best: Size? = none, least = 0
   for node, found in routes {
     if is_open[node] and found is some(route) and (best is none or route.total < least) {
@@ -34,6 +70,12 @@ fn nearest(routes: [Route?], is_open: [Bool]) -> Size? {
 // Returns the shortest route from `start` to each node that has one, by Dijkstra's algorithm.
 pub fn shortest_routes(network: [List<Link>], start: Size, bound: Bound) -> List<Route?> {
   require start < network.size
+  claim result.size == network.size and are_real(result, network, start, bound)
+  claim every links: List<Link>, end: Int {
+    if is_walk(network, start, links, end) { arrives_within(result, end, total_cost(links, bound)) }
+  } by {
+    no_walk_is_shorter(result, network, start, links, end, bound)
+  }
 
   var routes = List.filled<Route?>(network.size, none)
   var is_open = List.filled(network.size, false)
@@ -41,11 +83,27 @@ pub fn shortest_routes(network: [List<Link>], start: Size, bound: Bound) -> List
   is_open[start] = true
 
   while nearest(routes, is_open) is some(node) {
+    invariant routes.size == network.size and is_open.size == network.size
+    invariant arrives_within(routes, start, 0) and are_real(routes, network, start, bound)
+    invariant every other in 0..network.size {
+      is_open[other] or is_settled(routes, other, network[other], bound)
+    }
+
     is_open[node] = false
     so_far = routes[node] else panic("an open node has a route")
-    for link in network[node] {
+    for index, link in network[node] {
+      invariant routes.size == network.size and is_open.size == network.size
+      invariant arrives_within(routes, start, 0) and are_real(routes, network, start, bound)
+      invariant every other in 0..network.size {
+        other == node or is_open[other] or is_settled(routes, other, network[other], bound)
+      }
+
+      invariant routes[node] is some(same) and same.total == so_far.total
+      invariant is_settled(routes, node, network[node][..index], bound)
+
       total = so_far.total + link.cost(bound)
       if routes[link.to] is some(known) and known.total <= total { continue }
+      proof walk_extends(network, start, so_far.links, node, link, bound)
       routes[link.to] = Route { links: so_far.links + [link], total }
       is_open[link.to] = true
     }
