@@ -1,5 +1,5 @@
 // Points and straight legs. All of the arithmetic is exact.
-import ./lengths { Bracket }
+import ./lengths { Bracket, per_unit }
 
 part proofs/geometry
 
@@ -58,13 +58,33 @@ pub spec fn Spot.is_left_of(self, a: Point, b: Point) -> Bool {
   (b.x - a.x) * (@y - a.y * @scale) - (b.y - a.y) * (@x - a.x * @scale) > 0
 }
 
+pub spec fn Leg.ends_at(self, point: Point) -> Bool {
+  square = @heading.x * @heading.x + @heading.y * @heading.y
+  (point.x - @from.x) * square == @heading.x * @run
+    and (point.y - @from.y) * square == @heading.y * @run
+}
+
+// Whether the leg's true length is within the bracket, by comparing their squares.
+pub spec fn Leg.is_within(self, bracket: Bracket) -> Bool {
+  square = @heading.x * @heading.x + @heading.y * @heading.y
+  bracket.low * bracket.low * square
+    <= @run * @run * per_unit * per_unit
+    <= bracket.high * bracket.high * square
+}
+
 pub fn Leg.between(from: Point, to: Point) -> Leg {
+  claim result.from == from and result.ends_at(to)
+
   if from == to { return Leg { from, heading: Vector { x: 1, y: 0 }, run: 0 } }
   heading = from.toward(to)
   Leg { from, heading, run: heading.dot(heading) }
 }
 
-pub fn Leg.length(self) -> Bracket { lengths.root(i128(@run) * @run, @heading.dot(@heading)) }
+pub fn Leg.length(self) -> Bracket {
+  claim @is_within(result)
+
+  lengths.root(i128(@run) * @run, @heading.dot(@heading))
+}
 
 // Positive if `point` is to the left of the leg's line, and negative if to the right.
 pub fn Leg.side(self, point: Point) -> Int { @heading.cross(@from.toward(point)) }

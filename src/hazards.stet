@@ -49,6 +49,8 @@ pub fn Target.new(outline: Outline, obstacle_corners: [Point]) -> Target {
 // slant could be shortened by sliding along it, unless it's at a stop. That relies on the sides
 // not cutting into obstacles, which a yard checks when it's read.
 pub fn Target.approaches(self, from: Point) -> List<Leg> {
+  claim every leg in result { leg.from == from }
+
   if covers(@outline, from) { return [Leg.between(from, from)] }
   @stops.map(stop => Leg.between(from, stop))
     + sides(@outline).filter_map(((a, b)) => square_on(from, a, b))

@@ -7,7 +7,7 @@ import ./yard { Reach }
 
 fn row(kind: Str, reading: Reading) -> List<Text> {
   far = reading.distance else return ["  {kind}", reading.name, "closed off"]
-  turns = far.path[1..].map(leg => leg.from.describe())
+  turns = far.path[1..].map(link => link.leg.from.describe())
   way = if turns.is_empty() { "straight" } else { "by way of {turns.join(" then ")}" }
   ["  {kind}", reading.name, far.length.describe(), way]
 }

@@ -7,7 +7,7 @@ fn first_survey(lines: Str) -> Survey {
 
 fn summary(reading: Reading) -> Text {
   found = reading.distance else return "no way"
-  "{found.length.describe()} from {found.path.map(leg => leg.from.describe()).join(" ")}"
+  "{found.length.describe()} from {found.path.map(link => link.leg.from.describe()).join(" ")}"
 }
 
 fn to_need(lines: Str) -> Text { summary(first_survey(lines).needs[0]) }
