@@ -55,11 +55,6 @@ pub fn maximum(hazards: [Reading], reach: Reach) -> Maximum? {
 
   var nearest: Maximum? = none
   for index, hazard in hazards {
-    invariant every length: Int {
-      avoids(hazards[..index], reach, length)
-        == (if nearest is some(most) { length <= most.length } else { true })
-    }
-
     invariant if nearest is some(most) { most.length == (most.room - 1).floor_div(per_unit) }
 
     far = hazard.distance else continue

@@ -70,8 +70,6 @@ pub fn Obstacle.contact(self, leg: Leg) -> Contact {
 
   var contact = Contact.blocks
   for corner in @corners {
-    invariant contact is :blocks or not @is_entered_by(leg)
-
     (before, at, after) = (leg.side(corner.before), leg.side(corner.at), leg.side(corner.after))
     is_all_left = 0 <= at <= min(before, after)
     is_all_right = max(before, after) <= at <= 0

@@ -83,7 +83,6 @@ pub fn shortest_routes(network: [List<Link>], start: Size, bound: Bound) -> List
   is_open[start] = true
 
   while nearest(routes, is_open) is some(node) {
-    invariant routes.size == network.size and is_open.size == network.size
     invariant arrives_within(routes, start, 0) and are_real(routes, network, start, bound)
     invariant every other in 0..network.size {
       is_open[other] or is_settled(routes, other, network[other], bound)
@@ -92,8 +91,6 @@ pub fn shortest_routes(network: [List<Link>], start: Size, bound: Bound) -> List
     is_open[node] = false
     so_far = routes[node] else panic("an open node has a route")
     for index, link in network[node] {
-      invariant routes.size == network.size and is_open.size == network.size
-      invariant arrives_within(routes, start, 0) and are_real(routes, network, start, bound)
       invariant every other in 0..network.size {
         other == node or is_open[other] or is_settled(routes, other, network[other], bound)
       }

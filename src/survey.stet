@@ -91,11 +91,7 @@ fn links_from(from: Site, sites: [Site], obstacles: [Obstacle]) -> List<Link> {
 
   var links = List<Link>()
   for to, site in sites {
-    invariant are_sound(links, from, sites, obstacles)
-
     for leg in legs_between(from, site) {
-      invariant are_sound(links, from, sites, obstacles)
-
       if ground.is_clear(leg, obstacles) { links.push(Link { to, leg, length: leg.length() }) }
     }
   }

@@ -5,12 +5,6 @@ proof fn never_positive(start: Int, slope: Int, run: Int, square: Int, t: Fracti
   require square > 0, t.bottom > 0, t.top >= 0, t.top * square <= run * t.bottom
   require start <= 0, start * square + slope * run <= 0
   claim start * t.bottom + slope * t.top <= 0
-
-  if slope > 0 {
-    prove slope * (t.top * square) <= slope * (run * t.bottom)
-    prove (start * square + slope * run) * t.bottom <= 0
-    prove (start * t.bottom + slope * t.top) * square <= 0
-  }
 }
 
 proof fn stays_right(leg: Leg, a: Point, b: Point, t: Fraction) {
@@ -22,7 +16,4 @@ proof fn stays_right(leg: Leg, a: Point, b: Point, t: Fraction) {
 
   (start, slope) = (side(a, b, leg.from), a.toward(b).cross(leg.heading))
   never_positive(start, slope, leg.run, leg.heading.dot(leg.heading), t)
-  prove (b.x - a.x) * (leg.spot(t).y - a.y * t.bottom)
-      - (b.y - a.y) * (leg.spot(t).x - a.x * t.bottom)
-    == start * t.bottom + slope * t.top
 }

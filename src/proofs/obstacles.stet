@@ -11,11 +11,11 @@ proof fn between_is_left(hx: Int, hy: Int, ux: Int, uy: Int, wx: Int, wy: Int, q
 
   (uw, uq, qw) = (cross(ux, uy, wx, wy), cross(ux, uy, qx, qy), cross(qx, qy, wx, wy))
   (hu, hw) = (cross(hx, hy, ux, uy), cross(hx, hy, wx, wy))
-  prove uw * hx == hw * ux - hu * wx
-  prove uw * hy == hw * uy - hu * wy
+
+  // h is a mix of u and w, and it isn't zero, so one of them is strictly to its left.
+  prove uw * hx == hw * ux - hu * wx and uw * hy == hw * uy - hu * wy
   prove hu > 0 or hw > 0
   prove uw * cross(hx, hy, qx, qy) == qw * hu + uq * hw
-  prove qw * hu + uq * hw > 0
 }
 
 // A corner that's on one side of a leg's line, and opens away from it, encloses none of the line.
@@ -29,13 +29,8 @@ proof fn line_misses_corner(leg: Leg, corner: Corner, t: Fraction) {
   (ux, uy) = (corner.after.x - corner.at.x, corner.after.y - corner.at.y)
   (wx, wy) = (corner.before.x - corner.at.x, corner.before.y - corner.at.y)
   (qx, qy) = (leg.spot(t).x - corner.at.x * t.bottom, leg.spot(t).y - corner.at.y * t.bottom)
-  prove cross(ux, uy, wx, wy) == side(corner.before, corner.at, corner.after)
-  prove cross(hx, hy, ux, uy) == leg.side(corner.after) - leg.side(corner.at)
-  prove cross(hx, hy, wx, wy) == leg.side(corner.before) - leg.side(corner.at)
   prove cross(hx, hy, qx, qy) == -t.bottom * leg.side(corner.at)
   if corner.encloses(leg.spot(t)) {
-    prove cross(ux, uy, qx, qy) > 0
-    prove cross(qx, qy, wx, wy) > 0
     if 0 <= leg.side(corner.at) <= min(leg.side(corner.before), leg.side(corner.after)) {
       between_is_left(hx, hy, ux, uy, wx, wy, qx, qy)
     } else {

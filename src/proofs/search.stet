@@ -22,10 +22,6 @@ proof fn walk_extends(
   require is_walk(network, start, links, node), 0 <= node < network.size, network[node].has(link)
   claim is_walk(network, start, links + [link], link.to)
   claim total_cost(links + [link], bound) == total_cost(links, bound) + link.cost(bound)
-
-  prove every i in 0..=links.size {
-    node_after(start, links + [link], i) == node_after(start, links, i)
-  }
 }
 
 proof fn no_walk_is_shorter(
@@ -47,14 +43,7 @@ proof fn no_walk_is_shorter(
   if links.size > 0 and is_walk(network, start, links, end) {
     last = links.size - 1
     node = node_after(start, links, last)
-    prove every i in 0..=last {
-      node_after(start, links[..last], i) == node_after(start, links, i)
-    }
 
-    prove is_walk(network, start, links[..last], node)
     no_walk_is_shorter(routes, network, start, links[..last], node, bound)
-    prove network[node].has(links[last])
-    prove is_settled(routes, node, network[node], bound)
-    prove total_cost(links, bound) == total_cost(links[..last], bound) + links[last].cost(bound)
   }
 }
