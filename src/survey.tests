@@ -140,3 +140,16 @@ test "distances in crowded yards agree with a plain model" {
   set_time_limit(120s)
   for seed in 0..2000 { compare_with_model(u64(seed)) }
 }
+
+test "around a triangle of any size, a gate is no farther than its end" (
+  corners: [Point; 3],
+  post: Point,
+  gate: [Point; 2],
+) {
+  text = "reach 0\npolygon bed {corners.map(corner => corner.describe()).join(" ")}\n"
+    + "anchor post {post.describe()}\nneed end {gate[0].describe()}\n"
+    + "hazard gate {gate[0].describe()} {gate[1].describe()}"
+  found = measure(yard.parse(text) catch _ { return })[0]
+  to_end = found.needs[0].distance else panic("one triangle can't close anything off")
+  expect found.hazards[0].distance is some(to_gate) and to_gate.length.low <= to_end.length.low
+}
