@@ -16,3 +16,16 @@
 4. The true length of the shortest path is within the bracket that's printed for it.
 5. A comparison that's too close to settle counts against the tether.
 6. If the brackets show that some tether works, I'm offered one.
+
+## Other rules
+- A tether is a whole number of units long, and at least 1.
+- Just touching a hazard counts as reaching it. A need at exactly the tether's length is reached.
+- The puppy's reach goes around obstacles as the tether does, and not through or over them.
+- The puppy has no width, so any gap that's drawn is wide enough. Hazards don't block a path.
+- An anchor with no way to any hazard is preferred to all others. Among equally good anchors, the
+  shorter tether wins, and then the one that's listed first.
+- An anchor or a need is refused if it's inside an obstacle, in a seam between two, or at a point
+  where obstacles touch with open ground on two sides.
+- A hazard may touch or surround an obstacle, but is refused if its outline goes inside one, since
+  a mistyped hazard would otherwise look safely out of reach.
+- A name is one word with no comma. Anchors, needs and hazards can't share one, but obstacles can.
