@@ -1,13 +1,15 @@
 // A slow model of a tether that shares no code with the program. It knows nothing of seams or
 // grazing: its rope may not touch an obstacle at all, and turns a hair away from each corner.
 
-// A hair is 1/60,000 of a unit.
-pub const hairs = 60_000
+// A hair is far thinner than any gap that can be drawn, even on the largest grid. This many make a
+// unit.
+pub const hairs = 600_000_000_000
 
 pub data Spot { x: Int, y: Int }
 
 fn turn(a: Spot, b: Spot, c: Spot) -> Int {
-  ((b.x - a.x) * (c.y - a.y) - (b.y - a.y) * (c.x - a.x)).sign()
+  area = i128(b.x - a.x) * (c.y - a.y) - i128(b.y - a.y) * (c.x - a.x)
+  if area > 0 { 1 } else if area < 0 { -1 } else { 0 }
 }
 
 fn lies_on(a: Spot, b: Spot, c: Spot) -> Bool {
@@ -21,18 +23,36 @@ fn edges(shape: [Spot]) -> List<(Spot, Spot)> {
 }
 
 // Whether a convex shape, a line or a point includes the spot.
-pub fn includes(shape: [Spot], spot: Spot) -> Bool {
+fn includes(shape: [Spot], spot: Spot) -> Bool {
   sides = edges(shape)
   sides.any(((a, b)) => lies_on(a, b, spot))
     or sides.all(((a, b)) => turn(a, b, spot) > 0)
     or sides.all(((a, b)) => turn(a, b, spot) < 0)
 }
 
-// Sixty evenly spaced spots on each side of a shape.
-pub fn samples(shape: [Spot]) -> List<Spot> {
-  Set.of(edges(shape).flat_map(((a, b)) => List.filled_by(60, i => {
-    Spot { x: a.x + (b.x - a.x) * i / 60, y: a.y + (b.y - a.y) * i / 60 }
-  }))).keys()
+// Whether a shape of any kind goes around the spot, by adding up the angles that its sides take up.
+fn surrounds(shape: [Spot], spot: Spot) -> Bool {
+  var angle = 0.0
+  for (a, b) in edges(shape) {
+    if lies_on(a, b, spot) { return true }
+    (ax, ay, bx, by) = (F64(a.x - spot.x), F64(a.y - spot.y), F64(b.x - spot.x), F64(b.y - spot.y))
+    angle += F64(turn(spot, a, b)) * (ax * by - ay * bx).abs().atan2(ax * bx + ay * by)
+  }
+
+  angle.abs() > 1.0
+}
+
+// The spot that's `step / hairs` of the way from one point of the grid to another.
+fn along(a: Spot, b: Spot, step: Int) -> Spot {
+  Spot { x: a.x + (b.x - a.x) / hairs * step, y: a.y + (b.y - a.y) / hairs * step }
+}
+
+// The few steps along a side that are nearest to a spot.
+fn nearest_on(a: Spot, b: Spot, spot: Spot) -> List<Spot> {
+  if a == b { return [a] }
+  (dx, dy) = (i128((b.x - a.x) / hairs), i128((b.y - a.y) / hairs))
+  step = Int((dx * (spot.x - a.x) + dy * (spot.y - a.y)) / (dx * dx + dy * dy))
+  [step - 1, step, step + 1].map(near => along(a, b, near.clamp(0, hairs)))
 }
 
 pub type Model { solids: List<List<Spot>>, walls: List<(Spot, Spot)> }
@@ -58,7 +78,7 @@ fn Model.is_free(self, from: Spot, to: Spot) -> Bool {
 }
 
 fn span(a: Spot, b: Spot) -> F64 {
-  F64((a.x - b.x).pow(2) + (a.y - b.y).pow(2)).sqrt() / F64(hairs)
+  (F64(a.x - b.x).powi(2) + F64(a.y - b.y).powi(2)).sqrt() / F64(hairs)
 }
 
 fn Model.around(self, spot: Spot) -> List<Spot> {
@@ -91,11 +111,20 @@ pub fn Model.spread(self, start: Spot) -> Map<Spot, F64> {
   }
 }
 
-// The shortest rope to any of the goals, given what `spread` returned.
-pub fn Model.rope(self, reached: Map<Spot, F64>, goals: [Spot]) -> F64? {
+// The shortest rope to a point, a line or an area, given what `spread` returned. It aims at sixty
+// spots on each side, at the corners that touch it, and at whatever is nearest to its last turn.
+pub fn Model.rope(self, reached: Map<Spot, F64>, shape: [Spot]) -> F64? {
+  sides = edges(shape)
+  marks = Set.of(sides.flat_map(((a, b)) => {
+    List.filled_by(60, i => along(a, b, hairs / 60 * i))
+      + @walls.map(wall => wall.0).filter(corner => lies_on(a, b, corner))
+  })).keys()
+
   var best: F64? = none
-  for goal in goals {
-    for spot, so_far in reached {
+  for spot, so_far in reached {
+    if so_far >= (best else F64.infinity()) { continue }
+    if surrounds(shape, spot) { best = so_far }
+    for goal in sides.flat_map(((a, b)) => nearest_on(a, b, spot)) + marks {
       length = so_far + span(spot, goal)
       if length >= (best else F64.infinity()) { continue }
 

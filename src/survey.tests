@@ -86,13 +86,12 @@ fn try_adding(edit text: Text, start: Str, points: [Spot]) -> Bool {
   true
 }
 
-// The model's rope is longer than the true one by a few hairs, and by up to `slack` more where it
-// only samples a hazard's sides.
-fn expect_agreement(reading: Reading, rope: F64?, slack: F64, text: Str) {
+// The model's rope is within a few millionths of the true length.
+fn expect_agreement(reading: Reading, rope: F64?, text: Str) {
   agrees = match (reading.distance, rope) {
     (some(found), some(length)) => F64(found.length.low) / 1000.0 - 0.000001
       <= length
-      <= F64(found.length.high) / 1000.0 + 0.001 + slack
+      <= F64(found.length.high) / 1000.0 + 0.00001
     (found, length) => found is none and length is none
   }
 
@@ -126,13 +125,11 @@ fn compare_with_model(seed: u64) {
   plain = Model(solids)
   reached = plain.spread(start[0])
   for i, need in needs {
-    expect_agreement(found.needs[i], plain.rope(reached, need), 0.0, text)
+    expect_agreement(found.needs[i], plain.rope(reached, need), text)
   }
 
   for i, danger in dangers {
-    goals = if model.includes(danger, start[0]) { start } else { model.samples(danger) }
-    slack = if danger.size == 1 { 0.0 } else { 0.071 }  // Half of a sixtieth of the longest side.
-    expect_agreement(found.hazards[i], plain.rope(reached, goals), slack, text)
+    expect_agreement(found.hazards[i], plain.rope(reached, danger), text)
   }
 }
 
