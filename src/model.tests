@@ -1,11 +1,14 @@
 // A slow model of a tether that shares no code with the program. It knows nothing of seams or
 // grazing: its rope may not touch an obstacle at all, and turns a hair away from each corner.
+import ./geometry { Point }
 
 // A hair is far thinner than any gap that can be drawn, even on the largest grid. This many make a
 // unit.
-pub const hairs = 600_000_000_000
+const hairs = 600_000_000_000
 
 pub data Spot { x: Int, y: Int }
+
+fn spot_at(point: Point) -> Spot { Spot { x: point.x * hairs, y: point.y * hairs } }
 
 fn turn(a: Spot, b: Spot, c: Spot) -> Int {
   area = i128(b.x - a.x) * (c.y - a.y) - i128(b.y - a.y) * (c.x - a.x)
@@ -57,7 +60,8 @@ fn nearest_on(a: Spot, b: Spot, spot: Spot) -> List<Spot> {
 
 pub type Model { solids: List<List<Spot>>, walls: List<(Spot, Spot)> }
 
-pub fn Model.new(solids: List<List<Spot>>) -> Model {
+pub fn Model.new(outlines: [List<Point>]) -> Model {
+  solids = outlines.map(outline => outline.map(spot_at))
   Model { solids, walls: solids.flat_map(solid => edges(solid)) }
 }
 
@@ -90,8 +94,9 @@ fn Model.around(self, spot: Spot) -> List<Spot> {
   near.filter(other => not @is_solid(other))
 }
 
-// The length of rope from `start` to each spot where it may turn.
-pub fn Model.spread(self, start: Spot) -> Map<Spot, F64> {
+// The length of rope from an anchor to each spot where it may turn.
+pub fn Model.spread(self, anchor: Point) -> Map<Spot, F64> {
+  start = spot_at(anchor)
   turns = (@walls.map(wall => wall.0) + [start]).flat_map(spot => @around(spot))
   var reached = Map.of_pairs([(start, 0.0)]), waiting = Set.of(turns)
   var latest = start, best = Map<Spot, F64>()
@@ -113,7 +118,8 @@ pub fn Model.spread(self, start: Spot) -> Map<Spot, F64> {
 
 // The shortest rope to a point, a line or an area, given what `spread` returned. It aims at sixty
 // spots on each side, at the corners that touch it, and at whatever is nearest to its last turn.
-pub fn Model.rope(self, reached: Map<Spot, F64>, shape: [Spot]) -> F64? {
+pub fn Model.rope(self, reached: Map<Spot, F64>, outline: [Point]) -> F64? {
+  shape = outline.map(spot_at)
   sides = edges(shape)
   marks = Set.of(sides.flat_map(((a, b)) => {
     List.filled_by(60, i => along(a, b, hairs / 60 * i))
@@ -127,15 +133,15 @@ pub fn Model.rope(self, reached: Map<Spot, F64>, shape: [Spot]) -> F64? {
     for goal in sides.flat_map(((a, b)) => nearest_on(a, b, spot)) + marks {
       length = so_far + span(spot, goal)
       if length >= (best else F64.infinity()) { continue }
-
-      // A rope along a wall has to bow out from it.
-      middle = Spot { x: (spot.x + goal.x) / 2, y: (spot.y + goal.y) / 2 }
-      if @is_free(spot, goal)
-          or @around(middle).any(bow => @is_free(spot, bow) and @is_free(bow, goal)) {
-        best = length
-      }
+      if @is_free(spot, goal) or (so_far == 0.0 and @is_free_if_bowed(spot, goal)) { best = length }
     }
   }
 
   best
+}
+
+// A rope that's tied to a wall, and runs along it, has to bow out from it.
+fn Model.is_free_if_bowed(self, from: Spot, to: Spot) -> Bool {
+  middle = Spot { x: (from.x + to.x) / 2, y: (from.y + to.y) / 2 }
+  @around(middle).any(bow => @is_free(from, bow) and @is_free(bow, to))
 }

@@ -1,5 +1,5 @@
-import random
-import ./model { Model, Spot }
+import ./model { Model }
+import ./sketches { Sketch, Style }
 
 fn first_survey(lines: Str) -> Survey {
   measure(yard.parse("reach 0\n{lines.replace("; ", "\n")}"))[0]
@@ -64,28 +64,6 @@ test "the largest yard is measured without overflow" {
   ).hazards[0].distance?.length.low == 1_999_999_999
 }
 
-// The grid is tiny, so that obstacles often touch, overlap and line up.
-fn draw_points(edit rng: random.Rng, count: Size) -> List<Spot> {
-  List.filled_by(count, _ => Spot { x: rng.below(7) * model.hairs, y: rng.below(7) * model.hairs })
-}
-
-fn draw_solid(edit rng: random.Rng) -> List<Spot> {
-  points = draw_points(edit rng, 3)
-  if rng.chance(0.4) { return points }
-  a = points[0]
-  b = Spot { x: a.x + rng.between(1, 3) * model.hairs, y: a.y + rng.between(1, 3) * model.hairs }
-  [a, Spot { x: b.x, y: a.y }, b, Spot { x: a.x, y: b.y }]
-}
-
-// Adds the line unless the yard would be refused for it.
-fn try_adding(edit text: Text, start: Str, points: [Spot]) -> Bool {
-  words = points.map(spot => "{spot.x / model.hairs},{spot.y / model.hairs}")
-  longer = "{text}\n{start} {words.join(" ")}"
-  _ = yard.parse("{longer}\nanchor far -1,-1\nneed away -1,-1") catch _ { return false }
-  text = longer
-  true
-}
-
 // The model's rope is within a few millionths of the true length.
 fn expect_agreement(reading: Reading, rope: F64?, text: Str) {
   agrees = match (reading.distance, rope) {
@@ -102,40 +80,39 @@ fn expect_agreement(reading: Reading, rope: F64?, text: Str) {
   expect agrees
 }
 
-fn compare_with_model(seed: u64) {
-  var rng = random.new(seed), text = "reach 0", solids = List<List<Spot>>()
-  for _ in 0..rng.between(1, 7) {
-    solid = draw_solid(edit rng)
-    if try_adding(edit text, "polygon solid", solid) { solids.push(solid) }
-  }
+fn compare_with_model(sketch: Sketch) {
+  text = sketch.file()
+  surveys = measure(yard.parse(text))
+  plain = Model(sketch.solids)
+  for index, anchor in sketch.anchors {
+    reached = plain.spread(anchor)
+    for i, need in sketch.needs {
+      expect_agreement(surveys[index].needs[i], plain.rope(reached, [need]), text)
+    }
 
-  start = draw_points(edit rng, 1)
-  if not try_adding(edit text, "anchor post", start) { return }
-
-  var needs: List<List<Spot>> = [start], dangers = List<List<Spot>>()
-  _ = try_adding(edit text, "need here", start)
-  for i in 0..9 {
-    need = draw_points(edit rng, 1)
-    if try_adding(edit text, "need n{i}", need) { needs.push(need) }
-    danger = draw_points(edit rng, 1 + i % 3)
-    if try_adding(edit text, "hazard h{i}", danger) { dangers.push(danger) }
-  }
-
-  found = measure(yard.parse(text))[0]
-  plain = Model(solids)
-  reached = plain.spread(start[0])
-  for i, need in needs {
-    expect_agreement(found.needs[i], plain.rope(reached, need), text)
-  }
-
-  for i, danger in dangers {
-    expect_agreement(found.hazards[i], plain.rope(reached, danger), text)
+    for i, hazard in sketch.hazards {
+      expect_agreement(surveys[index].hazards[i], plain.rope(reached, hazard), text)
+    }
   }
 }
 
 test "distances in crowded yards agree with a plain model" {
-  set_time_limit(120s)
-  for seed in 0..2000 { compare_with_model(u64(seed)) }
+  set_time_limit(300s)
+  for seed in 0..2000 {
+    sketch = sketches.draw(u64(seed), :crowded, 9)
+    compare_with_model(Sketch { ..sketch, needs: sketch.needs + [sketch.anchors[0]] })
+  }
+}
+
+test "distances in roomy yards, and across the whole grid, agree with a plain model" {
+  set_time_limit(300s)
+  style = each(Style.roomy, :stretched, :shaken)
+  for seed in 0..400 { compare_with_model(sketches.draw(u64(seed), style, 6)) }
+}
+
+// `stet test --for 5m` gives this new seeds each time.
+test "distances in any yard agree with a plain model" (seed: u64, style: Style) {
+  compare_with_model(sketches.draw(seed, style, 6))
 }
 
 test "around a triangle of any size, a gate is no farther than its end" (
