@@ -1,5 +1,6 @@
 // A slow model of a tether that shares no code with the program. It knows nothing of seams or
 // grazing: its rope may not touch an obstacle at all, and turns a hair away from each corner.
+import math { tau }
 import ./geometry { Point }
 
 // A hair is far thinner than any gap that can be drawn, even on the largest grid. This many make a
@@ -10,9 +11,13 @@ pub data Spot { x: Int, y: Int }
 
 fn spot_at(point: Point) -> Spot { Spot { x: point.x * hairs, y: point.y * hairs } }
 
+fn area(a: Spot, b: Spot, c: Spot) -> i128 {
+  i128(b.x - a.x) * (c.y - a.y) - i128(b.y - a.y) * (c.x - a.x)
+}
+
 fn turn(a: Spot, b: Spot, c: Spot) -> Int {
-  area = i128(b.x - a.x) * (c.y - a.y) - i128(b.y - a.y) * (c.x - a.x)
-  if area > 0 { 1 } else if area < 0 { -1 } else { 0 }
+  signed = area(a, b, c)
+  if signed > 0 { 1 } else if signed < 0 { -1 } else { 0 }
 }
 
 fn lies_on(a: Spot, b: Spot, c: Spot) -> Bool {
@@ -25,12 +30,14 @@ fn edges(shape: [Spot]) -> List<(Spot, Spot)> {
   List.filled_by(shape.size, i => (shape[i], shape[(i + 1) % shape.size]))
 }
 
-// Whether a convex shape, a line or a point includes the spot.
-fn includes(shape: [Spot], spot: Spot) -> Bool {
-  sides = edges(shape)
-  sides.any(((a, b)) => lies_on(a, b, spot))
-    or sides.all(((a, b)) => turn(a, b, spot) > 0)
-    or sides.all(((a, b)) => turn(a, b, spot) < 0)
+fn is_inside(solid: [Spot], spot: Spot) -> Bool {
+  sides = edges(solid)
+  sides.all(((a, b)) => turn(a, b, spot) > 0) or sides.all(((a, b)) => turn(a, b, spot) < 0)
+}
+
+// Whether the spot is inside a solid or on its outline.
+fn includes(solid: [Spot], spot: Spot) -> Bool {
+  is_inside(solid, spot) or edges(solid).any(((a, b)) => lies_on(a, b, spot))
 }
 
 // Whether a shape of any kind goes around the spot, by adding up the angles that its sides take up.
@@ -66,6 +73,38 @@ pub fn Model.new(outlines: [List<Point>]) -> Model {
 }
 
 fn Model.is_solid(self, spot: Spot) -> Bool { @solids.any(solid => includes(solid, spot)) }
+
+// How many separate stretches of open ground meet at a point, by walking a tiny circle around it.
+// The steps are only fine enough for a crowded yard.
+pub fn Model.openings(self, point: Point) -> Int {
+  center = spot_at(point)
+  if not @is_solid(center) { return 1 }
+  is_solid = List.filled_by(400, step => {
+    angle = tau * F64(step) / 400.0
+    @is_solid(Spot {
+      x: center.x + (1e6 * angle.cos()).to_int_clamped(-hairs, hairs),
+      y: center.y + (1e6 * angle.sin()).to_int_clamped(-hairs, hairs),
+    })
+  })
+
+  List.filled_by(400, step => step).count(step => is_solid[step] and not is_solid[(step + 1) % 400])
+}
+
+// Whether an outline's side has a spot inside a solid. If so, there's one beside the side's start,
+// or beside where it crosses a wall.
+pub fn Model.is_cut_by(self, outline: [Point]) -> Bool {
+  edges(outline.map(spot_at)).any(((from, to)) => {
+    crossings = @walls.filter_map(((a, b)) => {
+      if turn(a, b, from) * turn(a, b, to) >= 0 { return none }
+      Int(area(a, b, from) / ((area(a, b, from) - area(a, b, to)) / hairs))
+    })
+
+    (crossings + [0]).any(step => {
+      spot = along(from, to, step + 1)
+      @solids.any(solid => is_inside(solid, spot))
+    })
+  })
+}
 
 // Only the rope's ends may touch a wall.
 fn Model.is_free(self, from: Spot, to: Spot) -> Bool {

@@ -39,7 +39,7 @@ pub fn Canvas.place(edit self, x: Int, y: Int) -> Point {
   )
 }
 
-fn Canvas.scatter(edit self, count: Size) -> List<Point> {
+pub fn Canvas.scatter(edit self, count: Size) -> List<Point> {
   List.filled_by(count, _ => {
     (x, y) = (@rng.below(@style.grid), @rng.below(@style.grid))
     @place(x, y)
@@ -69,7 +69,7 @@ fn Canvas.solid(edit self) -> List<Point> {
 }
 
 // A pond with bays, or else a spot, a line or an outline that may even cross itself.
-fn Canvas.hazard(edit self) -> List<Point> {
+pub fn Canvas.hazard(edit self) -> List<Point> {
   count = @rng.between(1, 10)
   if count <= 5 { return @scatter(count) }
   shore = compass.map(((x, y)) => {

@@ -1,5 +1,6 @@
+import random
 import ./model { Model }
-import ./sketches { Sketch, Style }
+import ./sketches { Canvas, Sketch, Style }
 
 fn first_survey(lines: Str) -> Survey {
   measure(yard.parse("reach 0\n{lines.replace("; ", "\n")}"))[0]
@@ -126,4 +127,69 @@ test "around a triangle of any size, a gate is no farther than its end" (
   found = measure(yard.parse(text) catch _ { return })[0]
   to_end = found.needs[0].distance else panic("one triangle can't close anything off")
   expect found.hazards[0].distance is some(to_gate) and to_gate.length.low <= to_end.length.low
+}
+
+// A triangle of a mosaic, and a point inside it.
+data Tile { corners: List<Point>, middle: Point }
+
+// Sixteen squares, each cut into four along its diagonals.
+fn mosaic(edit canvas: Canvas) -> List<Tile> {
+  var tiles = List<Tile>()
+  for x in -6..=6 by 4 {
+    for y in -6..=6 by 4 {
+      for (dx, dy) in [(1, 0), (0, 1), (-1, 0), (0, -1)] {
+        corners = [(0, 0), (dx - dy, dy + dx), (dx + dy, dy - dx)].map(
+          ((right, up)) => canvas.place(x + 2 * right, y + 2 * up)
+        )
+        tiles.push(Tile { corners, middle: canvas.place(x + dx, y + dy) })
+      }
+    }
+  }
+
+  tiles
+}
+
+// The tiles that can be reached from the first, by crossing only whole sides.
+fn flood(tiles: [Tile]) -> List<Tile> {
+  var wet: List<Tile> = [tiles[0]]
+  loop {
+    next = tiles.first_where(tile => {
+      not wet.has(tile) and wet.any(other => other.corners.count(at => tile.corners.has(at)) == 2)
+    }) else return wet
+
+    wet.push(next)
+  }
+}
+
+test "a fence of pieces that only touch holds the puppy wherever it would hold water" {
+  set_time_limit(120s)
+  style = each(Style.crowded, :stretched)
+  var penned = 0, free = 0
+  for seed in 0..150 {
+    var canvas = Canvas(u64(seed), style), rng = random.new(seed)
+    var tiles = mosaic(edit canvas)
+    rng.shuffle(edit tiles)
+    (fence, lawn) = (tiles[..10 + seed % 20], tiles[10 + seed % 20..])
+    frame = [(1, 0), (0, 1), (-1, 0), (0, -1)].map(((dx, dy)) => {
+      [(8, 8), (8, -8), (9, 0)].map(
+        ((out, aside)) => canvas.place(out * dx - aside * dy, out * dy + aside * dx)
+      )
+    })
+
+    sketch = Sketch {
+      solids: frame + fence.map(tile => tile.corners),
+      anchors: [lawn[0].middle],
+      needs: lawn.map(tile => tile.middle),
+      hazards: [[canvas.place(9, 9)]],
+    }
+
+    found = measure(yard.parse(sketch.file()))[0]
+    wet = flood(lawn)
+    expect found.needs.map(need => need.distance is not none) == lawn.map(tile => wet.has(tile))
+    expect found.hazards[0].distance is none
+    free += wet.size
+    penned += lawn.size - wet.size
+  }
+
+  expect penned > 1000 and free > 1000
 }

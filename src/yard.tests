@@ -1,4 +1,6 @@
 import ./helpers { box, point }
+import ./model { Model }
+import ./sketches { Canvas, Sketch }
 
 const smallest = "reach 1\nanchor post 0,0\nneed water 1,0\n"
 
@@ -68,4 +70,32 @@ test "a hazard can touch or surround an obstacle, but not go inside it" {
   expect problem_with("hazard pond {each("5,4 5,9", "4,4 10,4 10,8 4,8")}\n{shed}") == "accepted"
   expect problem_with("hazard pond {each("6,6", "7,6", "6,4 6,9")}\n{shed}")
     .starts_with("pond goes inside an obstacle")
+}
+
+test "just those places and hazards are refused that a plain model refuses" {
+  set_time_limit(120s)
+  for seed in 0..300 {
+    solids = sketches.draw(u64(seed), :crowded, 0).solids
+    plain = Model(solids)
+    var canvas = Canvas(u64(seed + 1000), :crowded)
+    for at in canvas.scatter(10) + solids.flat_map(solid => solid) {
+      is_open = plain.openings(at) == 1
+      expect (Sketch { solids, anchors: [at] }).is_accepted() == is_open
+      expect (Sketch { solids, needs: [at] }).is_accepted() == is_open
+
+      hazard = canvas.hazard()
+      is_outside = not plain.is_cut_by(hazard) and hazard.all(corner => plain.openings(corner) > 0)
+      expect (Sketch { solids, hazards: [hazard] }).is_accepted() == is_outside
+    }
+  }
+}
+
+test "a yard is read just as it was written" (seed: u64, style: sketches.Style) {
+  sketch = sketches.draw(seed, style, 3)
+  yard = parse(sketch.file())
+  expect yard.reach == sketch.reach
+  expect yard.obstacles == sketch.solids.filter_map(solid => Obstacle.of(solid))
+  expect yard.anchors.map(anchor => anchor.at) == sketch.anchors
+  expect yard.needs.map(need => need.at) == sketch.needs
+  expect yard.hazards.map(hazard => hazard.outline) == sketch.hazards
 }
