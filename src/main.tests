@@ -1,5 +1,7 @@
 // These tests run the real main on a simulated machine.
 import server/scenarios { CommandResult, run_command, start_command }
+import ./second_opinion { Opinion, Row, closed_off }
+import ./sketches { Sketch, Style }
 
 const garden: [u8] = embed "../examples/garden.yard"
 
@@ -122,5 +124,61 @@ test "a reader that goes away ends the tool with 141" with scenarios {
     process = start_command("garden.yard")
     process.close_output()
     expect process.wait_for_exit(1m) == 141
+  })
+}
+
+fn row_for(kind: Str, reading: survey.Reading) -> Row {
+  name = reading.name
+  far = reading.distance
+    else return Row { kind, name, low: closed_off, high: closed_off, turns: [] }
+  turns = far.path[1..].map(link => "{link.leg.from.x},{link.leg.from.y}")
+  Row { kind, name, low: far.length.low, high: far.length.high, turns }
+}
+
+// Checks that the tables show what was measured, and that all of the advice follows from them.
+fn checked_report(sketch: Sketch) -> Text {
+  outcome = run_command("", input: sketch.file())
+  sections = outcome.stdout.split_text("\n\n").list()
+  expect sections.size == sketch.anchors.size + 1
+
+  var opinions = List<Opinion>()
+  for i, measured in survey.measure(yard.parse(sketch.file())) {
+    lines = sections[i].lines()
+    expect lines[0] == "Anchor a{i} at {sketch.anchors[i].x},{sketch.anchors[i].y}"
+    rows = lines[2..].map(line => Row.read(line))
+    expect rows
+      == measured.needs.map(need => row_for("need", need))
+        + measured.hazards.map(hazard => row_for("hazard", hazard))
+
+    opinion = second_opinion.judge("a{i}", rows, sketch.reach)
+    expect lines[1] == "  {opinion.verdict}"
+    opinions.push(opinion)
+  }
+
+  expect sections[sketch.anchors.size] == second_opinion.conclude(opinions)
+  expect outcome.exit_code == if opinions.all(opinion => opinion.length is none) { 1 } else { 0 }
+  outcome.stdout
+}
+
+test "each line of a random yard's report agrees with a second opinion" with scenarios {
+  set_time_limit(120s)
+  with_tool(() => {
+    reports = List.filled_by(1200, seed => {
+      checked_report(sketches.draw(u64(seed), Style.all[seed % 4], 1 + seed % 3))
+    }) + List.filled_by(1200, seed => checked_report(sketches.draw_safer(u64(seed), 1 + seed % 3)))
+
+    // Each kind of sentence came up.
+    phrases = [
+      "is closed off",
+      "can't get to any hazard",
+      "every length",
+      "Only length",
+      "Lengths 2 to",
+      "No tether works",
+      "Use anchor a2",
+      "short of h2",
+      " then ",
+    ]
+    expect phrases.filter(phrase => not reports.any(text => text.contains(phrase))) == []
   })
 }

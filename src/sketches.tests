@@ -136,6 +136,17 @@ pub fn draw(seed: u64, style: Style, places: Int) -> Sketch {
   }
 }
 
+// A crowded yard with its hazards moved off to its sides, so that anchors often compete, and tie.
+pub fn draw_safer(seed: u64, places: Int) -> Sketch {
+  var sketch = draw(seed, :crowded, places)
+  for i, edit hazard in sketch.hazards {
+    (dx, dy) = compass[2 * i % compass.size]
+    hazard = hazard.map(at => point(at.x + 14 * dx, at.y + 14 * dy))
+  }
+
+  sketch
+}
+
 test "the sketches have the variety that other tests rely on" {
   style = each(Style.all)
   drawn = List.filled_by(100, seed => draw(u64(seed), style, 6))

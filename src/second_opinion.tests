@@ -1,0 +1,81 @@
+// Reads the tables of a printed report, and works out the advice again from their numbers alone, by
+// trying lengths. It shares no code with the program.
+
+// The bounds are in thousandths, and are both `closed_off` for a place that is.
+pub data Row { kind: Text, name: Text, low: Int, high: Int, turns: List<Text> }
+
+pub const closed_off = 1 << 60
+const longest_tried = 1 << 40
+
+fn thousandths(word: Str) -> Int {
+  (whole, some(part)) = word.cut('.') else panic("a distance has a decimal point")
+  if part.size != 3 { panic("a distance has three places") }
+  "{whole}{part}".to_int() else panic("a distance is a number")
+}
+
+pub fn Row.read(line: Str) -> Row {
+  words: List<Text> = line.words().map(word => copy word)
+  (low, high) = match words[2..] {
+    ["closed", "off"] => (closed_off, closed_off)
+    ["exactly", both, ..] => (thousandths(both), thousandths(both))
+    [least, "to", most, ..] => (thousandths(least), thousandths(most))
+    else => panic("a row has a distance")
+  }
+
+  Row { kind: words[0], name: words[1], low, high, turns: words.filter(word => word.contains(",")) }
+}
+
+// The first length that passes a test which all longer ones pass too, or else `longest_tried`.
+fn first_length(passes: fn(Int) -> Bool) -> Int {
+  var failing = 0, passing = longest_tried
+  while passing - failing > 1 {
+    middle = (failing + passing) / 2
+    if passes(middle) { passing = middle } else { failing = middle }
+  }
+
+  passing
+}
+
+// `room` is none if no hazard can be reached.
+pub data Opinion { anchor: Text, verdict: Text, length: Int?, room: Int?, hazard: Text }
+
+pub fn judge(anchor: Str, rows: [Row], reach: Int) -> Opinion {
+  needs = rows.filter(row => row.kind == "need").sorted_by(row => -row.high)
+  hazards = rows.filter(row => row.kind == "hazard").sorted_by(row => row.low)
+  enough = first_length(length => needs.all(need => need.high <= 1000 * length))
+  too_long = first_length(length => hazards.any(hazard => hazard.low <= 1000 * (length + reach)))
+
+  hazard = hazards.first()?.name else ""
+  takes = "{needs[0].name} takes {enough}"
+  limit = "{hazard} rules out {if too_long == 1 { "every length" } else { "{too_long} and up" }}"
+  verdict = if enough == longest_tried {
+    "No length works: {needs[0].name} is closed off."
+  } else if too_long == longest_tried {
+    "Lengths from {enough} up work: {takes}, and the puppy can't get to any hazard."
+  } else if too_long <= enough {
+    "No length works: {takes}, but {limit}."
+  } else if too_long == enough + 1 {
+    "Only length {enough} works: {takes}, and {limit}."
+  } else {
+    "Lengths {enough} to {too_long - 1} work: {takes}, and {limit}."
+  }
+
+  Opinion {
+    anchor,
+    verdict,
+    length: if enough < too_long { enough } else { none },
+    room: if too_long < longest_tried { hazards[0].low - 1000 * (enough + reach) } else { none },
+    hazard,
+  }
+}
+
+pub fn conclude(opinions: [Opinion]) -> Text {
+  ranked = opinions
+    .filter(opinion => opinion.length is not none)
+    .sorted_by(opinion => (-(opinion.room else closed_off), opinion.length else 0))
+  best = ranked.first() else return "No tether works at any anchor.\n"
+  use = "Use anchor {best.anchor} with a tether of length {best.length else 0}.\n"
+  room = best.room else return use
+  "{use}At full stretch, the puppy stops at least {(F64(room) / 1000.0).to_fixed(3)} short of "
+    + "{best.hazard}.\n"
+}
