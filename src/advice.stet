@@ -4,6 +4,8 @@ import ./lengths { per_unit }
 import ./survey { Reading, Survey }
 import ./yard { Reach }
 
+part proofs/advice
+
 spec fn reaches(needs: [Reading], length: Int) -> Bool {
   length >= 1 and every need in needs {
     need.distance is some(far) and far.length.high <= length * per_unit
@@ -25,13 +27,28 @@ pub spec fn works(survey: Survey, reach: Int, length: Int) -> Bool {
 // that need is closed off.
 pub data Minimum { length: Int?, need: Size }
 
+spec fn is_farthest(needs: [Reading], index: Int) -> Bool {
+  if not (0 <= index < needs.size) { return false }
+  farthest = needs[index].distance else return true
+  every need in needs {
+    need.distance is some(far) and far.length.high <= farthest.length.high
+  }
+}
+
 pub fn minimum(needs: [Reading]) -> Minimum {
   claim every length: Int {
     reaches(needs, length) == (result.length is some(least) and length >= least)
   }
 
+  claim needs.is_empty() or is_farthest(needs, result.need)
+
   var farthest: Size = 0, most = 0
   for index, need in needs {
+    invariant (index == 0 and farthest == 0 and most == 0)
+      or (farthest < index
+        and needs[farthest].distance is some(known)
+        and known.length.high == most)
+
     far = need.distance else return Minimum { length: none, need: index }
     if far.length.high > most {
       farthest = index
@@ -46,11 +63,34 @@ pub fn minimum(needs: [Reading]) -> Minimum {
 // if none does. `room` is that hazard's distance less the puppy's reach, in thousandths.
 pub data Maximum { length: Int, hazard: Size, room: Int }
 
+spec fn are_closed_off(hazards: [Reading]) -> Bool {
+  every hazard in hazards { hazard.distance is none }
+}
+
+// Whether no hazard can be nearer than `distance`, in thousandths.
+spec fn are_beyond(hazards: [Reading], distance: Int) -> Bool {
+  every hazard in hazards {
+    if hazard.distance is some(far) { distance <= far.length.low }
+  }
+}
+
+spec fn is_nearest(hazards: [Reading], index: Int, distance: Int) -> Bool {
+  0 <= index < hazards.size
+    and hazards[index].distance is some(far)
+    and far.length.low == distance
+    and are_beyond(hazards, distance)
+}
+
 // Returns none if no hazard can be reached on any tether.
 pub fn maximum(hazards: [Reading], reach: Reach) -> Maximum? {
   claim every length: Int {
     avoids(hazards, reach, length)
       == (if result is some(most) { length <= most.length } else { true })
+  }
+
+  claim match result {
+    some(most) => is_nearest(hazards, most.hazard, most.room + reach * per_unit)
+    none => are_closed_off(hazards)
   }
 
   var nearest: Maximum? = none
@@ -72,11 +112,24 @@ pub data Clearance { hazard: Size, distance: Int }
 // `clearance` is none if no hazard can be reached on any tether.
 pub data Tether { length: Int, clearance: Clearance? }
 
-// The shortest tether that works at an anchor.
+// Whether the tether is the shortest that works at its anchor, and its clearance is just what it
+// leaves before the nearest hazard.
+pub spec fn Tether.suits(self, survey: Survey, reach: Int) -> Bool {
+  works(survey, reach, @length)
+    and every length: Int {
+      if works(survey, reach, length) { @length <= length }
+    }
+    and match @clearance {
+      some(spare) =>
+        is_nearest(survey.hazards, spare.hazard, (@length + reach) * per_unit + spare.distance)
+      none => are_closed_off(survey.hazards)
+    }
+}
+
 pub fn tether_for(survey: Survey, reach: Reach) -> Tether? {
-  claim if result is some(tether) { works(survey, reach, tether.length) }
-  claim every length: Int {
-    if works(survey, reach, length) { result is some(tether) and tether.length <= length }
+  claim if result is some(tether) { tether.suits(survey, reach) }
+  claim if result is none {
+    every length: Int { not works(survey, reach, length) }
   }
 
   length = try minimum(survey.needs).length
@@ -100,10 +153,27 @@ fn Tether.is_better_than(self, other: Tether) -> Bool {
 
 pub data Choice { anchor: Size, tether: Tether }
 
+// Whether a tether of `length` at the anchor `index` would leave more room before every hazard, or
+// as much room while being shorter, or else listed earlier.
+spec fn Choice.is_beaten_by(self, index: Int, survey: Survey, reach: Int, length: Int) -> Bool {
+  wins_tie = length < @tether.length or (length == @tether.length and index < @anchor)
+  spare = @tether.clearance else return wins_tie and are_closed_off(survey.hazards)
+  matched = (length + reach) * per_unit + spare.distance
+  are_beyond(survey.hazards, if wins_tie { matched } else { matched + 1 })
+}
+
 // Of anchors that are equally good, it picks the first.
 pub fn recommend(surveys: [Survey], reach: Reach) -> Choice? {
   claim if result is some(choice) {
-    choice.anchor < surveys.size and works(surveys[choice.anchor], reach, choice.tether.length)
+    choice.anchor < surveys.size and choice.tether.suits(surveys[choice.anchor], reach)
+  }
+
+  claim if result is some(choice) {
+    every index, survey in surveys {
+      every length: Int {
+        not (works(survey, reach, length) and choice.is_beaten_by(index, survey, reach, length))
+      }
+    }
   }
 
   claim if result is none {
@@ -114,6 +184,12 @@ pub fn recommend(surveys: [Survey], reach: Reach) -> Choice? {
 
   var best: Choice? = none
   for anchor, survey in surveys {
+    invariant if best is some(known) {
+      known.anchor < anchor and known.tether.suits(surveys[known.anchor], reach)
+    }
+
+    invariant every index in 0..anchor { holds_off(best, index, surveys[index], reach) }
+
     tether = tether_for(survey, reach) else continue
     if best is some(known) and not tether.is_better_than(known.tether) { continue }
     best = Choice { anchor, tether }
