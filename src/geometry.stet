@@ -54,9 +54,12 @@ pub spec fn Leg.spans(self, t: Fraction) -> Bool {
     and t.top * (@heading.x * @heading.x + @heading.y * @heading.y) <= @run * t.bottom
 }
 
-pub spec fn Spot.is_left_of(self, a: Point, b: Point) -> Bool {
-  (b.x - a.x) * (@y - a.y * @scale) - (b.y - a.y) * (@x - a.x * @scale) > 0
+// Like `side`, for a spot.
+pub spec fn Spot.side(self, a: Point, b: Point) -> Int {
+  (b.x - a.x) * (@y - a.y * @scale) - (b.y - a.y) * (@x - a.x * @scale)
 }
+
+pub spec fn Spot.is_left_of(self, a: Point, b: Point) -> Bool { @side(a, b) > 0 }
 
 pub spec fn Leg.ends_at(self, point: Point) -> Bool {
   square = @heading.x * @heading.x + @heading.y * @heading.y

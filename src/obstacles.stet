@@ -7,12 +7,30 @@ part proofs/obstacles
 pub data Corner { before: Point, at: Point, after: Point } where side(before, at, after) > 0
 
 pub type Obstacle { pub readonly corners: List<Corner> }
+  claim is_ring(@corners) and is_convex(@corners)
+
+// Whether each corner leads on to the next, and the last to the first.
+spec fn is_ring(corners: [Corner]) -> Bool {
+  corners.size >= 3
+    and corners[corners.size - 1].leads_to(corners[0])
+    and every i in 1..corners.size { corners[i - 1].leads_to(corners[i]) }
+}
+
+spec fn Corner.leads_to(self, next: Corner) -> Bool { @after == next.at and next.before == @at }
+
+spec fn is_convex(corners: [Corner]) -> Bool {
+  every corner in corners {
+    every other in corners { side(corner.at, corner.after, other.at) >= 0 }
+  }
+}
 
 // How an obstacle meets a leg, leaving out the leg's two ends.
 pub type Contact = apart | touches_left | touches_right | blocks
 
 // Leaves out repeated points, and points in the middle of a straight side.
 fn turning_points(outline: [Point]) -> List<Point> {
+  claim every point in result { outline.has(point) }
+
   var points = copy outline
   points.dedup()
   if points.size > 1 and points.first() == points.last() { _ = points.pop() }
@@ -27,24 +45,97 @@ fn turning_points(outline: [Point]) -> List<Point> {
   turning
 }
 
-// Returns none unless the outline goes once around a convex area. It may go either way.
-pub fn Obstacle.of(outline: [Point]) -> Obstacle? {
-  var points = turning_points(outline)
-  if points.size < 3 or Set.of(points).size < points.size { return none }
-  if side(points[0], points[1], points[2]) < 0 { points.reverse() }
+// Whether each side of the outline runs along a side of the obstacle, so that no bay was filled in.
+spec fn Obstacle.is_traced_by(self, outline: [Point]) -> Bool {
+  every i, point in outline { @has_side_through(point, outline[(i + 1) % outline.size]) }
+}
+
+spec fn Obstacle.has_side_through(self, a: Point, b: Point) -> Bool {
+  any corner in @corners {
+    side(corner.at, corner.after, a) == 0 and side(corner.at, corner.after, b) == 0
+  }
+}
+
+// Whether each corner is one of the points, and none of them is left outside.
+spec fn Obstacle.wraps(self, points: [Point]) -> Bool {
+  every corner in @corners {
+    points.has(corner.at) and every point in points { side(corner.at, corner.after, point) >= 0 }
+  }
+}
+
+// Returns none unless the points turn left at every corner, and go around all of the outline.
+fn join_up(points: [Point], outline: [Point]) -> Obstacle? {
+  proved require points.size >= 3 and every point in points { outline.has(point) }
+  claim if result is some(obstacle) { obstacle.wraps(outline) }
 
   var corners = List<Corner>()
   for i, at in points {
+    invariant corners.size == i and every j, corner in corners {
+      corner.at == points[j]
+        and corner.before == points[if j == 0 { points.size - 1 } else { j - 1 }]
+        and corner.after == points[if j == points.size - 1 { 0 } else { j + 1 }]
+    }
+
+    invariant every corner in corners {
+      every point in outline { side(corner.at, corner.after, point) >= 0 }
+    }
+
     before = points[(i - 1).floor_mod(points.size)]
     after = points[(i + 1) % points.size]
     if side(before, at, after) <= 0 { return none }
 
     // A five-pointed star also turns the same way at every corner.
-    if points.any(point => side(at, after, point) < 0) { return none }
+    if outline.any(point => side(at, after, point) < 0) { return none }
     corners.push(Corner { before, at, after })
   }
 
   Obstacle { corners }
+}
+
+// Returns none unless the outline goes once around a convex area. It may go either way.
+pub fn Obstacle.of(outline: [Point]) -> Obstacle? {
+  claim if result is some(obstacle) { obstacle.wraps(outline) and obstacle.is_traced_by(outline) }
+
+  var points = turning_points(outline)
+  if points.size < 3 or Set.of(points).size < points.size { return none }
+  if side(points[0], points[1], points[2]) < 0 { points.reverse() }
+  obstacle = try join_up(points, outline)
+
+  // This only fails if `turning_points` left out a point that mattered.
+  for i, point in outline {
+    next = outline[(i + 1) % outline.size]
+    is_kept = obstacle.corners.any(corner => {
+      side(corner.at, corner.after, point) == 0 and side(corner.at, corner.after, next) == 0
+    })
+
+    if not is_kept { return none }
+  }
+
+  obstacle
+}
+
+// No ground that lies between three of the given points is left open.
+pub proof fn leaves_no_gap(
+  obstacle: Obstacle,
+  outline: [Point],
+  a: Point,
+  b: Point,
+  c: Point,
+  spot: Spot,
+) {
+  require obstacle.wraps(outline)
+  require outline.has(a), outline.has(b), outline.has(c), is_in_triangle(spot, a, b, c)
+  claim obstacle.encloses(spot)
+
+  prove every corner in obstacle.corners { spot.is_left_of(corner.at, corner.after) } by {
+    triangle_is_left(corner.at, corner.after, a, b, c, spot)
+  }
+
+  inside_every_side(obstacle, spot)
+}
+
+spec fn is_in_triangle(spot: Spot, a: Point, b: Point, c: Point) -> Bool {
+  spot.scale > 0 and spot.is_left_of(a, b) and spot.is_left_of(b, c) and spot.is_left_of(c, a)
 }
 
 // Whether the point is inside the obstacle or on its outline.
@@ -56,11 +147,14 @@ spec fn Corner.encloses(self, spot: Spot) -> Bool {
   spot.is_left_of(@before, @at) and spot.is_left_of(@at, @after)
 }
 
+// Whether the spot is strictly inside the obstacle.
+spec fn Obstacle.encloses(self, spot: Spot) -> Bool {
+  every corner in @corners { corner.encloses(spot) }
+}
+
 // Whether any point of the leg, on the grid or off it, is strictly inside the obstacle.
 pub spec fn Obstacle.is_entered_by(self, leg: Leg) -> Bool {
-  any t: Fraction {
-    leg.spans(t) and every corner in @corners { corner.encloses(leg.spot(t)) }
-  }
+  any t: Fraction { leg.spans(t) and @encloses(leg.spot(t)) }
 }
 
 // Two convex shapes that don't overlap have a line between them, along a side of one or the other.

@@ -53,3 +53,27 @@ test "a leg that only starts or ends on an obstacle is apart from it" {
   expect meets_shed(0, 2, 0, 2) == :apart
   expect meets_shed(-2, 1, 1, -2) == :apart
 }
+
+// Whether a walk goes once around some area, always turning the same way, by adding up its turns.
+fn goes_once_around(outline: [Point]) -> Bool {
+  steps = List
+    .filled_by(outline.size, i => outline[i].toward(outline[(i + 1) % outline.size]))
+    .filter(step => step.x != 0 or step.y != 0)
+  turns = List.filled_by(steps.size, i => {
+    (a, b) = (steps[i], steps[(i + 1) % steps.size])
+    F64(a.x * b.y - a.y * b.x).atan2(F64(a.x * b.x + a.y * b.y)).to_degrees()
+  })
+
+  turns.sum().abs().round() == 360.0
+    and (turns.all(turn => 0.0 <= turn < 179.0) or turns.all(turn => -179.0 < turn <= 0.0))
+}
+
+test "on a 3 by 3 grid, every convex outline of up to six points is accepted, and no other" {
+  set_time_limit(120s)
+  size = each(3..=6)
+  for code in 0..Int(9).pow(size) {
+    outline =
+      List.filled_by(size, i => point(code / Int(9).pow(i) % 3, code / Int(9).pow(i) / 3 % 3))
+    expect (Obstacle.of(outline) is not none, outline) == (goes_once_around(outline), outline)
+  }
+}

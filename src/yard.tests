@@ -99,3 +99,10 @@ test "a yard is read just as it was written" (seed: u64, style: sketches.Style) 
   expect yard.needs.map(need => need.at) == sketch.needs
   expect yard.hazards.map(hazard => hazard.outline) == sketch.hazards
 }
+
+test "a box is the rectangle between its two corners, whichever they are" (a: Point, b: Point) {
+  if a.x == b.x or a.y == b.y { return }
+  shed = Line { number: 1, kind: :box, words: ["shed", a.describe(), b.describe()] }.box()
+  expect Set.of(shed.corners.map(corner => corner.at))
+    == Set.of([a, b, point(a.x, b.y), point(b.x, a.y)])
+}
