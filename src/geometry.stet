@@ -54,6 +54,17 @@ pub spec fn Leg.spans(self, t: Fraction) -> Bool {
     and t.top * (@heading.x * @heading.x + @heading.y * @heading.y) <= @run * t.bottom
 }
 
+// Whether that point is on the leg, and isn't one of its ends.
+pub spec fn Leg.passes(self, t: Fraction) -> Bool {
+  t.bottom > 0 and t.top > 0 and t.top * @heading.square() < @run * t.bottom
+}
+
+pub spec fn Leg.end(self) -> Spot { @spot(Fraction { top: @run, bottom: @heading.square() }) }
+
+pub spec fn Vector.square(self) -> Int { @x * @x + @y * @y }
+
+pub spec fn Point.spot(self) -> Spot { Spot { x: @x, y: @y, scale: 1 } }
+
 // Like `side`, for a spot.
 pub spec fn Spot.side(self, a: Point, b: Point) -> Int {
   (b.x - a.x) * (@y - a.y * @scale) - (b.y - a.y) * (@x - a.x * @scale)
@@ -92,26 +103,24 @@ pub fn Leg.length(self) -> Bracket {
 // Positive if `point` is to the left of the leg's line, and negative if to the right.
 pub fn Leg.side(self, point: Point) -> Int { @heading.cross(@from.toward(point)) }
 
+// Whether neither end is to the left of the line from `a` to `b`, and the leg doesn't run along it.
+pub spec fn Leg.keeps_right_of(self, a: Point, b: Point) -> Bool {
+  (start, end) = (side(a, b, @from), @end().side(a, b))
+  start <= 0 and end <= 0 and (start < 0 or end < 0 or @run == 0)
+}
+
 // Whether the leg stays to the right of the line from `a` to `b`. Its ends may be on that line.
 pub fn Leg.is_right_of(self, a: Point, b: Point) -> Bool {
-  claim if result {
-    every t: Fraction { not (@spans(t) and @spot(t).is_left_of(a, b)) }
+  claim result == @keeps_right_of(a, b) by { side_at_end(self, a, b) }
+  claim every t: Fraction {
+    if result and @spans(t) { not @spot(t).is_left_of(a, b) }
+  } by {
+    side_at_end(self, a, b)
+    stays_right(self, a, b, t)
   }
 
   start = side(a, b, @from)
   if start > 0 { return false }
   end = i128(start) * @heading.dot(@heading) + i128(a.toward(b).cross(@heading)) * @run
-  prove if end <= 0 {
-    every t: Fraction {
-      if @spans(t) { not @spot(t).is_left_of(a, b) }
-    }
-  } by {
-    prove every t: Fraction {
-      if @spans(t) { not @spot(t).is_left_of(a, b) }
-    } by {
-      stays_right(self, a, b, t)
-    }
-  }
-
   end <= 0 and (start < 0 or end < 0 or @run == 0)
 }

@@ -1,7 +1,7 @@
 // One solid, convex obstacle, and how a leg meets it.
 import ./geometry { Fraction, Leg, Point, Spot, is_between, side }
 
-part proofs/obstacles
+part proofs/obstacles, proofs/contact
 
 // A corner and its two neighbors, counterclockwise, so the solid is to the left of both sides.
 pub data Corner { before: Point, at: Point, after: Point } where side(before, at, after) > 0
@@ -16,7 +16,7 @@ spec fn is_ring(corners: [Corner]) -> Bool {
     and every i in 1..corners.size { corners[i - 1].leads_to(corners[i]) }
 }
 
-spec fn Corner.leads_to(self, next: Corner) -> Bool { @after == next.at and next.before == @at }
+pub spec fn Corner.leads_to(self, next: Corner) -> Bool { @after == next.at and next.before == @at }
 
 spec fn is_convex(corners: [Corner]) -> Bool {
   every corner in corners {
@@ -138,8 +138,14 @@ spec fn is_in_triangle(spot: Spot, a: Point, b: Point, c: Point) -> Bool {
   spot.scale > 0 and spot.is_left_of(a, b) and spot.is_left_of(b, c) and spot.is_left_of(c, a)
 }
 
-// Whether the point is inside the obstacle or on its outline.
+// Whether the spot is inside the obstacle or on its outline.
+pub spec fn Obstacle.holds(self, spot: Spot) -> Bool {
+  every corner in @corners { spot.side(corner.at, corner.after) >= 0 }
+}
+
 pub fn Obstacle.covers(self, point: Point) -> Bool {
+  claim result == @holds(point.spot())
+
   @corners.all(corner => side(corner.at, corner.after, point) >= 0)
 }
 
@@ -157,27 +163,47 @@ pub spec fn Obstacle.is_entered_by(self, leg: Leg) -> Bool {
   any t: Fraction { leg.spans(t) and @encloses(leg.spot(t)) }
 }
 
+// Whether the leg meets the obstacle anywhere other than at the leg's own ends.
+pub spec fn Obstacle.is_met_by(self, leg: Leg) -> Bool {
+  any t: Fraction { leg.passes(t) and @holds(leg.spot(t)) }
+}
+
+// Whether all of the obstacle is to the left of the leg's line, or on it.
+pub spec fn Obstacle.is_left_of(self, leg: Leg) -> Bool {
+  every corner in @corners { leg.side(corner.at) >= 0 }
+}
+
+pub spec fn Obstacle.is_right_of(self, leg: Leg) -> Bool {
+  every corner in @corners { leg.side(corner.at) <= 0 }
+}
+
 // Two convex shapes that don't overlap have a line between them, along a side of one or the other.
 // So this tries the leg's own line, and then each side of the obstacle.
 pub fn Obstacle.contact(self, leg: Leg) -> Contact {
   claim result is :blocks or not @is_entered_by(leg)
+  claim if result is :apart { not @is_met_by(leg) }
+  claim if result is :touches_left { @is_left_of(leg) }
+  claim if result is :touches_right { @is_right_of(leg) }
 
   var contact = Contact.blocks
   for corner in @corners {
+    invariant match contact {
+      :blocks => true
+      :touches_left => @is_left_of(leg) and not @is_entered_by(leg)
+      :touches_right => @is_right_of(leg) and not @is_entered_by(leg)
+      :apart => false
+    }
+
     (before, at, after) = (leg.side(corner.before), leg.side(corner.at), leg.side(corner.after))
     is_all_left = 0 <= at <= min(before, after)
     is_all_right = max(before, after) <= at <= 0
     if is_all_left or is_all_right {
-      prove every t: Fraction {
-        if leg.spans(t) { not corner.encloses(leg.spot(t)) }
-      } by {
-        line_misses_corner(leg, corner, t)
-      }
-
+      proof line_misses(self, leg, corner)
       if at != 0 { return :apart }
       contact = if is_all_left { :touches_left } else { :touches_right }
     }
   }
 
+  proof sides_keep_out(self, leg)
   if @corners.any(corner => leg.is_right_of(corner.at, corner.after)) { :apart } else { contact }
 }

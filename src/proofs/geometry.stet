@@ -7,13 +7,43 @@ proof fn never_positive(start: Int, slope: Int, run: Int, square: Int, t: Fracti
   claim start * t.bottom + slope * t.top <= 0
 }
 
-proof fn stays_right(leg: Leg, a: Point, b: Point, t: Fraction) {
-  require leg.spans(t), side(a, b, leg.from) <= 0
-  require side(a, b, leg.from) * leg.heading.dot(leg.heading)
-      + a.toward(b).cross(leg.heading) * leg.run
-    <= 0
-  claim not leg.spot(t).is_left_of(a, b)
+// If it's negative at either of those, it's negative strictly between them.
+proof fn negative_between(start: Int, slope: Int, run: Int, square: Int, t: Fraction) {
+  require square > 0, t.bottom > 0, t.top > 0, t.top * square < run * t.bottom
+  require start <= 0, start * square + slope * run <= 0
+  require start < 0 or start * square + slope * run < 0
+  claim start * t.bottom + slope * t.top < 0
+}
 
-  (start, slope) = (side(a, b, leg.from), a.toward(b).cross(leg.heading))
-  never_positive(start, slope, leg.run, leg.heading.dot(leg.heading), t)
+// How much `side(a, b, …)` grows with each heading along the leg.
+pub spec fn Leg.slope(self, a: Point, b: Point) -> Int {
+  (b.x - a.x) * @heading.y - (b.y - a.y) * @heading.x
+}
+
+pub proof fn side_is_linear(leg: Leg, a: Point, b: Point, t: Fraction) {
+  claim leg.spot(t).side(a, b) == side(a, b, leg.from) * t.bottom + leg.slope(a, b) * t.top
+}
+
+pub proof fn side_at_end(leg: Leg, a: Point, b: Point) {
+  claim leg.heading.square() > 0
+  claim leg.end().side(a, b)
+    == side(a, b, leg.from) * leg.heading.square() + leg.slope(a, b) * leg.run
+}
+
+pub proof fn stays_right(leg: Leg, a: Point, b: Point, t: Fraction) {
+  require leg.keeps_right_of(a, b)
+  claim if leg.spans(t) { leg.spot(t).side(a, b) <= 0 }
+  claim if leg.passes(t) { leg.spot(t).side(a, b) < 0 }
+
+  side_is_linear(leg, a, b, t)
+  side_at_end(leg, a, b)
+  (start, slope) = (side(a, b, leg.from), leg.slope(a, b))
+  if leg.spans(t) {
+    never_positive(start, slope, leg.run, leg.heading.square(), t)
+  }
+
+  if leg.passes(t) {
+    prove leg.run > 0
+    negative_between(start, slope, leg.run, leg.heading.square(), t)
+  }
 }

@@ -1,0 +1,143 @@
+part of obstacles
+
+spec fn cross(ax: Int, ay: Int, bx: Int, by: Int) -> Int { ax * by - ay * bx }
+
+// If q lies strictly between u and w, and neither of those is to the right of h, q is to its left.
+proof fn between_is_left(hx: Int, hy: Int, ux: Int, uy: Int, wx: Int, wy: Int, qx: Int, qy: Int) {
+  require hx != 0 or hy != 0
+  require cross(ux, uy, wx, wy) > 0, cross(ux, uy, qx, qy) > 0, cross(qx, qy, wx, wy) > 0
+  require cross(hx, hy, ux, uy) >= 0, cross(hx, hy, wx, wy) >= 0
+  claim cross(hx, hy, qx, qy) > 0
+
+  (uw, uq, qw) = (cross(ux, uy, wx, wy), cross(ux, uy, qx, qy), cross(qx, qy, wx, wy))
+  (hu, hw) = (cross(hx, hy, ux, uy), cross(hx, hy, wx, wy))
+
+  // h is a mix of u and w, and it isn't zero, so one of them is strictly to its left.
+  prove uw * hx == hw * ux - hu * wx and uw * hy == hw * uy - hu * wy
+  prove hu > 0 or hw > 0
+  prove uw * cross(hx, hy, qx, qy) == qw * hu + uq * hw
+}
+
+// The same, where q may also lie along u or w.
+proof fn between_is_not_right(
+  hx: Int,
+  hy: Int,
+  ux: Int,
+  uy: Int,
+  wx: Int,
+  wy: Int,
+  qx: Int,
+  qy: Int,
+) {
+  require cross(ux, uy, wx, wy) > 0, cross(ux, uy, qx, qy) >= 0, cross(qx, qy, wx, wy) >= 0
+  require cross(hx, hy, ux, uy) >= 0, cross(hx, hy, wx, wy) >= 0
+  claim cross(hx, hy, qx, qy) >= 0
+
+  (uw, uq, qw) = (cross(ux, uy, wx, wy), cross(ux, uy, qx, qy), cross(qx, qy, wx, wy))
+  prove uw * cross(hx, hy, qx, qy) == qw * cross(hx, hy, ux, uy) + uq * cross(hx, hy, wx, wy)
+}
+
+// A corner that's on one side of a leg's line, and opens away from it, encloses none of the line.
+proof fn line_misses_corner(leg: Leg, corner: Corner, t: Fraction) {
+  require t.bottom > 0
+  require 0 <= leg.side(corner.at) <= min(leg.side(corner.before), leg.side(corner.after))
+    or max(leg.side(corner.before), leg.side(corner.after)) <= leg.side(corner.at) <= 0
+  claim not corner.encloses(leg.spot(t))
+
+  (hx, hy) = (leg.heading.x, leg.heading.y)
+  (ux, uy) = (corner.after.x - corner.at.x, corner.after.y - corner.at.y)
+  (wx, wy) = (corner.before.x - corner.at.x, corner.before.y - corner.at.y)
+  (qx, qy) = (leg.spot(t).x - corner.at.x * t.bottom, leg.spot(t).y - corner.at.y * t.bottom)
+  prove cross(hx, hy, qx, qy) == -t.bottom * leg.side(corner.at)
+  if corner.encloses(leg.spot(t)) {
+    if 0 <= leg.side(corner.at) <= min(leg.side(corner.before), leg.side(corner.after)) {
+      between_is_left(hx, hy, ux, uy, wx, wy, qx, qy)
+    } else {
+      between_is_left(-hx, -hy, ux, uy, wx, wy, qx, qy)
+    }
+  }
+}
+
+// Like `leg.side`, for a spot.
+spec fn offset(leg: Leg, spot: Spot) -> Int {
+  leg.heading.x * (spot.y - leg.from.y * spot.scale)
+    - leg.heading.y * (spot.x - leg.from.x * spot.scale)
+}
+
+// Whether the corner is to the left of the leg's line or on it, and opens away from it.
+spec fn Corner.opens_left(self, leg: Leg) -> Bool {
+  0 <= leg.side(@at) <= min(leg.side(@before), leg.side(@after))
+}
+
+spec fn Corner.opens_right(self, leg: Leg) -> Bool {
+  max(leg.side(@before), leg.side(@after)) <= leg.side(@at) <= 0
+}
+
+// No part of the obstacle is nearer to the line than such a corner is.
+proof fn corner_is_nearest(obstacle: Obstacle, leg: Leg, corner: Corner, spot: Spot) {
+  require obstacle.corners.has(corner), obstacle.holds(spot)
+  claim if corner.opens_left(leg) { offset(leg, spot) >= leg.side(corner.at) * spot.scale }
+  claim if corner.opens_right(leg) { offset(leg, spot) <= leg.side(corner.at) * spot.scale }
+
+  has_neighbors(obstacle, corner)
+  prove spot.side(corner.before, corner.at) >= 0 and spot.side(corner.at, corner.after) >= 0
+  (hx, hy) = (leg.heading.x, leg.heading.y)
+  (ux, uy) = (corner.after.x - corner.at.x, corner.after.y - corner.at.y)
+  (wx, wy) = (corner.before.x - corner.at.x, corner.before.y - corner.at.y)
+  (qx, qy) = (spot.x - corner.at.x * spot.scale, spot.y - corner.at.y * spot.scale)
+  if corner.opens_left(leg) { between_is_not_right(hx, hy, ux, uy, wx, wy, qx, qy) }
+  if corner.opens_right(leg) { between_is_not_right(-hx, -hy, ux, uy, wx, wy, qx, qy) }
+}
+
+pub proof fn holds_its_corner(obstacle: Obstacle, corner: Corner) {
+  require obstacle.corners.has(corner)
+  claim obstacle.holds(corner.at.spot())
+}
+
+proof fn line_misses(obstacle: Obstacle, leg: Leg, corner: Corner) {
+  require obstacle.corners.has(corner), corner.opens_left(leg) or corner.opens_right(leg)
+  claim not obstacle.is_entered_by(leg)
+  claim if leg.side(corner.at) != 0 { not obstacle.is_met_by(leg) }
+  claim if corner.opens_left(leg) { obstacle.is_left_of(leg) }
+  claim if corner.opens_right(leg) { obstacle.is_right_of(leg) }
+
+  prove every t: Fraction {
+    if leg.spans(t) { not corner.encloses(leg.spot(t)) }
+  } by {
+    line_misses_corner(leg, corner, t)
+  }
+
+  prove every t: Fraction {
+    if leg.passes(t) and obstacle.holds(leg.spot(t)) { leg.side(corner.at) == 0 }
+  } by {
+    corner_is_nearest(obstacle, leg, corner, leg.spot(t))
+    prove offset(leg, leg.spot(t)) == 0
+  }
+
+  prove every other in obstacle.corners {
+    (not corner.opens_left(leg) or leg.side(other.at) >= 0)
+      and (not corner.opens_right(leg) or leg.side(other.at) <= 0)
+  } by {
+    holds_its_corner(obstacle, other)
+    corner_is_nearest(obstacle, leg, corner, other.at.spot())
+  }
+}
+
+spec fn Obstacle.has_side_against(self, leg: Leg) -> Bool {
+  any corner in @corners { leg.keeps_right_of(corner.at, corner.after) }
+}
+
+proof fn sides_keep_out(obstacle: Obstacle, leg: Leg) {
+  claim if obstacle.has_side_against(leg) {
+    not obstacle.is_entered_by(leg) and not obstacle.is_met_by(leg)
+  }
+
+  if obstacle.corners.first_where(each => leg.keeps_right_of(each.at, each.after)) is some(corner) {
+    prove every t: Fraction {
+      not (leg.spans(t) and obstacle.encloses(leg.spot(t)))
+        and not (leg.passes(t) and obstacle.holds(leg.spot(t)))
+    } by {
+      geometry.stays_right(leg, corner.at, corner.after, t)
+    }
+  }
+}
