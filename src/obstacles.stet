@@ -1,7 +1,7 @@
 // One solid, convex obstacle, and how a leg meets it.
 import ./geometry { Fraction, Leg, Point, Spot, is_between, side }
 
-part proofs/obstacles, proofs/contact
+part proofs/obstacles, proofs/contact, proofs/crossing
 
 // A corner and its two neighbors, counterclockwise, so the solid is to the left of both sides.
 pub data Corner { before: Point, at: Point, after: Point } where side(before, at, after) > 0
@@ -180,17 +180,17 @@ pub spec fn Obstacle.is_right_of(self, leg: Leg) -> Bool {
 // Two convex shapes that don't overlap have a line between them, along a side of one or the other.
 // So this tries the leg's own line, and then each side of the obstacle.
 pub fn Obstacle.contact(self, leg: Leg) -> Contact {
-  claim result is :blocks or not @is_entered_by(leg)
+  claim (result is :blocks) == @is_entered_by(leg)
   claim if result is :apart { not @is_met_by(leg) }
-  claim if result is :touches_left { @is_left_of(leg) }
-  claim if result is :touches_right { @is_right_of(leg) }
+  claim if result is :touches_left { @is_met_by(leg) and @is_left_of(leg) }
+  claim if result is :touches_right { @is_met_by(leg) and @is_right_of(leg) }
 
   var contact = Contact.blocks
-  for corner in @corners {
+  for index, corner in @corners {
     invariant match contact {
-      :blocks => true
-      :touches_left => @is_left_of(leg) and not @is_entered_by(leg)
-      :touches_right => @is_right_of(leg) and not @is_entered_by(leg)
+      :blocks => all_straddle(@corners[..index], leg)
+      :touches_left => @is_left_of(leg) and @rests_on_line(leg)
+      :touches_right => @is_right_of(leg) and @rests_on_line(leg)
       :apart => false
     }
 
@@ -204,6 +204,10 @@ pub fn Obstacle.contact(self, leg: Leg) -> Contact {
     }
   }
 
-  proof sides_keep_out(self, leg)
+  proof {
+    sides_keep_out(self, leg)
+    if contact is :blocks { goes_in(self, leg) } else { brushes(self, leg) }
+  }
+
   if @corners.any(corner => leg.is_right_of(corner.at, corner.after)) { :apart } else { contact }
 }
