@@ -1,18 +1,39 @@
 // Where a tether can lie among all of the obstacles. Obstacles that touch or overlap act as one
 // solid, with no way between them.
-import ./geometry { Leg, Point, Vector, side }
-import ./obstacles { Obstacle }
+import ./geometry { Leg, Point, Spot, Vector, side }
+import ./obstacles { Corner, Obstacle, corner_shows_side, has_area, holds_its_corner }
+
+part proofs/ground
+
+// Whether the leg enters no obstacle, and those that it meets between its ends are all on one side.
+pub spec fn lies_clear(leg: Leg, obstacles: [Obstacle]) -> Bool {
+  (every obstacle in obstacles { not obstacle.is_entered_by(leg) })
+    and ((every obstacle in obstacles { obstacle.is_left_of(leg) or not obstacle.is_met_by(leg) })
+      or (every obstacle in obstacles { obstacle.is_right_of(leg) or not obstacle.is_met_by(leg) }))
+}
+
+// Whether the obstacles that meet at a spot reach out to both sides of the leg's line. They do in a
+// seam, and between two corners that touch.
+pub spec fn is_squeezed(leg: Leg, spot: Spot, obstacles: [Obstacle]) -> Bool {
+  (any obstacle in obstacles { obstacle.holds(spot) and not obstacle.is_left_of(leg) })
+    and (any obstacle in obstacles { obstacle.holds(spot) and not obstacle.is_right_of(leg) })
+}
 
 // A leg may touch obstacles on its left or on its right, but not on both, since that could be a
 // seam between two of them. No path is lost by this: one that grazes a corner on its left and later
 // one on its right is found as two legs, which meet at the first corner.
 pub fn is_clear(leg: Leg, obstacles: [Obstacle]) -> Bool {
-  claim if result {
-    every obstacle in obstacles { not obstacle.is_entered_by(leg) }
-  }
+  claim result == lies_clear(leg, obstacles)
 
   var touches_left = false, touches_right = false
-  for obstacle in obstacles {
+  for index, obstacle in obstacles {
+    invariant every other in obstacles[..index] { not other.is_entered_by(leg) }
+    invariant touches_left
+      == any other in obstacles[..index] { other.is_met_by(leg) and not other.is_right_of(leg) }
+    invariant touches_right
+      == any other in obstacles[..index] { other.is_met_by(leg) and not other.is_left_of(leg) }
+
+    proof has_area(obstacle, leg)
     match obstacle.contact(leg) {
       :apart => {}
       :touches_left => touches_left = true
@@ -31,23 +52,66 @@ pub data Bend { at: Point, neighbors: List<Point> }
 // Whether a leg that starts or ends here has all of the corner's solid on one side. A taut tether
 // always does, and one that slips between two touching corners doesn't.
 pub fn Bend.is_grazed_by(self, leg: Leg) -> Bool {
+  claim result == @is_to_one_side(leg)
+
   @neighbors.all(point => leg.side(point) >= 0) or @neighbors.all(point => leg.side(point) <= 0)
 }
 
-// Every corner, apart from those that are inside another obstacle or against its side.
+// Whether the point is a corner, and isn't inside another obstacle or against its side.
+pub spec fn is_bend(point: Point, obstacles: [Obstacle]) -> Bool {
+  (any obstacle in obstacles { obstacle.has_corner(point) }) and every obstacle in obstacles {
+    obstacle.has_corner(point) or not obstacle.holds(point.spot())
+  }
+}
+
+// Whether the legs that graze this bend are just those that aren't squeezed there.
+pub spec fn Bend.is_true_to(self, obstacles: [Obstacle]) -> Bool {
+  is_bend(@at, obstacles) and every leg: Leg {
+    if leg.side(@at) == 0 {
+      @is_to_one_side(leg) == not is_squeezed(leg, @at.spot(), obstacles)
+    }
+  }
+}
+
+fn bend_at(at: Point, obstacles: [Obstacle]) -> Bend? {
+  claim (result is not none) == is_bend(at, obstacles)
+  claim if result is some(bend) { bend.at == at and bend.is_true_to(obstacles) }
+
+  var neighbors = List<Point>()
+  for index, obstacle in obstacles {
+    invariant are_neighbors(neighbors, at, obstacles[..index])
+
+    if not obstacle.covers(at) {
+      proof skips_obstacle(neighbors, at, obstacles, index)
+      continue
+    }
+
+    corner = try obstacle.corners.first_where(each => each.at == at)
+    proof adds_corner(neighbors, at, obstacles, index, corner)
+    neighbors.extend([corner.before, corner.after])
+  }
+
+  if neighbors.is_empty() { none } else { Bend { at, neighbors } }
+}
+
+// The corners of all the obstacles, without repeats.
+pub fn corners_of(obstacles: [Obstacle]) -> List<Point> {
+  claim every point: Point {
+    result.has(point) == any obstacle in obstacles { obstacle.has_corner(point) }
+  }
+
+  Set.of(obstacles.flat_map(obstacle => obstacle.corners.map(corner => corner.at))).keys()
+}
+
 pub fn bends(obstacles: [Obstacle]) -> List<Bend> {
-  var neighbors = Map<Point, List<Point>>()
-  for obstacle in obstacles {
-    for corner in obstacle.corners {
-      neighbors.get_or_insert(corner.at, []).extend([corner.before, corner.after])
+  claim every bend in result { bend.is_true_to(obstacles) }
+  claim every point: Point {
+    if is_bend(point, obstacles) {
+      any bend in result { bend.at == point }
     }
   }
 
-  neighbors.retain((at, _) => {
-    obstacles.all(other => not other.covers(at) or other.corners.any(corner => corner.at == at))
-  })
-
-  neighbors.map((at, points) => Bend { at, neighbors: points })
+  corners_of(obstacles).filter_map(at => bend_at(at, obstacles))
 }
 
 // A point is pinched if obstacles meet there with open ground on two or more separate sides.

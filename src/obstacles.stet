@@ -138,6 +138,10 @@ spec fn is_in_triangle(spot: Spot, a: Point, b: Point, c: Point) -> Bool {
   spot.scale > 0 and spot.is_left_of(a, b) and spot.is_left_of(b, c) and spot.is_left_of(c, a)
 }
 
+pub spec fn Obstacle.has_corner(self, point: Point) -> Bool {
+  any corner in @corners { corner.at == point }
+}
+
 // Whether the spot is inside the obstacle or on its outline.
 pub spec fn Obstacle.holds(self, spot: Spot) -> Bool {
   every corner in @corners { spot.side(corner.at, corner.after) >= 0 }

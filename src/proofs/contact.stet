@@ -141,3 +141,25 @@ proof fn sides_keep_out(obstacle: Obstacle, leg: Leg) {
     }
   }
 }
+
+pub proof fn has_area(obstacle: Obstacle, leg: Leg) {
+  claim not (obstacle.is_left_of(leg) and obstacle.is_right_of(leg))
+
+  corner = obstacle.corners[0]
+  has_neighbors(obstacle, corner)
+  (a, b, c) = (corner.before, corner.at, corner.after)
+  (to_b, to_c) = (leg.side(b) - leg.side(a), leg.side(c) - leg.side(a))
+  prove side(a, b, c) * leg.heading.x == to_c * (b.x - a.x) - to_b * (c.x - a.x)
+  prove side(a, b, c) * leg.heading.y == to_c * (b.y - a.y) - to_b * (c.y - a.y)
+  prove to_b != 0 or to_c != 0
+}
+
+// For a line through a corner, that corner's two neighbors tell which side the obstacle is on.
+pub proof fn corner_shows_side(obstacle: Obstacle, corner: Corner, leg: Leg) {
+  require obstacle.corners.has(corner), leg.side(corner.at) == 0
+  claim obstacle.is_left_of(leg) == (leg.side(corner.before) >= 0 and leg.side(corner.after) >= 0)
+  claim obstacle.is_right_of(leg) == (leg.side(corner.before) <= 0 and leg.side(corner.after) <= 0)
+
+  has_neighbors(obstacle, corner)
+  if corner.opens_left(leg) or corner.opens_right(leg) { line_misses(obstacle, leg, corner) }
+}
