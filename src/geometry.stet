@@ -26,6 +26,8 @@ pub fn side(a: Point, b: Point, point: Point) -> Int { a.toward(b).cross(a.towar
 
 // Whether `point` is on the segment from `a` to `b`, which includes its ends.
 pub fn is_between(a: Point, b: Point, point: Point) -> Bool {
+  claim result == point.spot().is_on(a, b) by { between_is_on(a, b, point) }
+
   side(a, b, point) == 0 and point.toward(a).dot(point.toward(b)) <= 0
 }
 
@@ -72,6 +74,19 @@ pub spec fn Spot.side(self, a: Point, b: Point) -> Int {
 
 pub spec fn Spot.is_left_of(self, a: Point, b: Point) -> Bool { @side(a, b) > 0 }
 
+// Whether the spot is on the segment from `a` to `b`, which includes its ends.
+pub spec fn Spot.is_on(self, a: Point, b: Point) -> Bool {
+  @side(a, b) == 0
+    and min(a.x, b.x) * @scale <= @x <= max(a.x, b.x) * @scale
+    and min(a.y, b.y) * @scale <= @y <= max(a.y, b.y) * @scale
+}
+
+// A leg to a point of the grid can be written in many ways. This is the one that's used.
+pub spec fn Leg.runs_to(self, point: Point) -> Bool {
+  if @from == point { return @heading.x == 1 and @heading.y == 0 and @run == 0 }
+  @heading.x == point.x - @from.x and @heading.y == point.y - @from.y and @run == @heading.square()
+}
+
 pub spec fn Leg.ends_at(self, point: Point) -> Bool {
   square = @heading.x * @heading.x + @heading.y * @heading.y
   (point.x - @from.x) * square == @heading.x * @run
@@ -87,7 +102,7 @@ pub spec fn Leg.is_within(self, bracket: Bracket) -> Bool {
 }
 
 pub fn Leg.between(from: Point, to: Point) -> Leg {
-  claim result.from == from and result.ends_at(to)
+  claim result.from == from and result.runs_to(to) and result.ends_at(to)
 
   if from == to { return Leg { from, heading: Vector { x: 1, y: 0 }, run: 0 } }
   heading = from.toward(to)

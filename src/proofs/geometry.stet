@@ -47,3 +47,24 @@ pub proof fn stays_right(leg: Leg, a: Point, b: Point, t: Fraction) {
     negative_between(start, slope, leg.run, leg.heading.square(), t)
   }
 }
+
+// Two vectors that are in line point opposite ways just if each of their parts does.
+proof fn opposite_in_line(ux: Int, uy: Int, wx: Int, wy: Int) {
+  require ux * wy == uy * wx
+  claim (ux * wx + uy * wy <= 0)
+    == (min(ux, wx) <= 0 <= max(ux, wx) and min(uy, wy) <= 0 <= max(uy, wy))
+
+  prove (ux * wx <= 0) == (min(ux, wx) <= 0 <= max(ux, wx))
+  prove (uy * wy <= 0) == (min(uy, wy) <= 0 <= max(uy, wy))
+  prove (ux * wx) * (uy * wy) == (ux * wy) * (ux * wy)
+  prove (ux * wx) * (uy * wy) >= 0
+}
+
+proof fn between_is_on(a: Point, b: Point, point: Point) {
+  claim point.spot().is_on(a, b)
+    == (side(a, b, point) == 0 and point.toward(a).dot(point.toward(b)) <= 0)
+
+  if side(a, b, point) == 0 {
+    opposite_in_line(a.x - point.x, a.y - point.y, b.x - point.x, b.y - point.y)
+  }
+}

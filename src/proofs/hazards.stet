@@ -1,0 +1,74 @@
+part of hazards
+
+// A leg at a right angle to a line ends on it just if its run is its start's offset.
+proof fn square_on_run(leg: Leg, a: Point, b: Point) {
+  claim if leg.heading.x == b.y - a.y and leg.heading.y == a.x - b.x {
+    (leg.end().side(a, b) == 0) == (leg.run == side(a, b, leg.from))
+  }
+
+  claim if leg.heading.x == a.y - b.y and leg.heading.y == b.x - a.x {
+    (leg.end().side(a, b) == 0) == (leg.run == -side(a, b, leg.from))
+  }
+
+  geometry.side_at_end(leg, a, b)
+  cancels(side(a, b, leg.from), leg.heading.square(), leg.slope(a, b), leg.run)
+}
+
+proof fn cancels(start: Int, square: Int, slope: Int, run: Int) {
+  require square > 0
+  claim if slope == -square { (start * square + slope * run == 0) == (run == start) }
+  claim if slope == square { (start * square + slope * run == 0) == (run == -start) }
+}
+
+proof fn mix_is_between(a: Int, b: Int, share: Int, whole: Int, mix: Int) {
+  require 0 < share < whole, mix == a * whole + (b - a) * share
+  claim min(a, b) * whole <= mix <= max(a, b) * whole
+}
+
+proof fn square_on_lands(leg: Leg, a: Point, b: Point) {
+  require is_square_on(leg, a, b)
+  claim leg.end().is_on(a, b)
+
+  square_on_run(leg, a, b)
+  (share, whole) = (a.toward(b).dot(a.toward(leg.from)), leg.heading.square())
+  prove share < whole
+  mix_is_between(a.x, b.x, share, whole, leg.end().x)
+  mix_is_between(a.y, b.y, share, whole, leg.end().y)
+}
+
+pub proof fn approach_reaches(leg: Leg, outline: [Point], corners: [Point]) {
+  require is_approach(leg, outline, corners)
+  claim is_reached_by(outline, leg)
+
+  unfold is_approach(leg, outline, corners)
+  prove every ends in sides_of(outline) {
+    if is_square_on(leg, ends.0, ends.1) { leg.end().is_on(ends.0, ends.1) }
+  } by {
+    square_on_lands(leg, ends.0, ends.1)
+  }
+
+  prove every i, point in outline { lies_on(outline, point.spot()) } by {
+    prove point.spot().is_on(sides_of(outline)[i].0, sides_of(outline)[i].1)
+  }
+
+  prove every stop: Point {
+    if leg.runs_to(stop) { leg.ends_at(stop) }
+  }
+}
+
+spec fn runs_to_any(leg: Leg, stops: [Point]) -> Bool {
+  any stop in stops { leg.runs_to(stop) }
+}
+
+// `is_approach`, in terms of the stops that a target keeps.
+pub spec fn Target.admits(self, leg: Leg) -> Bool {
+  if includes(@outline, leg.from) { return leg.runs_to(leg.from) }
+  runs_to_any(leg, @stops) or is_square_on_any(leg, @outline)
+}
+
+pub proof fn admits_approaches(target: Target, outline: [Point], corners: [Point], leg: Leg) {
+  require target.is_for(outline, corners)
+  claim target.admits(leg) == is_approach(leg, outline, corners)
+
+  unfold is_approach(leg, outline, corners)
+}
