@@ -101,6 +101,15 @@ pub spec fn Leg.is_within(self, bracket: Bracket) -> Bool {
     <= bracket.high * bracket.high * square
 }
 
+// Whether the bracket is the leg's true length, rounded down and rounded up.
+pub spec fn Leg.is_measured_by(self, bracket: Bracket) -> Bool {
+  (square, wanted) = (@heading.square(), @run * @run * per_unit * per_unit)
+  @is_within(bracket)
+    and wanted < (bracket.low + 1) * (bracket.low + 1) * square
+    and bracket.high - bracket.low
+      == if bracket.low * bracket.low * square == wanted { 0 } else { 1 }
+}
+
 pub fn Leg.between(from: Point, to: Point) -> Leg {
   claim result.from == from and result.runs_to(to) and result.ends_at(to)
 
@@ -110,7 +119,7 @@ pub fn Leg.between(from: Point, to: Point) -> Leg {
 }
 
 pub fn Leg.length(self) -> Bracket {
-  claim @is_within(result)
+  claim @is_measured_by(result)
 
   lengths.root(i128(@run) * @run, @heading.dot(@heading))
 }

@@ -94,11 +94,19 @@ fn bend_at(at: Point, obstacles: [Obstacle]) -> Bend? {
   if neighbors.is_empty() { none } else { Bend { at, neighbors } }
 }
 
-// The corners of all the obstacles, without repeats.
-pub fn corners_of(obstacles: [Obstacle]) -> List<Point> {
+pub spec fn all_corners(obstacles: [Obstacle]) -> [Point] {
+  opaque
+
   claim every point: Point {
     result.has(point) == any obstacle in obstacles { obstacle.has_corner(point) }
   }
+
+  obstacles.flat_map(obstacle => obstacle.corners.map(corner => corner.at))
+}
+
+// The corners of all the obstacles, without repeats.
+pub fn corners_of(obstacles: [Obstacle]) -> List<Point> {
+  claim every point: Point { result.has(point) == all_corners(obstacles).has(point) }
 
   Set.of(obstacles.flat_map(obstacle => obstacle.corners.map(corner => corner.at))).keys()
 }

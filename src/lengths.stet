@@ -14,6 +14,7 @@ pub fn root(top: i128, bottom: Int) -> Bracket {
 
   // The bracket is as tight as it can be: it's one step wide, or exact if the root is.
   claim result.high - result.low == if result.low * result.low * bottom == wanted { 0 } else { 1 }
+  claim wanted < (result.low + 1) * (result.low + 1) * bottom
 
   scaled = top * per_unit * per_unit
   low = Int(scaled / bottom).isqrt()

@@ -2,11 +2,12 @@
 // where it turns around a corner, so it's a route through the network of clear legs between
 // corners.
 import ./geometry { Leg, Point }
-import ./ground { Bend }
+import ./ground { Bend, all_corners, is_bend }
 import ./hazards { Target }
 import ./lengths { Bracket }
 import ./obstacles { Obstacle }
-import ./search { Link, Route, are_real, is_walk, total_cost }
+import ./search { Link, Route, is_walk, node_after, total_cost }
+import ./taut { Goal, is_last_leg, is_open, is_taut, is_walkable, turns_at_corner }
 import ./yard { Place, Yard }
 
 part proofs/survey
@@ -19,44 +20,28 @@ pub data Reading { name: Text, distance: Distance? }
 
 pub data Survey { anchor: Place, needs: List<Reading>, hazards: List<Reading> }
 
-// Whether the path is unbroken from `start`, enters no obstacle, and is no longer than
-// `length.high`.
-spec fn Distance.is_walkable(self, start: Point, obstacles: [Obstacle]) -> Bool {
-  @path.size > 0
-    and @path[0].leg.from == start
-    and every i in 1..@path.size { @path[i - 1].leg.ends_at(@path[i].leg.from) }
-    and every link in @path { is_sound(link, obstacles) }
+// Whether the path could really be walked to the goal, and is no longer than `length.high`.
+pub spec fn Distance.leads_to(self, start: Point, goal: Goal, obstacles: [Obstacle]) -> Bool {
+  is_walkable(@path, start, goal, obstacles)
+    and is_taut(@path, start, goal, obstacles)
     and @length.high == total_cost(@path, :high)
 }
 
-spec fn is_sound(link: Link, obstacles: [Obstacle]) -> Bool {
-  link.leg.is_within(link.length)
-    and every obstacle in obstacles { not obstacle.is_entered_by(link.leg) }
+pub spec fn is_distance(found: Distance?, start: Point, goal: Goal, obstacles: [Obstacle]) -> Bool {
+  if found is some(far) { far.leads_to(start, goal, obstacles) } else { true }
 }
 
-spec fn Distance.ends_at(self, point: Point) -> Bool {
-  @path.last() is some(link) and link.leg.ends_at(point)
-}
-
-// Whether there's a reading for every place, and each path in them could really be walked.
-spec fn Survey.is_true_to(self, yard: Yard) -> Bool {
+// Whether there's a reading for every place, with its name and its own distance.
+pub spec fn Survey.is_true_to(self, yard: Yard) -> Bool {
   @needs.size == yard.needs.size
     and @hazards.size == yard.hazards.size
-    and every i, need in @needs {
-      need.name == yard.needs[i].name
-        and if need.distance is some(far) {
-          far.is_walkable(@anchor.at, yard.obstacles) and far.ends_at(yard.needs[i].at)
-        } else {
-          true
-        }
+    and every i, need in yard.needs {
+      @needs[i].name == need.name
+        and is_distance(@needs[i].distance, @anchor.at, :need(need.at), yard.obstacles)
     }
-    and every i, hazard in @hazards {
-      hazard.name == yard.hazards[i].name
-        and if hazard.distance is some(far) {
-          far.is_walkable(@anchor.at, yard.obstacles)
-        } else {
-          true
-        }
+    and every i, hazard in yard.hazards {
+      @hazards[i].name == hazard.name
+        and is_distance(@hazards[i].distance, @anchor.at, :hazard(hazard.outline), yard.obstacles)
     }
 }
 
@@ -65,7 +50,7 @@ type Site = bend(Bend) | need(Point) | hazard(Target) | anchor(Point)
 
 // The legs that a shortest path could take between two sites, if nothing is in the way.
 fn legs_between(from: Site, to: Site) -> List<Leg> {
-  claim every leg in result { joins(leg, from, to) }
+  claim every leg: Leg { result.has(leg) == (from.sends(leg) and to.receives(leg)) }
 
   start = match from {
     :bend(bend) => bend.at
@@ -87,11 +72,24 @@ fn legs_between(from: Site, to: Site) -> List<Leg> {
 }
 
 fn links_from(from: Site, sites: [Site], obstacles: [Obstacle]) -> List<Link> {
-  claim are_sound(result, from, sites, obstacles)
+  claim every link: Link { result.has(link) == is_step(link, from, sites, obstacles) }
 
   var links = List<Link>()
   for to, site in sites {
-    for leg in legs_between(from, site) {
+    invariant every link: Link {
+      links.has(link) == (link.to < to and is_step(link, from, sites, obstacles))
+    }
+
+    spec earlier = links
+    legs = legs_between(from, site)
+    for index, leg in legs {
+      invariant every link: Link {
+        links.has(link)
+          == (earlier.has(link)
+            or (link.to == to and legs[..index].has(link.leg) and is_open(link, obstacles)))
+      }
+
+      proof geometry.has_one_measure(leg)
       if ground.is_clear(leg, obstacles) { links.push(Link { to, leg, length: leg.length() }) }
     }
   }
@@ -132,7 +130,7 @@ fn distances_from(start: Size, network: [List<Link>]) -> List<Distance?> {
 fn sites_of(yard: Yard) -> List<Site> {
   claim is_laid_out(result, yard)
 
-  corners = yard.obstacles.flat_map(obstacle => obstacle.corners.map(corner => corner.at))
+  corners = ground.corners_of(yard.obstacles)
   yard.needs.map(need => Site.need(need.at))
     + yard.hazards.map(hazard => Site.hazard(Target(hazard.outline, corners)))
     + yard.anchors.map(anchor => Site.anchor(anchor.at))
@@ -141,21 +139,27 @@ fn sites_of(yard: Yard) -> List<Site> {
 
 fn survey_from(index: Size, yard: Yard, sites: [Site], network: [List<Link>]) -> Survey {
   proved require index < yard.anchors.size and is_laid_out(sites, yard)
-  proved require is_sound_network(network, sites, yard.obstacles)
+  proved require is_network(network, sites, yard.obstacles)
   claim result.anchor == yard.anchors[index] and result.is_true_to(yard)
 
   first_hazard = yard.needs.size
   start = first_hazard + yard.hazards.size + index
   distances = distances_from(start, network)
-  prove every node in 0..start {
-    if distances[node] is some(far) {
-      far.is_walkable(yard.anchors[index].at, yard.obstacles)
-        and if sites[node] is :need(at) { far.ends_at(at) } else { true }
-    }
+  spec anchor = yard.anchors[index].at
+  prove every end in 0..first_hazard + yard.hazards.size {
+    is_distance(distances[end], anchor, goal_at(yard, end), yard.obstacles)
   } by {
-    if distances[node] is some(far) {
-      walk_is_path(far, network, sites, yard.obstacles, start, node, yard.anchors[index].at)
+    trip = Trip {
+      network,
+      sites,
+      obstacles: yard.obstacles,
+      start,
+      end,
+      anchor,
+      goal: goal_at(yard, end),
     }
+
+    reads_distance(trip, distances[end])
   }
 
   Survey {

@@ -68,3 +68,17 @@ proof fn between_is_on(a: Point, b: Point, point: Point) {
     opposite_in_line(a.x - point.x, a.y - point.y, b.x - point.x, b.y - point.y)
   }
 }
+
+proof fn squares_rise(small: Int, large: Int, factor: Int) {
+  require small >= 0, factor >= 0
+  claim if small <= large { small * small * factor <= large * large * factor }
+}
+
+pub proof fn has_one_measure(leg: Leg) {
+  claim every a: Bracket, b: Bracket {
+    if leg.is_measured_by(a) and leg.is_measured_by(b) { a == b }
+  } by {
+    squares_rise(a.low + 1, b.low, leg.heading.square())
+    squares_rise(b.low + 1, a.low, leg.heading.square())
+  }
+}
