@@ -27,8 +27,26 @@ pub spec fn Distance.leads_to(self, start: Point, goal: Goal, obstacles: [Obstac
     and @length.high == total_cost(@path, :high)
 }
 
+// Whether the bracket is that of the shortest taut paths. None is below it, one comes down to it,
+// and the place is only called closed off if there's none.
 pub spec fn is_distance(found: Distance?, start: Point, goal: Goal, obstacles: [Obstacle]) -> Bool {
-  if found is some(far) { far.leads_to(start, goal, obstacles) } else { true }
+  opaque
+  every path: List<Link> {
+    if is_taut(path, start, goal, obstacles) { is_at_most(found, path) }
+  }
+    and if found is some(far) {
+      far.leads_to(start, goal, obstacles) and any path: List<Link> {
+        is_taut(path, start, goal, obstacles) and total_cost(path, :low) == far.length.low
+      }
+    } else {
+      true
+    }
+}
+
+pub spec fn is_at_most(found: Distance?, path: [Link]) -> Bool {
+  found is some(far)
+    and far.length.low <= total_cost(path, :low)
+    and far.length.high <= total_cost(path, :high)
 }
 
 // Whether there's a reading for every place, with its name and its own distance.
@@ -106,20 +124,7 @@ fn distance(by_lows: Route?, by_highs: Route?) -> Distance? {
 // Returns the distance from one site to each of them.
 fn distances_from(start: Size, network: [List<Link>]) -> List<Distance?> {
   claim result.size == network.size
-  claim every node, found in result {
-    if found is some(far) {
-      is_walk(network, start, far.path, node) and far.length.high == total_cost(far.path, :high)
-    }
-  }
-
-  // Nothing that the network leads to is called closed off, or is nearer than its bracket says.
-  claim every links: List<Link>, end: Int {
-    if is_walk(network, start, links, end) {
-      0 <= end < result.size
-        and result[end] is some(far)
-        and far.length.low <= total_cost(links, :low)
-    }
-  }
+  claim every node, found in result { is_shortest(found, network, start, node) }
 
   by_lows = search.shortest_routes(network, start, :low)
   by_highs = search.shortest_routes(network, start, :high)

@@ -47,10 +47,17 @@ spec fn goal_at(yard: Yard, node: Int) -> Goal {
   :hazard(yard.hazards[node - yard.needs.size].outline)
 }
 
+spec fn Site.is_bend_at(self, point: Point) -> Bool { self is :bend(bend) and bend.at == point }
+
 spec fn has_right_bends(sites: [Site], obstacles: [Obstacle]) -> Bool {
   every site in sites {
     if site is :bend(bend) { bend.is_true_to(obstacles) }
   }
+    and every point: Point {
+      if is_bend(point, obstacles) {
+        any site in sites { site.is_bend_at(point) }
+      }
+    }
 }
 
 spec fn is_laid_out(sites: [Site], yard: Yard) -> Bool {
@@ -62,6 +69,9 @@ spec fn is_laid_out(sites: [Site], yard: Yard) -> Bool {
     and every i, anchor in yard.anchors { sites[first_anchor + i] == :anchor(anchor.at) }
     and has_right_bends(sites, yard.obstacles)
 }
+
+// A proof's lists have no limit, but a link's `to` has to fit in the program.
+const max_list_size = 1 << 48
 
 // An anchor and a goal, and the nodes `start` and `end` that stand for them.
 spec data Trip {
@@ -77,7 +87,7 @@ spec data Trip {
 spec fn Trip.is_mapped(self) -> Bool {
   is_network(@network, @sites, @obstacles)
     and has_right_bends(@sites, @obstacles)
-    and 0 <= @end < @start < @sites.size
+    and 0 <= @end < @start < @sites.size <= max_list_size
     and @sites[@start] == :anchor(@anchor)
     and @sites[@end].stands_for(@goal, @obstacles)
 }
@@ -123,17 +133,104 @@ proof fn walk_is_taut(trip: Trip, path: [Link]) {
   unfold is_taut(path, trip.anchor, trip.goal, obstacles)
 }
 
-proof fn reads_distance(trip: Trip, found: Distance?) {
-  require trip.is_mapped()
-  require if found is some(far) {
-    is_walk(trip.network, trip.start, far.path, trip.end)
-      and far.length.high == total_cost(far.path, :high)
+// The node at which one of a taut path's legs ends.
+spec fn Trip.node_for(self, path: [Link], i: Int) -> Int {
+  if not (0 <= i < path.size - 1) { return @end }
+  @sites.find_where(site => site.is_bend_at(path[i + 1].leg.from)) else @end
+}
+
+// The same legs, as links of the network.
+spec fn Trip.walk_for(self, path: [Link]) -> [Link] {
+  opaque
+
+  require 0 <= @end < @sites.size <= max_list_size
+  claim result.size == path.size and every i, link in result {
+    link.leg == path[i].leg and link.length == path[i].length and link.to == @node_for(path, i)
   }
 
+  range_list(0, path.size).map(i => Link { ..path[i], to: @node_for(path, i) })
+}
+
+proof fn same_totals(walk: [Link], path: [Link], bound: search.Bound) {
+  require walk.size == path.size, every i, link in walk { link.length == path[i].length }
+  claim total_cost(walk, bound) == total_cost(path, bound)
+}
+
+proof fn turn_has_node(trip: Trip, path: [Link], i: Int) {
+  spec node = trip.node_for(path, i)
+
+  require has_right_bends(trip.sites, trip.obstacles), 0 <= i < path.size - 1
+  require turns_at_corner(path[i].leg, path[i + 1].leg, trip.obstacles)
+
+  claim 0 <= node < trip.sites.size
+    and trip.sites[node].receives(path[i].leg)
+    and trip.sites[node].sends(path[i + 1].leg)
+
+  prove 0 <= node < trip.sites.size and trip.sites[node].is_bend_at(path[i + 1].leg.from)
+  if trip.sites[node] is :bend(bend) {
+    turns_at_bend(bend, path[i].leg, path[i + 1].leg, trip.obstacles)
+  }
+}
+
+proof fn taut_is_walk(trip: Trip, path: [Link]) {
+  require trip.is_mapped(), is_taut(path, trip.anchor, trip.goal, trip.obstacles)
+  claim is_walk(trip.network, trip.start, trip.walk_for(path), trip.end)
+
+  unfold is_taut(path, trip.anchor, trip.goal, trip.obstacles)
+  (sites, walk) = (trip.sites, trip.walk_for(path))
+  ends_at_goal(sites[trip.end], trip.goal, path[path.size - 1].leg, trip.obstacles)
+  prove every i, link in walk {
+    0 <= node_after(trip.start, walk, i) < sites.size
+      and is_step(link, sites[node_after(trip.start, walk, i)], sites, trip.obstacles)
+  } by {
+    if i > 0 { turn_has_node(trip, path, i - 1) }
+    if i < path.size - 1 { turn_has_node(trip, path, i) }
+    unfold is_open(link, trip.obstacles)
+    unfold is_open(path[i], trip.obstacles)
+  }
+}
+
+// `is_distance`, in terms of the network.
+spec fn is_shortest(found: Distance?, network: [List<Link>], start: Int, end: Int) -> Bool {
+  opaque
+  every walk: List<Link> {
+    if is_walk(network, start, walk, end) { is_at_most(found, walk) }
+  }
+    and if found is some(far) {
+      is_walk(network, start, far.path, end)
+        and far.length.high == total_cost(far.path, :high)
+        and any walk: List<Link> {
+          is_walk(network, start, walk, end) and total_cost(walk, :low) == far.length.low
+        }
+    } else {
+      true
+    }
+}
+
+proof fn reads_distance(trip: Trip, found: Distance?) {
+  require trip.is_mapped(), is_shortest(found, trip.network, trip.start, trip.end)
   claim is_distance(found, trip.anchor, trip.goal, trip.obstacles)
 
+  unfold is_shortest(found, trip.network, trip.start, trip.end)
+  unfold is_distance(found, trip.anchor, trip.goal, trip.obstacles)
+  prove every path: List<Link> {
+    if is_taut(path, trip.anchor, trip.goal, trip.obstacles) { is_at_most(found, path) }
+  } by {
+    taut_is_walk(trip, path)
+    prove is_at_most(found, trip.walk_for(path))
+    same_totals(trip.walk_for(path), path, :low)
+    same_totals(trip.walk_for(path), path, :high)
+  }
+
+  prove every walk: List<Link> {
+    if is_walk(trip.network, trip.start, walk, trip.end) {
+      is_taut(walk, trip.anchor, trip.goal, trip.obstacles)
+    }
+  } by {
+    walk_is_taut(trip, walk)
+  }
+
   if found is some(far) {
-    walk_is_taut(trip, far.path)
     taut.taut_is_walkable(far.path, trip.anchor, trip.goal, trip.obstacles)
   }
 }
