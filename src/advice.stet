@@ -1,8 +1,11 @@
 // Which tether lengths work at each anchor, and which tether to use. A need is judged by the top
 // of its bracket and a hazard by the bottom, so whatever isn't settled counts against the tether.
+import ./geometry { Point }
 import ./lengths { per_unit }
-import ./survey { Reading, Survey }
-import ./yard { Reach }
+import ./search { Link, total_cost }
+import ./survey { Reading, Survey, is_distance, measure }
+import ./taut { is_taut, is_walkable }
+import ./yard { Reach, Yard }
 
 part proofs/advice
 
@@ -196,4 +199,47 @@ pub fn recommend(surveys: [Survey], reach: Reach) -> Choice? {
   }
 
   best
+}
+
+// Whether the puppy can walk to every need on the tether alone.
+spec fn gets_to_needs(yard: Yard, anchor: Point, length: Int) -> Bool {
+  every need in yard.needs {
+    any path: List<Link> {
+      is_walkable(path, anchor, :need(need.at), yard.obstacles)
+        and total_cost(path, :high) <= length * per_unit
+    }
+  }
+}
+
+// Whether every taut path to a hazard is longer, by at least `margin` thousandths, than the tether
+// and the puppy's reach together.
+spec fn stops_short(yard: Yard, anchor: Point, length: Int, margin: Int) -> Bool {
+  every hazard in yard.hazards {
+    every path: List<Link> {
+      if is_taut(path, anchor, :hazard(hazard.outline), yard.obstacles) {
+        (length + yard.reach) * per_unit + margin <= total_cost(path, :low)
+      }
+    }
+  }
+}
+
+spec fn Choice.is_safe_in(self, yard: Yard) -> Bool {
+  margin = @tether.clearance?.distance else 1
+  @anchor < yard.anchors.size
+    and gets_to_needs(yard, yard.anchors[@anchor].at, @tether.length)
+    and margin > 0
+    and stops_short(yard, yard.anchors[@anchor].at, @tether.length, margin)
+}
+
+// What the family relies on, stated of the yard itself and not of its brackets.
+pub proof fn recommendation_is_safe(yard: Yard) {
+  claim if measure(yard) returns surveys {
+    if recommend(surveys, yard.reach) returns some(choice) { choice.is_safe_in(yard) }
+  }
+
+  prove every survey: Survey, choice: Choice {
+    if choice.follows_from(survey, yard) { choice.is_safe_in(yard) }
+  } by {
+    suitable_is_safe(yard, survey, choice)
+  }
 }
