@@ -6,7 +6,7 @@ part proofs/hazards
 // One point is a spot, two are a line such as a gate, and more enclose an area such as a pond.
 pub type Outline = List<Point> where it.size > 0
 
-spec fn sides_of(outline: [Point]) -> [(Point, Point)] {
+pub spec fn sides_of(outline: [Point]) -> [(Point, Point)] {
   range_list(0, outline.size)
     .map(i => (outline[i], outline[if i + 1 < outline.size { i + 1 } else { 0 }]))
 }

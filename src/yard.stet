@@ -17,6 +17,14 @@ pub type Yard {
   pub readonly needs: List<Place>,
   pub readonly hazards: List<Hazard>,
 }
+  claim every hazard in @hazards { keeps_out_of(hazard.outline, @obstacles) }
+
+// Whether no side of the outline goes inside an obstacle. `hazards.is_approach` relies on this.
+spec fn keeps_out_of(outline: [Point], obstacles: [Obstacle]) -> Bool {
+  every ends in hazards.sides_of(outline) {
+    every obstacle in obstacles { not obstacle.is_entered_by(Leg.between(ends.0, ends.1)) }
+  }
+}
 
 // `line` is none for something that's missing from the whole file.
 pub data Mistake { line: Int?, message: Text }
@@ -98,6 +106,8 @@ fn Line.place(self, obstacles: [Obstacle]) -> Place {
 
 // A hazard inside an obstacle is probably a typo, and it would look safely out of reach.
 fn Line.hazard(self, obstacles: [Obstacle]) -> Hazard {
+  claim if succeeds { keeps_out_of(result.outline, obstacles) }
+
   outline = Outline.of(@points()) else fail @misshapen()
   for (a, b) in hazards.sides(outline) {
     is_cut = obstacles.any(obstacle => obstacle.contact(Leg.between(a, b)) is :blocks)
