@@ -33,7 +33,10 @@ pub spec fn is_walk(network: [List<Link>], start: Int, links: [Link], end: Int) 
   }
 }
 
-pub spec fn total_cost(links: [Link], bound: Bound) -> Int { links.sum(link => link.cost(bound)) }
+// This doesn't call `Link.cost`, so that a slip there can't change the claims too.
+pub spec fn total_cost(links: [Link], bound: Bound) -> Int {
+  links.sum(link => if bound is :low { link.length.low } else { link.length.high })
+}
 
 // Whether each route is a walk to its node, with the right total.
 pub spec fn are_real(routes: [Route?], network: [List<Link>], start: Int, bound: Bound) -> Bool {
