@@ -98,8 +98,6 @@ pub fn maximum(hazards: [Reading], reach: Reach) -> Maximum? {
 
   var nearest: Maximum? = none
   for index, hazard in hazards {
-    invariant if nearest is some(most) { most.length == (most.room - 1).floor_div(per_unit) }
-
     far = hazard.distance else continue
     room = far.length.low - reach * per_unit
     if nearest is some(known) and known.room <= room { continue }

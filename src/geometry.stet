@@ -135,11 +135,10 @@ pub spec fn Leg.keeps_right_of(self, a: Point, b: Point) -> Bool {
 
 // Whether the leg stays to the right of the line from `a` to `b`. Its ends may be on that line.
 pub fn Leg.is_right_of(self, a: Point, b: Point) -> Bool {
-  claim result == @keeps_right_of(a, b) by { side_at_end(self, a, b) }
+  claim result == @keeps_right_of(a, b)
   claim every t: Fraction {
     if result and @spans(t) { not @spot(t).is_left_of(a, b) }
   } by {
-    side_at_end(self, a, b)
     stays_right(self, a, b, t)
   }
 

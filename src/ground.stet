@@ -27,7 +27,6 @@ pub fn is_clear(leg: Leg, obstacles: [Obstacle]) -> Bool {
 
   var touches_left = false, touches_right = false
   for index, obstacle in obstacles {
-    invariant every other in obstacles[..index] { not other.is_entered_by(leg) }
     invariant touches_left
       == any other in obstacles[..index] { other.is_met_by(leg) and not other.is_right_of(leg) }
     invariant touches_right
@@ -79,6 +78,7 @@ fn bend_at(at: Point, obstacles: [Obstacle]) -> Bend? {
 
   var neighbors = List<Point>()
   for index, obstacle in obstacles {
+    // The two lemmas below keep this true.
     invariant are_neighbors(neighbors, at, obstacles[..index])
 
     if not obstacle.covers(at) {

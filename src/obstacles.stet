@@ -76,10 +76,6 @@ fn join_up(points: [Point], outline: [Point]) -> Obstacle? {
         and corner.after == points[if j == points.size - 1 { 0 } else { j + 1 }]
     }
 
-    invariant every corner in corners {
-      every point in outline { side(corner.at, corner.after, point) >= 0 }
-    }
-
     before = points[(i - 1).floor_mod(points.size)]
     after = points[(i + 1) % points.size]
     if side(before, at, after) <= 0 { return none }

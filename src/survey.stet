@@ -94,6 +94,7 @@ fn links_from(from: Site, sites: [Site], obstacles: [Obstacle]) -> List<Link> {
 
   var links = List<Link>()
   for to, site in sites {
+    // The list has just the steps to the sites before this one.
     invariant every link: Link {
       links.has(link) == (link.to < to and is_step(link, from, sites, obstacles))
     }

@@ -71,8 +71,6 @@ pub proof fn taut_is_walkable(path: [Link], start: Point, goal: Goal, obstacles:
   require is_taut(path, start, goal, obstacles)
   claim is_walkable(path, start, goal, obstacles)
 
-  unfold is_taut(path, start, goal, obstacles)
-  unfold is_walkable(path, start, goal, obstacles)
   prove every link in path {
     link.leg.is_within(link.length) and stays_outside(link.leg, obstacles)
   } by {

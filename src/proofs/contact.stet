@@ -79,8 +79,8 @@ proof fn corner_is_nearest(obstacle: Obstacle, leg: Leg, corner: Corner, spot: S
   claim if corner.opens_left(leg) { offset(leg, spot) >= leg.side(corner.at) * spot.scale }
   claim if corner.opens_right(leg) { offset(leg, spot) <= leg.side(corner.at) * spot.scale }
 
-  has_neighbors(obstacle, corner)
   prove spot.side(corner.before, corner.at) >= 0 and spot.side(corner.at, corner.after) >= 0
+
   (hx, hy) = (leg.heading.x, leg.heading.y)
   (ux, uy) = (corner.after.x - corner.at.x, corner.after.y - corner.at.y)
   (wx, wy) = (corner.before.x - corner.at.x, corner.before.y - corner.at.y)
@@ -111,14 +111,12 @@ proof fn line_misses(obstacle: Obstacle, leg: Leg, corner: Corner) {
     if leg.passes(t) and obstacle.holds(leg.spot(t)) { leg.side(corner.at) == 0 }
   } by {
     corner_is_nearest(obstacle, leg, corner, leg.spot(t))
-    prove offset(leg, leg.spot(t)) == 0
   }
 
   prove every other in obstacle.corners {
     (not corner.opens_left(leg) or leg.side(other.at) >= 0)
       and (not corner.opens_right(leg) or leg.side(other.at) <= 0)
   } by {
-    holds_its_corner(obstacle, other)
     corner_is_nearest(obstacle, leg, corner, other.at.spot())
   }
 }
@@ -149,8 +147,6 @@ pub proof fn has_area(obstacle: Obstacle, leg: Leg) {
   has_neighbors(obstacle, corner)
   (a, b, c) = (corner.before, corner.at, corner.after)
   (to_b, to_c) = (leg.side(b) - leg.side(a), leg.side(c) - leg.side(a))
-  prove side(a, b, c) * leg.heading.x == to_c * (b.x - a.x) - to_b * (c.x - a.x)
-  prove side(a, b, c) * leg.heading.y == to_c * (b.y - a.y) - to_b * (c.y - a.y)
   prove to_b != 0 or to_c != 0
 }
 

@@ -25,7 +25,6 @@ proof fn is_on_both_sides(obstacle: Obstacle, leg: Leg) {
 
   if obstacle.corners.max_by(each => leg.side(each.at)) is some(corner) {
     has_neighbors(obstacle, corner)
-    prove leg.side(corner.at) > 0
   }
 }
 
@@ -39,13 +38,17 @@ proof fn middle_is_inside(obstacle: Obstacle, corner: Corner) {
   claim obstacle.has_inside(corner.middle())
 
   has_neighbors(obstacle, corner)
-  prove is_in_triangle(corner.middle(), corner.before, corner.at, corner.after)
   prove every wall in obstacle.corners { corner.middle().side(wall.at, wall.after) > 0 } by {
-    prove wall.at != wall.after
-    prove side(wall.at, wall.after, corner.before) >= 0
-    prove side(wall.at, wall.after, corner.after) >= 0
-    triangle_is_left(wall.at, wall.after, corner.before, corner.at, corner.after, corner.middle())
+    middle_is_left(corner, wall)
   }
+}
+
+proof fn middle_is_left(corner: Corner, wall: Corner) {
+  require side(wall.at, wall.after, corner.before) >= 0, side(wall.at, wall.after, corner.at) >= 0
+  require side(wall.at, wall.after, corner.after) >= 0
+  claim corner.middle().side(wall.at, wall.after) > 0
+
+  not_all_in_line(wall.at, wall.after, corner.before, corner.at, corner.after)
 }
 
 // The spot between two others, in the proportion of their weights.
@@ -88,16 +91,8 @@ proof fn position_is_right(leg: Leg, spot: Spot, a: Point, b: Point) {
   claim if spot.side(a, b) >= 0 { leg.spot(position(leg, spot)).side(a, b) >= 0 }
 
   along = (b.x - a.x) * leg.heading.x + (b.y - a.y) * leg.heading.y
-  prove leg.heading.square() > 0
   prove leg.spot(position(leg, spot)).side(a, b) + offset(leg, spot) * along
     == spot.side(a, b) * leg.heading.square()
-  keeps_sign(
-    leg.spot(position(leg, spot)).side(a, b),
-    spot.side(a, b),
-    leg.heading.square(),
-    offset(leg, spot),
-    along,
-  )
 }
 
 proof fn keeps_sign(scaled: Int, value: Int, factor: Int, zero: Int, other: Int) {
@@ -117,7 +112,6 @@ proof fn enters_near(obstacle: Obstacle, leg: Leg, t: Fraction) {
   }
 
   inside_every_side(obstacle, leg.spot(nearest(leg, t)))
-  prove leg.spans(nearest(leg, t))
 }
 
 spec fn nearest(leg: Leg, t: Fraction) -> Fraction {
@@ -133,7 +127,6 @@ proof fn nearest_is_left(leg: Leg, t: Fraction, a: Point, b: Point) {
   require t.bottom > 0, leg.spot(t).side(a, b) > 0, not leg.keeps_right_of(a, b)
   claim leg.spot(nearest(leg, t)).side(a, b) > 0
 
-  geometry.side_is_linear(leg, a, b, t)
   geometry.side_at_end(leg, a, b)
   sign_at_nearer_end(side(a, b, leg.from), leg.slope(a, b), leg.run, leg.heading.square(), t)
 }
@@ -149,9 +142,6 @@ proof fn sign_at_nearer_end(start: Int, slope: Int, run: Int, square: Int, t: Fr
 
   claim if t.top <= 0 and there >= 0 { start >= 0 and (there == 0 or start > 0) }
   claim if t.top * square >= run * t.bottom and there >= 0 { end >= 0 and (there == 0 or end > 0) }
-
-  prove end * t.bottom - there * square == slope * (run * t.bottom - t.top * square)
-  cases slope > 0, slope < 0
 }
 
 proof fn goes_in(obstacle: Obstacle, leg: Leg) {
@@ -189,7 +179,6 @@ proof fn goes_between(obstacle: Obstacle, leg: Leg, spot: Spot, across: Corner) 
     position_is_right(leg, crossing, wall.at, wall.after)
   }
 
-  position_is_right(leg, crossing, across.at, across.after)
   enters_near(obstacle, leg, t)
 }
 
@@ -229,7 +218,6 @@ proof fn point_is_left(leg: Leg, a: Point, b: Point) {
   require leg.run == 0, not leg.keeps_right_of(a, b)
   claim side(a, b, leg.from) > 0
 
-  geometry.side_at_end(leg, a, b)
   keeps_sign(
     leg.end().side(a, b),
     side(a, b, leg.from),
@@ -264,14 +252,5 @@ proof fn brushes(obstacle: Obstacle, leg: Leg) {
       position_is_right(leg, corner.at.spot(), wall.at, wall.after)
       just_within_is_held(leg, t, wall.at, wall.after)
     }
-
-    is_just_within(leg, t)
   }
-}
-
-proof fn is_just_within(leg: Leg, t: Fraction) {
-  require leg.run > 0
-  claim leg.passes(just_within(leg, t))
-
-  prove 0 < leg.heading.square() < fine()
 }

@@ -35,7 +35,6 @@ pub proof fn stays_right(leg: Leg, a: Point, b: Point, t: Fraction) {
   claim if leg.spans(t) { leg.spot(t).side(a, b) <= 0 }
   claim if leg.passes(t) { leg.spot(t).side(a, b) < 0 }
 
-  side_is_linear(leg, a, b, t)
   side_at_end(leg, a, b)
   (start, slope) = (side(a, b, leg.from), leg.slope(a, b))
   if leg.spans(t) {
@@ -43,7 +42,6 @@ pub proof fn stays_right(leg: Leg, a: Point, b: Point, t: Fraction) {
   }
 
   if leg.passes(t) {
-    prove leg.run > 0
     negative_between(start, slope, leg.run, leg.heading.square(), t)
   }
 }
@@ -53,11 +51,6 @@ proof fn opposite_in_line(ux: Int, uy: Int, wx: Int, wy: Int) {
   require ux * wy == uy * wx
   claim (ux * wx + uy * wy <= 0)
     == (min(ux, wx) <= 0 <= max(ux, wx) and min(uy, wy) <= 0 <= max(uy, wy))
-
-  prove (ux * wx <= 0) == (min(ux, wx) <= 0 <= max(ux, wx))
-  prove (uy * wy <= 0) == (min(uy, wy) <= 0 <= max(uy, wy))
-  prove (ux * wx) * (uy * wy) == (ux * wy) * (ux * wy)
-  prove (ux * wx) * (uy * wy) >= 0
 }
 
 proof fn between_is_on(a: Point, b: Point, point: Point) {
@@ -79,6 +72,5 @@ pub proof fn has_one_measure(leg: Leg) {
     if leg.is_measured_by(a) and leg.is_measured_by(b) { a == b }
   } by {
     squares_rise(a.low + 1, b.low, leg.heading.square())
-    squares_rise(b.low + 1, a.low, leg.heading.square())
   }
 }

@@ -54,8 +54,6 @@ proof fn adds_corner(
   claim are_neighbors(points + [corner.before, corner.after], at, obstacles[..index + 1])
 
   more = points + [corner.before, corner.after]
-  prove more[points.size] == corner.before and more[points.size + 1] == corner.after
-  prove obstacles[..index + 1][index].has_corner(at)
   prove every leg: Leg {
     if leg.side(at) == 0 {
       are_left(more, leg) == solid_is_left(at, obstacles[..index + 1], leg)

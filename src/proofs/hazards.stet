@@ -11,13 +11,6 @@ proof fn square_on_run(leg: Leg, a: Point, b: Point) {
   }
 
   geometry.side_at_end(leg, a, b)
-  cancels(side(a, b, leg.from), leg.heading.square(), leg.slope(a, b), leg.run)
-}
-
-proof fn cancels(start: Int, square: Int, slope: Int, run: Int) {
-  require square > 0
-  claim if slope == -square { (start * square + slope * run == 0) == (run == start) }
-  claim if slope == square { (start * square + slope * run == 0) == (run == -start) }
 }
 
 proof fn mix_is_between(a: Int, b: Int, share: Int, whole: Int, mix: Int) {
@@ -31,7 +24,6 @@ proof fn square_on_lands(leg: Leg, a: Point, b: Point) {
 
   square_on_run(leg, a, b)
   (share, whole) = (a.toward(b).dot(a.toward(leg.from)), leg.heading.square())
-  prove share < whole
   mix_is_between(a.x, b.x, share, whole, leg.end().x)
   mix_is_between(a.y, b.y, share, whole, leg.end().y)
 }
@@ -50,10 +42,6 @@ pub proof fn approach_reaches(leg: Leg, outline: [Point], corners: [Point]) {
   prove every i, point in outline { lies_on(outline, point.spot()) } by {
     prove point.spot().is_on(sides_of(outline)[i].0, sides_of(outline)[i].1)
   }
-
-  prove every stop: Point {
-    if leg.runs_to(stop) { leg.ends_at(stop) }
-  }
 }
 
 spec fn runs_to_any(leg: Leg, stops: [Point]) -> Bool {
@@ -69,6 +57,4 @@ pub spec fn Target.admits(self, leg: Leg) -> Bool {
 pub proof fn admits_approaches(target: Target, outline: [Point], corners: [Point], leg: Leg) {
   require target.is_for(outline, corners)
   claim target.admits(leg) == is_approach(leg, outline, corners)
-
-  unfold is_approach(leg, outline, corners)
 }

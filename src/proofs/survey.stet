@@ -96,9 +96,6 @@ proof fn turns_at_bend(bend: Bend, leg: Leg, next: Leg, obstacles: [Obstacle]) {
   require bend.is_true_to(obstacles), next.from == bend.at
   claim turns_at_corner(leg, next, obstacles)
     == (Site.bend(bend).receives(leg) and Site.bend(bend).sends(next))
-
-  prove next.side(bend.at) == 0
-  prove if leg.runs_to(bend.at) { leg.side(bend.at) == 0 }
 }
 
 proof fn ends_at_goal(site: Site, goal: Goal, leg: Leg, obstacles: [Obstacle]) {
@@ -115,22 +112,18 @@ proof fn walk_is_taut(trip: Trip, path: [Link]) {
   claim is_taut(path, trip.anchor, trip.goal, trip.obstacles)
 
   (sites, obstacles) = (trip.sites, trip.obstacles)
-  prove path.size > 0
   prove every i, link in path {
     0 <= node_after(trip.start, path, i) < sites.size
       and is_step(link, sites[node_after(trip.start, path, i)], sites, obstacles)
   }
 
   prove every i in 1..path.size { turns_at_corner(path[i - 1].leg, path[i].leg, obstacles) } by {
-    prove sites[path[i - 1].to].receives(path[i - 1].leg)
-      and sites[path[i - 1].to].sends(path[i].leg)
     if sites[path[i - 1].to] is :bend(bend) {
       turns_at_bend(bend, path[i - 1].leg, path[i].leg, obstacles)
     }
   }
 
   ends_at_goal(sites[trip.end], trip.goal, path[path.size - 1].leg, obstacles)
-  unfold is_taut(path, trip.anchor, trip.goal, obstacles)
 }
 
 // The node at which one of a taut path's legs ends.
@@ -151,11 +144,6 @@ spec fn Trip.walk_for(self, path: [Link]) -> [Link] {
   range_list(0, path.size).map(i => Link { ..path[i], to: @node_for(path, i) })
 }
 
-proof fn same_totals(walk: [Link], path: [Link], bound: search.Bound) {
-  require walk.size == path.size, every i, link in walk { link.length == path[i].length }
-  claim total_cost(walk, bound) == total_cost(path, bound)
-}
-
 proof fn turn_has_node(trip: Trip, path: [Link], i: Int) {
   spec node = trip.node_for(path, i)
 
@@ -165,11 +153,6 @@ proof fn turn_has_node(trip: Trip, path: [Link], i: Int) {
   claim 0 <= node < trip.sites.size
     and trip.sites[node].receives(path[i].leg)
     and trip.sites[node].sends(path[i + 1].leg)
-
-  prove 0 <= node < trip.sites.size and trip.sites[node].is_bend_at(path[i + 1].leg.from)
-  if trip.sites[node] is :bend(bend) {
-    turns_at_bend(bend, path[i].leg, path[i + 1].leg, trip.obstacles)
-  }
 }
 
 proof fn taut_is_walk(trip: Trip, path: [Link]) {
@@ -185,8 +168,6 @@ proof fn taut_is_walk(trip: Trip, path: [Link]) {
   } by {
     if i > 0 { turn_has_node(trip, path, i - 1) }
     if i < path.size - 1 { turn_has_node(trip, path, i) }
-    unfold is_open(link, trip.obstacles)
-    unfold is_open(path[i], trip.obstacles)
   }
 }
 
@@ -211,15 +192,13 @@ proof fn reads_distance(trip: Trip, found: Distance?) {
   require trip.is_mapped(), is_shortest(found, trip.network, trip.start, trip.end)
   claim is_distance(found, trip.anchor, trip.goal, trip.obstacles)
 
-  unfold is_shortest(found, trip.network, trip.start, trip.end)
-  unfold is_distance(found, trip.anchor, trip.goal, trip.obstacles)
   prove every path: List<Link> {
     if is_taut(path, trip.anchor, trip.goal, trip.obstacles) { is_at_most(found, path) }
   } by {
     taut_is_walk(trip, path)
+
+    // The search has tried that walk, whose legs have the same brackets as the path's.
     prove is_at_most(found, trip.walk_for(path))
-    same_totals(trip.walk_for(path), path, :low)
-    same_totals(trip.walk_for(path), path, :high)
   }
 
   prove every walk: List<Link> {
