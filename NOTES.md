@@ -28,4 +28,7 @@
   where obstacles touch with open ground on two sides.
 - A hazard may touch or surround an obstacle, but is refused if its outline goes inside one, since
   a mistyped hazard would otherwise look safely out of reach.
+- A hazard's points are joined in the order that they're given. If its outline crosses itself, the
+  hazard is the outline and all of the ground that it winds around.
+- A line of the file ends at LF, CR LF or a lone CR, and so does a comment.
 - A name is one word with no comma. Anchors, needs and hazards can't share one, but obstacles can.

@@ -120,8 +120,10 @@ fn Line.hazard(self, obstacles: [Obstacle]) -> Hazard {
 }
 
 fn split_lines(text: Str) -> List<Line> {
+  // An editor shows a lone CR as the end of a line, so a comment mustn't run on past one.
+  plain = text.trim_prefix("\u{feff}").replace("\r\n", "\n").replace("\r", "\n")
   var lines = List<Line>()
-  for index, line in text.trim_prefix("\u{feff}").lines() {
+  for index, line in plain.lines() {
     words: List<Text> = line.cut('#').0.words().map(word => copy word)
     first = words.first() else continue
     kind = Kind.from_name(first) else fail Mistake {

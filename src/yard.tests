@@ -24,6 +24,12 @@ test "every kind of line is read, in any order, around comments and blank lines"
   expect yard.hazards == [Hazard { name: "gate", outline: [point(9, 0), point(9, 4)] }]
 }
 
+test "a comment doesn't swallow the hazard on the next line, however its own line ends" {
+  ending = each("\n", "\r\n", "\r")
+  expect parse("{smallest}# the pond{ending}hazard pond 1,0").hazards.size == 1
+  expect problem_with("# the pond{ending}hazard pond") == "line 5: expected `hazard NAME X,Y ...`"
+}
+
 test "a yard needs a reach, an anchor and a required point" {
   expect problem("") == "add a line `reach LENGTH`"
   expect problem("reach 1\nneed water 1,0") == "add a line `anchor NAME X,Y`"
