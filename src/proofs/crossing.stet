@@ -37,10 +37,17 @@ proof fn middle_is_inside(obstacle: Obstacle, corner: Corner) {
   require obstacle.corners.has(corner)
   claim obstacle.has_inside(corner.middle())
 
-  has_neighbors(obstacle, corner)
   prove every wall in obstacle.corners { corner.middle().side(wall.at, wall.after) > 0 } by {
+    neighbors_are_within(obstacle, corner, wall)
     middle_is_left(corner, wall)
   }
+}
+
+proof fn neighbors_are_within(obstacle: Obstacle, corner: Corner, wall: Corner) {
+  require obstacle.corners.has(corner), obstacle.corners.has(wall)
+  claim side(wall.at, wall.after, corner.before) >= 0, side(wall.at, wall.after, corner.after) >= 0
+
+  has_neighbors(obstacle, corner)
 }
 
 proof fn middle_is_left(corner: Corner, wall: Corner) {
