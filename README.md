@@ -78,18 +78,39 @@ Time grows with the cube of the number of corners. A few hundred obstacles take 
 
 ## What's proved, and what's tested
 
-Proved, for the yard as it was read:
-- Every path that's found is unbroken from its anchor, and no point of it is inside any one
-  obstacle. A path to a required point ends there, and is no longer than the top of its bracket.
-- The recommended length is at least the top of every required point's bracket. With the puppy's
-  reach added, it's still below the bottom of every hazard's.
-- It's the shortest such length at its anchor, and if any anchor has one, a tether is recommended.
-- Each straight leg's true length is within its bracket, and no route over the legs that were found
-  is shorter than the bottom of the bracket that the search gives it.
+**Proved,** for the yard as it was read:
+- **Paths.** Each is unbroken from its anchor, and ends at its required point or on its hazard. No
+  point of it is inside an obstacle. Between its two ends it never slips between obstacles that
+  touch, either along a leg or at a turn.
+- **Brackets.** The path is no longer than the top of its bracket. No taut path to that place is
+  shorter than the bottom, and the bottom is some taut path's length with each leg rounded down to a
+  thousandth. A place is only called closed off if no taut path gets there.
+- **The recommended tether** is long enough to walk a path to every required point. With the puppy's
+  reach added, it's shorter than every taut path to every hazard, by at least the "stops at least"
+  figure.
+- **The advice.** An anchor's shortest and longest lengths are exactly those that its brackets
+  allow, and are put down to the farthest need and the nearest hazard. If any length works at any
+  anchor, a tether is recommended, and no other that works leaves more room before a hazard. Ties go
+  to the shorter tether, and then to the earlier anchor.
 
-Only tested:
-- That the legs that were found include the shortest way to each place, and to the nearest part of
-  each hazard. **Staying clear of hazards depends on this.** It's compared with a separate, plain
-  model on crowded random yards.
-- That no path slips between obstacles that touch, which the same model checks.
-- Reading the file, choosing among anchors that work, the room that's left, and the printed report.
+**Where the proofs stop.** A *taut path* (src/taut.stet) is made of clear, straight legs, turns only
+at corners that it grazes, and meets a hazard square on, at one of the hazard's points, or at an
+obstacle's corner. That no other way is shorter than the best taut path is a fact of geometry which
+is **only tested, and staying clear of hazards depends on it.** It's compared with a separate, plain
+model on 3,200 random yards. They have up to three anchors, polygons of up to eight corners, concave
+ponds, coordinates in the hundreds of thousands, and gaps of less than a unit. The proofs also don't
+show that the command finishes without crashing.
+
+**Checked on every run,** by checks that are proved to be enough. A yard that fails one is refused.
+- An obstacle is the convex shape that was given: none of the given points is left outside it, and
+  each given side runs along one of its own. That its corners are all given points is proved.
+- No side of a hazard goes inside an obstacle.
+
+**Only tested:**
+- That an anchor or a need is refused if it's buried, or just where obstacles touch. A fence of
+  pieces relies on this too, since a tether tied at such a joint could leave on either side. The
+  refusals are compared with the model, and whole fences with a flood fill.
+- That every convex outline is accepted. All outlines of up to six points on a 3 by 3 grid are tried.
+- Reading the file, which includes making a box's outline from its two corners.
+- The printed report and the exit code. For 2,400 random yards, the tables are read back, and each
+  sentence of advice is worked out again from them.
