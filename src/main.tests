@@ -89,6 +89,13 @@ test "a hazard that's too close to call counts against the tether" with scenario
   })
 }
 
+test "a pond that follows a comment and a line separator still limits the tether" with scenarios {
+  with_tool(() => {
+    expect verdict_with("# the pond\u{2028}hazard pond 6,0")
+      == "No length works: water takes 5, but pond rules out 4 and up."
+  })
+}
+
 test "input that can't be used exits with 2, and recommends nothing" with scenarios {
   with_tool(() => {
     expect run_with("hazard gate")
