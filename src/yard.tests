@@ -1,3 +1,4 @@
+import extra/ucd/breaks
 import ./helpers { box, point }
 import ./model { Model }
 import ./sketches { Canvas, Sketch }
@@ -28,6 +29,19 @@ test "a comment doesn't swallow the hazard on the next line, however its own lin
   ending = each("\n", "\r\n", "\r")
   expect parse("{smallest}# the pond{ending}hazard pond 1,0").hazards.size == 1
   expect problem_with("# the pond{ending}hazard pond") == "line 5: expected `hazard NAME X,Y ...`"
+}
+
+test "a comment ends at just those characters where Unicode says that a line does" {
+  set_time_limit(120s)
+  var misread = List<Text>()
+  for code in 0..=0x10ffff {
+    char = Char.of(u32(code)) else continue
+    line_ends = breaks.line_segments("a{char}b").filter(piece => piece.break_kind is :mandatory)
+    hazard_count = parse("{smallest}# the pond{char}hazard pond 1,0").hazards.size
+    if hazard_count != line_ends.size - 1 { misread.push(code.hex(4)) }
+  }
+
+  expect misread == []
 }
 
 test "a yard needs a reach, an anchor and a required point" {
