@@ -30,5 +30,6 @@
   a mistyped hazard would otherwise look safely out of reach.
 - A hazard's points are joined in the order that they're given. If its outline crosses itself, the
   hazard is the outline and all of the ground that it winds around.
-- A line of the file ends at LF, CR LF or a lone CR, and so does a comment.
+- A line of the file ends at any of Unicode's line breaks, and so does a comment. They are LF, CR LF,
+  CR, VT, FF, U+0085, U+2028 and U+2029.
 - A name is one word with no comma. Anchors, needs and hazards can't share one, but obstacles can.

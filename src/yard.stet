@@ -119,9 +119,13 @@ fn Line.hazard(self, obstacles: [Obstacle]) -> Hazard {
   Hazard { name: @name(), outline }
 }
 
+// Unicode's line breaks, other than LF. A comment that ran on past one could hide a hazard.
+const line_breaks = ["\r\n", "\r", "\u{b}", "\u{c}", "\u{85}", "\u{2028}", "\u{2029}"]
+
 fn split_lines(text: Str) -> List<Line> {
-  // An editor shows a lone CR as the end of a line, so a comment mustn't run on past one.
-  plain = text.trim_prefix("\u{feff}").replace("\r\n", "\n").replace("\r", "\n")
+  var plain: Text = text.trim_prefix("\u{feff}")
+  for line_break in line_breaks { plain = plain.replace(line_break, "\n") }
+
   var lines = List<Line>()
   for index, line in plain.lines() {
     words: List<Text> = line.cut('#').0.words().map(word => copy word)
