@@ -96,6 +96,17 @@ test "a pond that follows a comment and a line separator still limits the tether
   })
 }
 
+test "a pond whose corners are out of order doesn't get a tether that reaches it" with scenarios {
+  with_tool(() => {
+    expect verdict_with("hazard pond 6,-9 16,-9 16,9 6,9")
+      == "No length works: water takes 5, but pond rules out 4 and up."
+    expect run_with("hazard pond 6,-9 16,-9 6,9 16,9") == CommandResult {
+      exit_code: 2,
+      stderr: "tether: line 4: pond runs into itself: list its points in order around its edge\n",
+    }
+  })
+}
+
 test "input that can't be used exits with 2, and recommends nothing" with scenarios {
   with_tool(() => {
     expect run_with("hazard gate")
