@@ -1,3 +1,4 @@
+import random
 import extra/ucd/breaks
 import ./helpers { box, point }
 import ./model { Model }
@@ -90,6 +91,29 @@ test "a hazard can touch or surround an obstacle, but not go inside it" {
   expect problem_with("hazard pond {each("5,4 5,9", "4,4 10,4 10,8 4,8")}\n{shed}") == "accepted"
   expect problem_with("hazard pond {each("6,6", "7,6", "6,4 6,9")}\n{shed}")
     .starts_with("pond goes inside an obstacle")
+}
+
+const round_shore = [(2, 0), (6, 0), (8, 2), (8, 6), (6, 8), (2, 8), (0, 6), (0, 2)]
+const square_shore = [(0, 0), (4, 0), (8, 0), (8, 4), (8, 8), (4, 8), (0, 8), (0, 4)]
+
+fn water_in(outline: Outline) -> List<Point> {
+  List.filled_by(81, i => point(i % 9, i / 9)).filter(at => hazards.covers(outline, at))
+}
+
+test "in whatever order a convex pond's points are listed, it's refused or keeps all its water" {
+  shore = each(round_shore, square_shore).map(((x, y)) => point(x, y))
+  var rng = random.new(0)
+  for _ in 0..3000 {
+    pond = shore.filter(_ => rng.chance(0.6))
+    if pond.is_empty() { continue }
+    expect (Sketch { hazards: [pond, pond.reversed()] }).is_accepted()
+
+    var listed = copy pond
+    rng.shuffle(edit listed)
+    if (Sketch { hazards: [listed] }).is_accepted() {
+      expect (water_in(listed).size, listed) == (water_in(pond).size, listed)
+    }
+  }
 }
 
 test "just those places and hazards are refused that a plain model refuses" {
