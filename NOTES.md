@@ -8,6 +8,10 @@
   just a corner, so a fence can be built from pieces. A real gap has to be drawn as a gap.
 - **Which workable tether is best?** SPEC.md doesn't say. Here it's the shortest one, at the anchor
   where that leaves the most room before a hazard.
+- **Should a hazard's outline be allowed to cross itself?** SPEC.md doesn't say. Here it's refused,
+  since points that are out of order would leave out part of a pond. That can't catch every slip in
+  a pond with bays, where a wrong order may draw another good outline. Filling in every bay would,
+  but it would also rule out safe tethers.
 
 ## Rules that must always hold
 1. On the recommended tether, my puppy can get to every required point.
@@ -28,8 +32,9 @@
   where obstacles touch with open ground on two sides.
 - A hazard may touch or surround an obstacle, but is refused if its outline goes inside one, since
   a mistyped hazard would otherwise look safely out of reach.
-- A hazard's points are joined in the order that they're given. If its outline crosses itself, the
-  hazard is the outline and all of the ground that it winds around.
+- A hazard is its outline and all of the ground that the outline winds around. It's refused if two
+  sides cross, or if one ends partway along another, unless all of its points are in line. It may
+  come back to a point that it has already listed.
 - A line of the file ends at any of Unicode's line breaks, and so does a comment. They are LF, CR LF,
   CR, VT, FF, U+0085, U+2028 and U+2029.
 - A name is one word with no comma. Anchors, needs and hazards can't share one, but obstacles can.

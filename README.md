@@ -43,6 +43,8 @@ Lines can come in any order, and `#` starts a comment. Numbers are whole, all in
 most 1,000,000 either side of zero. Use a smaller unit, such as inches, for a finer answer. The yard
 has no edge unless you draw its fence as obstacles.
 
+List an area's points in order around its edge. An outline that crosses itself is refused.
+
 ## Reading the answer
 
     Anchor porch at 8,10
@@ -111,6 +113,7 @@ show that the command finishes without crashing.
   pieces relies on this too, since a tether tied at such a joint could leave on either side. The
   refusals are compared with the model, and whole fences with a flood fill.
 - That every convex outline is accepted. All outlines of up to six points on a 3 by 3 grid are tried.
+- That a convex pond whose points are out of order is either refused or keeps all of its water.
 - Reading the file, which includes making a box's outline from its two corners.
 - The printed report and the exit code. For 2,400 random yards, the tables are read back, and each
   sentence of advice is worked out again from them.

@@ -27,6 +27,25 @@ pub fn is_on(outline: Outline, point: Point) -> Bool {
   sides(outline).any(((a, b)) => is_between(a, b, point))
 }
 
+fn separates(a: Point, b: Point, one: Point, other: Point) -> Bool {
+  side(a, b, one).sign() * side(a, b, other).sign() < 0
+}
+
+// Whether two sides cross, or one ends partway along another. A straight line is never tangled,
+// since it's the same line whatever order its points are in.
+pub fn is_tangled(outline: Outline) -> Bool {
+  all_sides = sides(outline)
+  if all_sides.all(((a, b)) => outline.all(point => side(a, b, point) == 0)) { return false }
+  for (a, b) in all_sides {
+    for (c, d) in all_sides {
+      if separates(a, b, c, d) and separates(c, d, a, b) { return true }
+      if is_between(a, b, c) and c != a and c != b { return true }
+    }
+  }
+
+  false
+}
+
 // Whether a side goes up across the ray that leads east from the point.
 spec fn rises_past(a: Point, b: Point, point: Point) -> Bool {
   a.y <= point.y < b.y and point.spot().is_left_of(a, b)

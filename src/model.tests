@@ -52,6 +52,18 @@ fn surrounds(shape: [Spot], spot: Spot) -> Bool {
   angle.abs() > 1.0
 }
 
+// Whether a shape that isn't flat has two sides that meet anywhere but at an end of both.
+pub fn runs_into_itself(outline: [Point]) -> Bool {
+  shape = outline.map(spot_at)
+  sides = edges(shape)
+  sides.any(((a, b)) => shape.any(c => turn(a, b, c) != 0)) and sides.any(((a, b)) => {
+    Set.of(shape.filter(c => lies_on(a, b, c))).size > 2
+      or sides.any(
+        ((c, d)) => turn(a, b, c) == turn(b, a, d) == turn(d, c, a) == turn(c, d, b) == 1
+      )
+  })
+}
+
 // The spot that's `step / hairs` of the way from one point of the grid to another.
 fn along(a: Spot, b: Spot, step: Int) -> Spot {
   Spot { x: a.x + (b.x - a.x) / hairs * step, y: a.y + (b.y - a.y) / hairs * step }

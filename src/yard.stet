@@ -104,11 +104,15 @@ fn Line.place(self, obstacles: [Obstacle]) -> Place {
   Place { name: @name(), at }
 }
 
-// A hazard inside an obstacle is probably a typo, and it would look safely out of reach.
+// A hazard that's tangled, or inside an obstacle, is probably a typo, and could look out of reach.
 fn Line.hazard(self, obstacles: [Obstacle]) -> Hazard {
   claim if succeeds { keeps_out_of(result.outline, obstacles) }
 
   outline = Outline.of(@points()) else fail @misshapen()
+  if hazards.is_tangled(outline) {
+    fail @mistake("{@name()} runs into itself: list its points in order around its edge")
+  }
+
   for (a, b) in hazards.sides(outline) {
     is_cut = obstacles.any(obstacle => obstacle.contact(Leg.between(a, b)) is :blocks)
     if is_cut or ground.footing(a, obstacles) is :buried {

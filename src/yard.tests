@@ -93,6 +93,15 @@ test "a hazard can touch or surround an obstacle, but not go inside it" {
     .starts_with("pond goes inside an obstacle")
 }
 
+test "an outline may return to its own points, but not cross itself or double back partway" {
+  closed = "5,5 9,5 5,9 5,5"
+  straight = "5,5 9,9 7,7"
+  there_and_back = "5,5 9,5 9,9 9,5"
+  expect problem_with("hazard pond {each(closed, straight, there_and_back)}") == "accepted"
+  expect problem_with("hazard pond {each("5,5 9,5 5,9 9,9", "5,5 9,5 7,5 5,9")}")
+    .starts_with("pond runs into itself")
+}
+
 const round_shore = [(2, 0), (6, 0), (8, 2), (8, 6), (6, 8), (2, 8), (0, 6), (0, 2)]
 const square_shore = [(0, 0), (4, 0), (8, 0), (8, 4), (8, 8), (4, 8), (0, 8), (0, 4)]
 
@@ -129,7 +138,8 @@ test "just those places and hazards are refused that a plain model refuses" {
 
       hazard = canvas.hazard()
       is_outside = not plain.is_cut_by(hazard) and hazard.all(corner => plain.openings(corner) > 0)
-      expect (Sketch { solids, hazards: [hazard] }).is_accepted() == is_outside
+      expect (Sketch { solids, hazards: [hazard] }).is_accepted()
+        == (is_outside and not model.runs_into_itself(hazard))
     }
   }
 }
