@@ -8,7 +8,8 @@ and is only as good as your measurements.
     tmp/tether examples/garden.yard
 
 With no file, or `-`, it reads standard input. It exits with 0 if a tether works, 1 if none does,
-2 if the yard can't be read, and 3 if the output can't be written.
+2 if the yard can't be read, and 3 if the output can't be written, or 141 if that's because a pipe
+was closed.
 
 ## Describing a yard
 

@@ -1,4 +1,5 @@
 import ./helpers { box, point, polygon }
+import ./sketches
 
 fn leg(x: Int, y: Int, to_x: Int, to_y: Int) -> Leg { Leg.between(point(x, y), point(to_x, to_y)) }
 
@@ -41,4 +42,20 @@ test "a point is pinched where a corner touches a corner or a side" {
   expect footing(point(2, 2), [box(0, 0, 2, 2), box(2, 2, 4, 4)]) == :pinched
   expect footing(point(2, 2), [box(0, 0, 4, 2), polygon([(2, 2), (3, 4), (1, 4)])]) == :pinched
   expect footing(point(2, 2), [box(0, 0, 4, 2), box(2, 2, 4, 4)]) == :open
+}
+
+fn footings_at_corners(solids: [List<Point>]) -> List<Footing> {
+  shapes = solids.map(solid => Obstacle.of(solid) else panic("the outline isn't convex"))
+  solids.flat_map(solid => solid.map(at => footing(at, shapes)))
+}
+
+// The model can only judge joints on a small grid. A shear keeps every contact, and squeezes the
+// angles between walls to less than a millionth of a degree.
+test "a joint is judged the same however narrow its angles are" {
+  slant = each(10, 1000, -100_000)
+  for seed in 0..300 {
+    solids = sketches.draw(u64(seed), :crowded, 0).solids
+    sheared = solids.map(solid => solid.map(at => point(at.x + slant * at.y, at.y)))
+    expect footings_at_corners(sheared) == footings_at_corners(solids)
+  }
 }

@@ -20,7 +20,8 @@ import ./yard
 //     need NAME X,Y                 a point that the puppy has to reach
 //     hazard NAME X,Y ...           a point, a line or an area to keep out of range
 //
-// It exits with 0 if a tether works, 1 if none does, and 2 if the yard can't be read.
+// It exits with 0 if a tether works, 1 if none does, 2 if the yard can't be read, and 3 if the
+// output can't be written, or 141 if that's because a pipe was closed.
 data Options { file: cli.FileOrDash? }
 
 Options is cli.Cli { file as "FILE" }

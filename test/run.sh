@@ -29,6 +29,9 @@ expect_text out 'No tether works at any anchor.'
 expect_exit 2 "$PROGRAM" missing
 expect_text err 'no such file or folder'
 
+expect_exit 3 sh -c '"$PROGRAM" small >&-'
+expect_text err 'the output is incomplete'
+
 # A slalom of 500 walls. Each is 1 thick, and the way to the next is the long side of a 3-4-5
 # triangle, so the water is 6 * 500 + 5 away.
 awk 'BEGIN {
