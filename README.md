@@ -102,7 +102,9 @@ obstacle's corner. That no other way is shorter than the best taut path is a fac
 is **only tested, and staying clear of hazards depends on it.** It's compared with a separate, plain
 model on 3,200 random yards. They have up to three anchors, polygons of up to eight corners, concave
 ponds, coordinates in the hundreds of thousands, and gaps of less than a unit. The proofs also don't
-show that the command finishes without crashing.
+show that the command finishes without crashing, or that src/main.stet passes the right values from
+one proved step to the next. They share a little arithmetic with the code: `side` and the vector
+operations in src/geometry.stet, and the thousand steps to a unit in src/lengths.stet.
 
 **Checked on every run,** by checks that are proved to be enough. A yard that fails one is refused.
 - An obstacle is the convex shape that was given: none of the given points is left outside it, and
@@ -112,7 +114,8 @@ show that the command finishes without crashing.
 **Only tested:**
 - That an anchor or a need is refused if it's buried, or just where obstacles touch. A fence of
   pieces relies on this too, since a tether tied at such a joint could leave on either side. The
-  refusals are compared with the model, and whole fences with a flood fill.
+  refusals are compared with the model on a small grid, and must stay the same when its angles are
+  squeezed. Whole fences are compared with a flood fill.
 - That every convex outline is accepted. All outlines of up to six points on a 3 by 3 grid are tried.
 - That a convex pond whose points are out of order is either refused or keeps all of its water.
 - Reading the file, which includes making a box's outline from its two corners.
