@@ -119,5 +119,5 @@ operations in src/geometry.stet, and the thousand steps to a unit in src/lengths
 - That every convex outline is accepted. All outlines of up to six points on a 3 by 3 grid are tried.
 - That a convex pond whose points are out of order is either refused or keeps all of its water.
 - Reading the file, which includes making a box's outline from its two corners.
-- The printed report and the exit code. For 2,400 random yards, the tables are read back, and each
+- The printed report and the exit code. For 2,700 random yards, the tables are read back, and each
   sentence of advice is worked out again from them.

@@ -17,6 +17,19 @@ fn run_with(lines: Str) -> CommandResult {
   run_command("", input: "reach 2\nanchor post 0,0\nneed water 3,4\n{lines}")
 }
 
+// Runs a yard with water inside a closed fence, whose east side is from x = 30 to 31.
+fn run_fenced(lines: [Str]) -> CommandResult {
+  fenced = """
+    reach 2
+    box fence -1,-1 31,0
+    box fence -1,20 31,21
+    box fence -1,0 0,20
+    box fence 30,0 31,20
+    need water 20,2
+    """
+  run_command("", input: "{fenced}\n{lines.join("\n")}\n")
+}
+
 fn verdict_with(lines: Str) -> Text { run_with(lines).stdout.lines()[1].trim() }
 
 test "the garden in the README" with scenarios {
@@ -59,8 +72,7 @@ test "each anchor says which lengths work, and what limits them" with scenarios 
       == "Only length 5 works: water takes 5, and pond rules out 6 and up."
     expect verdict_with("hazard gate 3,0")
       == "No length works: water takes 5, but gate rules out every length."
-    expect verdict_with("")
-      == "Lengths from 5 up work: water takes 5, and the puppy can't get to any hazard."
+    expect verdict_with("") == "Lengths from 5 up work: water takes 5, and no hazard is listed."
     expect verdict_with("box n -1,1 1,2\nbox s -1,-2 1,-1\nbox w -2,-1 -1,1\nbox e 1,-1 2,1")
       == "No length works: water is closed off."
   })
@@ -78,6 +90,35 @@ test "when no tether works, it says so and exits with 1" with scenarios {
     """
   with_tool(() => {
     expect run_with("hazard gate 7,0") == CommandResult { exit_code: 1, stdout: expected }
+  })
+}
+
+test "a yard with no hazard line is told that none was checked" with scenarios {
+  expected = """
+    Anchor post at 0,0
+      Lengths from 5 up work: water takes 5, and no hazard is listed.
+      need  water  exactly 5.000  straight
+
+    Use anchor post with a tether of length 5.
+    No hazard is listed, so this tether wasn't checked against any.
+
+    """
+  with_tool(() => {
+    expect run_with("# hazard pond 6,0\n") == CommandResult { stdout: expected }
+  })
+}
+
+test "when no tether works, a missing hazard line isn't mentioned" with scenarios {
+  expected = """
+    Anchor lamp at 40,10
+      No length works: water is closed off.
+      need  water  closed off
+
+    No tether works at any anchor.
+
+    """
+  with_tool(() => {
+    expect run_fenced(["anchor lamp 40,10"]) == CommandResult { exit_code: 1, stdout: expected }
   })
 }
 
@@ -181,14 +222,20 @@ fn checked_report(sketch: Sketch) -> Text {
 test "each line of a random yard's report agrees with a second opinion" with scenarios {
   set_time_limit(120s)
   with_tool(() => {
-    reports = List.filled_by(1200, seed => {
-      checked_report(sketches.draw(u64(seed), Style.all[seed % 4], 1 + seed % 3))
-    }) + List.filled_by(1200, seed => checked_report(sketches.draw_safer(u64(seed), 1 + seed % 3)))
+    drawn = List.filled_by(
+      1200,
+      seed => sketches.draw(u64(seed), Style.all[seed % 4], 1 + seed % 3),
+    )
+      + List.filled_by(1200, seed => sketches.draw_safer(u64(seed), 1 + seed % 3))
+      + List.filled_by(300, seed => sketches.draw_penned(u64(seed), 1 + seed % 3))
+    reports = drawn.map(sketch => checked_report(sketch))
 
     // Each kind of sentence came up.
     phrases = [
       "is closed off",
       "can't get to any hazard",
+      "and no hazard is listed",
+      "wasn't checked against any",
       "every length",
       "Only length",
       "Lengths 2 to",

@@ -1,6 +1,6 @@
 // Puts the surveys and the advice into words.
 import unicode
-import ./advice { Choice }
+import ./advice { Choice, Tether }
 import ./lengths
 import ./survey { Reading, Survey }
 import ./yard { Reach }
@@ -19,6 +19,10 @@ fn verdict(survey: Survey, reach: Reach) -> Text {
   shortest = minimum.length else return "No length works: {need} is closed off."
 
   takes = "{need} takes {shortest}"
+  if survey.hazards.is_empty() {
+    return "Lengths from {shortest} up work: {takes}, and no hazard is listed."
+  }
+
   maximum = advice.maximum(survey.hazards, reach)
     else return "Lengths from {shortest} up work: {takes}, and the puppy can't get to any hazard."
 
@@ -41,14 +45,27 @@ fn section(survey: Survey, reach: Reach) -> Text {
     + "  {verdict(survey, reach)}\n{unicode.format_table(rows, [])}\n"
 }
 
-fn conclusion(surveys: [Survey], choice: Choice?) -> Text {
-  chosen = choice else return "No tether works at any anchor.\n"
-  survey = surveys[chosen.anchor]
-  use = "Use anchor {survey.anchor.name} with a tether of length {chosen.tether.length}.\n"
-  clearance = chosen.tether.clearance else return use
+// A line for each way that a tether at this anchor may sound safer than it is.
+fn warnings(survey: Survey) -> List<Text> {
+  if survey.hazards.is_empty() {
+    return ["No hazard is listed, so this tether wasn't checked against any.\n"]
+  }
+
+  []
+}
+
+fn recommendation(survey: Survey, tether: Tether) -> Text {
+  use = "Use anchor {survey.anchor.name} with a tether of length {tether.length}.\n"
+  clearance = tether.clearance else return use
   use
     + "At full stretch, the puppy stops at least {lengths.in_units(clearance.distance)} short of "
     + "{survey.hazards[clearance.hazard].name}.\n"
+}
+
+fn conclusion(surveys: [Survey], choice: Choice?) -> Text {
+  chosen = choice else return "No tether works at any anchor.\n"
+  survey = surveys[chosen.anchor]
+  recommendation(survey, chosen.tether) + warnings(survey).join("")
 }
 
 pub fn write(surveys: [Survey], reach: Reach, choice: Choice?) -> Text {

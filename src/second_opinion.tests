@@ -37,7 +37,23 @@ fn first_length(passes: fn(Int) -> Bool) -> Int {
 }
 
 // `room` is none if no hazard can be reached.
-pub data Opinion { anchor: Text, verdict: Text, length: Int?, room: Int?, hazard: Text }
+pub data Opinion {
+  anchor: Text,
+  verdict: Text,
+  length: Int?,
+  room: Int?,
+  hazard: Text,
+  ending: Text,
+}
+
+// The lines that end the report, if this anchor is the one to use.
+fn ending_for(rows: [Row]) -> Text {
+  if rows.all(row => row.kind == "need") {
+    return "No hazard is listed, so this tether wasn't checked against any.\n"
+  }
+
+  ""
+}
 
 pub fn judge(anchor: Str, rows: [Row], reach: Int) -> Opinion {
   needs = rows.filter(row => row.kind == "need").sorted_by(row => -row.high)
@@ -50,6 +66,8 @@ pub fn judge(anchor: Str, rows: [Row], reach: Int) -> Opinion {
   limit = "{hazard} rules out {if too_long == 1 { "every length" } else { "{too_long} and up" }}"
   verdict = if enough == longest_tried {
     "No length works: {needs[0].name} is closed off."
+  } else if hazards.is_empty() {
+    "Lengths from {enough} up work: {takes}, and no hazard is listed."
   } else if too_long == longest_tried {
     "Lengths from {enough} up work: {takes}, and the puppy can't get to any hazard."
   } else if too_long <= enough {
@@ -66,6 +84,7 @@ pub fn judge(anchor: Str, rows: [Row], reach: Int) -> Opinion {
     length: if enough < too_long { enough } else { none },
     room: if too_long < longest_tried { hazards[0].low - 1000 * (enough + reach) } else { none },
     hazard,
+    ending: ending_for(rows),
   }
 }
 
@@ -75,7 +94,7 @@ pub fn conclude(opinions: [Opinion]) -> Text {
     .sorted_by(opinion => (-(opinion.room else closed_off), opinion.length else 0))
   best = ranked.first() else return "No tether works at any anchor.\n"
   use = "Use anchor {best.anchor} with a tether of length {best.length else 0}.\n"
-  room = best.room else return use
+  room = best.room else return use + best.ending
   "{use}At full stretch, the puppy stops at least {(F64(room) / 1000.0).to_fixed(3)} short of "
-    + "{best.hazard}.\n"
+    + "{best.hazard}.\n{best.ending}"
 }

@@ -147,6 +147,29 @@ pub fn draw_safer(seed: u64, places: Int) -> Sketch {
   sketch
 }
 
+// One of those, with some of its hazards shut in pens. A pen may hold an anchor too, so that what's
+// closed off differs from one anchor to the next.
+pub fn draw_penned(seed: u64, places: Int) -> Sketch {
+  var sketch = draw_safer(seed, places), rng = random.new(seed)
+  for i in 0..sketch.hazards.size {
+    if rng.chance(0.4) { continue }
+    (x, y) = compass[2 * i % compass.size]
+    middle = point(14 * x, 14 * y)
+    for (dx, dy) in [(1, 0), (0, 1), (-1, 0), (0, -1)] {
+      wall = [(6, -7), (7, -7), (7, 7), (6, 7)].map(
+        ((out, aside)) => point(middle.x + out * dx - aside * dy, middle.y + out * dy + aside * dx)
+      )
+      sketch.solids.push(wall)
+    }
+
+    if rng.chance(0.3) {
+      sketch.anchors.insert(rng.below(sketch.anchors.size + 1), middle)
+    }
+  }
+
+  sketch
+}
+
 test "the sketches have the variety that other tests rely on" {
   style = each(Style.all)
   drawn = List.filled_by(100, seed => draw(u64(seed), style, 6))
