@@ -122,6 +122,96 @@ test "when no tether works, a missing hazard line isn't mentioned" with scenario
   })
 }
 
+test "a gate on the outer face of a closed fence is named after the advice" with scenarios {
+  lines = ["anchor post 26,10", "hazard gate 31,8 31,12"]
+  expected = """
+    Anchor post at 26,10
+      Lengths from 10 up work: water takes 10, and the puppy can't get to any hazard.
+      need    water  exactly 10.000  straight
+      hazard  gate   closed off
+
+    Use anchor post with a tether of length 10.
+    Check where gate is drawn: it's closed off from post, so it doesn't limit this tether.
+
+    """
+  with_tool(() => {
+    expect run_fenced(lines) == CommandResult { stdout: expected }
+  })
+}
+
+test "when no tether works, a hazard that's closed off gets no closing line" with scenarios {
+  lines = ["anchor post 26,10", "hazard gate 30,8 30,12", "hazard road 45,0 45,20"]
+  expected = """
+    Anchor post at 26,10
+      No length works: water takes 10, but gate rules out 2 and up.
+      need    water  exactly 10.000  straight
+      hazard  gate   exactly 4.000   straight
+      hazard  road   closed off
+
+    No tether works at any anchor.
+
+    """
+  with_tool(() => {
+    expect run_fenced(lines) == CommandResult { exit_code: 1, stdout: expected }
+  })
+}
+
+test "hazards that are closed off are named last, in the file's order" with scenarios {
+  lines = [
+    "anchor lamp 40,10",
+    "anchor post 26,10",
+    "hazard road 45,0 45,20",
+    "hazard pond 2,8 6,8 6,12 2,12",
+    "hazard gate 31,8 31,12",
+  ]
+  expected = """
+    Anchor lamp at 40,10
+      No length works: water is closed off.
+      need    water  closed off
+      hazard  road   exactly 5.000  straight
+      hazard  pond   closed off
+      hazard  gate   exactly 9.000  straight
+
+    Anchor post at 26,10
+      Lengths 10 to 17 work: water takes 10, and pond rules out 18 and up.
+      need    water  exactly 10.000  straight
+      hazard  road   closed off
+      hazard  pond   exactly 20.000  straight
+      hazard  gate   closed off
+
+    Use anchor post with a tether of length 10.
+    At full stretch, the puppy stops at least 8.000 short of pond.
+    Check where road is drawn: it's closed off from post, so it doesn't limit this tether.
+    Check where gate is drawn: it's closed off from post, so it doesn't limit this tether.
+
+    """
+  with_tool(() => {
+    expect run_fenced(lines) == CommandResult { stdout: expected }
+  })
+}
+
+test "a hazard that's closed off only from another anchor isn't named" with scenarios {
+  lines = ["anchor lamp 40,10", "anchor post 26,10", "hazard pond 2,8 6,8 6,12 2,12"]
+  expected = """
+    Anchor lamp at 40,10
+      No length works: water is closed off.
+      need    water  closed off
+      hazard  pond   closed off
+
+    Anchor post at 26,10
+      Lengths 10 to 17 work: water takes 10, and pond rules out 18 and up.
+      need    water  exactly 10.000  straight
+      hazard  pond   exactly 20.000  straight
+
+    Use anchor post with a tether of length 10.
+    At full stretch, the puppy stops at least 8.000 short of pond.
+
+    """
+  with_tool(() => {
+    expect run_fenced(lines) == CommandResult { stdout: expected }
+  })
+}
+
 test "a hazard that's too close to call counts against the tether" with scenarios {
   // The gate is 1000.0005 away, so 998 would in fact fall short of it.
   with_tool(() => {
@@ -236,6 +326,9 @@ test "each line of a random yard's report agrees with a second opinion" with sce
       "can't get to any hazard",
       "and no hazard is listed",
       "wasn't checked against any",
+      "this tether.\nCheck where h2",
+      "short of h1.\nCheck where h0",
+      "closed off from a2",
       "every length",
       "Only length",
       "Lengths 2 to",

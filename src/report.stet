@@ -51,7 +51,10 @@ fn warnings(survey: Survey) -> List<Text> {
     return ["No hazard is listed, so this tether wasn't checked against any.\n"]
   }
 
-  []
+  survey.hazards.filter(hazard => hazard.distance is none).map(hazard => {
+    "Check where {hazard.name} is drawn: it's closed off from {survey.anchor.name}, "
+      + "so it doesn't limit this tether.\n"
+  })
 }
 
 fn recommendation(survey: Survey, tether: Tether) -> Text {

@@ -47,12 +47,20 @@ pub data Opinion {
 }
 
 // The lines that end the report, if this anchor is the one to use.
-fn ending_for(rows: [Row]) -> Text {
+fn ending_for(anchor: Str, rows: [Row]) -> Text {
   if rows.all(row => row.kind == "need") {
     return "No hazard is listed, so this tether wasn't checked against any.\n"
   }
 
-  ""
+  var ending = ""
+  for row in rows {
+    if row.kind == "hazard" and row.low == closed_off {
+      ending.add("Check where {row.name} is drawn: ")
+      ending.add("it's closed off from {anchor}, so it doesn't limit this tether.\n")
+    }
+  }
+
+  ending
 }
 
 pub fn judge(anchor: Str, rows: [Row], reach: Int) -> Opinion {
@@ -84,7 +92,7 @@ pub fn judge(anchor: Str, rows: [Row], reach: Int) -> Opinion {
     length: if enough < too_long { enough } else { none },
     room: if too_long < longest_tried { hazards[0].low - 1000 * (enough + reach) } else { none },
     hazard,
-    ending: ending_for(rows),
+    ending: ending_for(anchor, rows),
   }
 }
 
