@@ -95,6 +95,10 @@ Time grows with the cube of the number of corners. A few hundred obstacles take 
   allow, and are put down to the farthest need and the nearest hazard. If any length works at any
   anchor, a tether is recommended, and no other that works leaves more room before a hazard. Ties go
   to the shorter tether, and then to the earlier anchor.
+- **Hazards that weren't measured.** An anchor's verdict ends "the puppy can't get to any hazard"
+  only if a hazard is listed, and no taut path leads from that anchor to any of them. A report that
+  recommends a tether ends with its warnings. Where hazards are listed, those are a "Check where"
+  line for each one that no taut path leads to from that anchor, and nothing else.
 
 **Where the proofs stop.** A *taut path* (src/taut.stet) is made of clear, straight legs, turns only
 at corners that it grazes, and meets a hazard square on, at one of the hazard's points, or at an
@@ -119,5 +123,6 @@ operations in src/geometry.stet, and the thousand steps to a unit in src/lengths
 - That every convex outline is accepted. All outlines of up to six points on a 3 by 3 grid are tried.
 - That a convex pond whose points are out of order is either refused or keeps all of its water.
 - Reading the file, which includes making a box's outline from its two corners.
-- The printed report and the exit code. For 2,700 random yards, the tables are read back, and each
-  sentence of advice is worked out again from them.
+- The rest of the printed report, and the exit code. That includes the warnings' wording and order,
+  and what's said when no hazard is listed. For 2,700 random yards, the tables are read back, and
+  each sentence of advice is worked out again from them.

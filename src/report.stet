@@ -1,9 +1,12 @@
 // Puts the surveys and the advice into words.
 import unicode
 import ./advice { Choice, Tether }
+import ./geometry { Point }
 import ./lengths
+import ./search { Link }
 import ./survey { Reading, Survey }
-import ./yard { Reach }
+import ./taut { is_taut }
+import ./yard { Hazard, Reach, Yard }
 
 fn row(kind: Str, reading: Reading) -> List<Text> {
   far = reading.distance else return ["  {kind}", reading.name, "closed off"]
@@ -45,16 +48,19 @@ fn section(survey: Survey, reach: Reach) -> Text {
     + "  {verdict(survey, reach)}\n{unicode.format_table(rows, [])}\n"
 }
 
+fn closed_off_line(hazard: Str, anchor: Str) -> Text {
+  "Check where {hazard} is drawn: it's closed off from {anchor}, so it doesn't limit this tether.\n"
+}
+
 // A line for each way that a tether at this anchor may sound safer than it is.
 fn warnings(survey: Survey) -> List<Text> {
   if survey.hazards.is_empty() {
     return ["No hazard is listed, so this tether wasn't checked against any.\n"]
   }
 
-  survey.hazards.filter(hazard => hazard.distance is none).map(hazard => {
-    "Check where {hazard.name} is drawn: it's closed off from {survey.anchor.name}, "
-      + "so it doesn't limit this tether.\n"
-  })
+  survey.hazards
+    .filter(hazard => hazard.distance is none)
+    .map(hazard => closed_off_line(hazard.name, survey.anchor.name))
 }
 
 fn recommendation(survey: Survey, tether: Tether) -> Text {
@@ -72,5 +78,39 @@ fn conclusion(surveys: [Survey], choice: Choice?) -> Text {
 }
 
 pub fn write(surveys: [Survey], reach: Reach, choice: Choice?) -> Text {
+  claim if choice is some(chosen) { result.ends_with(warnings(surveys[chosen.anchor]).join("")) }
+
   surveys.map(survey => section(survey, reach)).join("") + conclusion(surveys, choice)
+}
+
+spec fn is_closed_off(hazard: Hazard, anchor: Point, yard: Yard) -> Bool {
+  every path: List<Link> {
+    not is_taut(path, anchor, :hazard(hazard.outline), yard.obstacles)
+  }
+}
+
+// "The puppy can't get to any hazard" is only said of a yard that has some, all closed off.
+pub proof fn reassurance_is_earned(yard: Yard, survey: Survey) {
+  require survey.is_true_to(yard)
+  claim if verdict(survey, yard.reach).ends_with("any hazard.") {
+    not yard.hazards.is_empty()
+      and every hazard in yard.hazards { is_closed_off(hazard, survey.anchor.at, yard) }
+  }
+}
+
+// Where hazards are listed, the warnings name every one that's closed off, and nothing else.
+pub proof fn closed_off_hazards_are_named(yard: Yard, survey: Survey) {
+  require survey.is_true_to(yard) and not yard.hazards.is_empty()
+  claim every hazard in yard.hazards {
+    if is_closed_off(hazard, survey.anchor.at, yard) {
+      warnings(survey).has(closed_off_line(hazard.name, survey.anchor.name))
+    }
+  }
+
+  claim every line in warnings(survey) {
+    any hazard in yard.hazards {
+      is_closed_off(hazard, survey.anchor.at, yard)
+        and line == closed_off_line(hazard.name, survey.anchor.name)
+    }
+  }
 }
