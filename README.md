@@ -44,7 +44,13 @@ Lines can come in any order, and `#` starts a comment. Numbers are whole, all in
 most 1,000,000 either side of zero. Use a smaller unit, such as inches, for a finer answer. The yard
 has no edge unless you draw its fence as obstacles.
 
-List an area's points in order around its edge. An outline that crosses itself is refused.
+List an area's points in order around its edge. An outline that runs into itself is refused. But a
+pond with bays can be misordered unnoticed, since a wrong order may draw another good outline that
+leaves out some of its water. Bays aren't filled in.
+
+Draw a gate on the puppy's side of its fence, or across a gap in it. The program can't know which
+face you meant. A gate on the far face of a fence with open ends is measured the long way round,
+**with no warning.**
 
 ## Reading the answer
 
@@ -76,6 +82,15 @@ Each distance is along the shortest taut path, and is a bracket that holds the t
 is judged by the top of its bracket and a hazard by the bottom, so a close call counts against the
 tether. The puppy's reach counts toward hazards only. The recommendation is the shortest length that
 works, at the anchor where that leaves the most room before a hazard.
+
+A recommendation ends with a warning if the yard has no hazard line:
+
+    No hazard is listed, so this tether wasn't checked against any.
+
+Otherwise it ends with one for each hazard that's closed off from its anchor, such as a gate on the
+outer face of a closed fence:
+
+    Check where gate is drawn: it's closed off from post, so it doesn't limit this tether.
 
 Time grows with the cube of the number of corners. A few hundred obstacles take a few seconds.
 

@@ -212,6 +212,18 @@ test "a hazard that's closed off only from another anchor isn't named" with scen
   })
 }
 
+test "a gate on the far face of an open fence is measured the long way, unwarned" with scenarios {
+  with_tool(() => {
+    expect run_with("box fence 6,-8 7,8\nhazard gate 7,-2 7,2").stdout
+      .ends_with("the puppy stops at least 10.000 short of gate.\n")
+
+    // The README's two ways to draw it.
+    too_near = "No length works: water takes 5, but gate rules out 4 and up."
+    expect verdict_with("box fence 6,-8 7,8\nhazard gate 6,-2 6,2") == too_near
+    expect verdict_with("box fence 6,-8 7,-2\nbox fence 6,2 7,8\nhazard gate 6,-2 6,2") == too_near
+  })
+}
+
 test "a hazard that's too close to call counts against the tether" with scenarios {
   // The gate is 1000.0005 away, so 998 would in fact fall short of it.
   with_tool(() => {
