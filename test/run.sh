@@ -55,3 +55,14 @@ awk 'BEGIN {
 }' > orchard
 expect_exit 0 "$PROGRAM" orchard
 expect_text out 'Use anchor post0 with a tether of length 1.'
+
+# 5,000 hazards outside a closed fence, each of which gets a closing line.
+awk 'BEGIN {
+  print "reach 2\nanchor post 26,10\nneed water 20,2"
+  print "box s -1,-1 31,0\nbox n -1,20 31,21\nbox w -1,0 0,20\nbox e 30,0 31,20"
+  for (i = 0; i < 5000; i++) print "hazard well" i, 40 + i ",10"
+}' > wells
+expect_exit 0 "$PROGRAM" wells
+seq -f "Check where well%g is drawn: it's closed off from post, so it doesn't limit this tether." \
+  0 4999 > warnings
+tail -n 5000 out | cmp - warnings
