@@ -8,26 +8,41 @@
 5. A comparison that's too close to settle counts against the tether.
 6. If the brackets show that some tether works, I'm offered one.
 7. I'm told that my puppy can't get to any hazard only if I listed one, and all that I listed are
-   closed off from that anchor.
-8. A recommendation names every hazard that's closed off from its anchor as closed off, and no other.
+   closed off from that anchor or spot.
+8. A recommendation names every hazard that's closed off from its anchor or stake as closed off, and
+   no other.
+9. A stake is only recommended at a spot of its lawn, and its tether keeps every promise that an
+   anchor's does.
+10. If any spot of any lawn works, I'm offered a tether.
+11. No spot of a lawn comes before its pick in the order below, and its count of spots that work is
+    exact.
 
 ## Other rules
 - The tether alone has to reach each required point. The puppy's reach counts toward hazards only.
 - Obstacles that touch are sealed, whether they share a side or just a corner, so a fence can be
   built from pieces. A real gap has to be drawn as a gap.
-- The best tether is the shortest that works, at the anchor where it leaves the most room before a
-  hazard.
+- The best tether is the shortest that works, at the anchor or lawn's pick where it leaves the most
+  room before a hazard, unrounded.
+- A lawn's spots are its whole-number points, edges included, at which an anchor would be accepted.
+  Each is judged just as an anchor there would be. A lawn may overlap anything, and blocks nothing.
+- A lawn's pick is one of the spots that can get to every need. A spot's room is the bottom of its
+  nearest hazard's bracket, less the reach and the shortest tether that gets to every need. It may
+  be negative, and is unlimited if no hazard can be reached. The order is the most room rounded up
+  to a whole unit, the shorter tether, the most room unrounded, the least X, and the least Y.
+- A yard needs an anchor or a lawn. A lawn with no spot is refused. So is the lawn that takes the
+  total past 1,000,000 points, spots or not, and that's checked before any lawn's spots are sought.
+  A point that's in two lawns counts twice.
 - A yard with no hazard line is accepted. Where lengths work, the verdict says that no hazard is
   listed, and a recommendation ends by saying that it wasn't checked against any.
-- A hazard that's closed off from the recommended anchor is accepted. The report ends with a line
-  for each, in the file's order and after any "At full stretch" line, that says to check where it's
-  drawn. When no tether works, neither kind of closing line is printed.
+- A hazard that's closed off from the recommended anchor or stake is accepted. The report ends with
+  a line for each, in the file's order and after any "At full stretch" line, that says to check
+  where it's drawn. When no tether works, neither kind of closing line is printed.
 - A tether is a whole number of units long, and at least 1.
 - Just touching a hazard counts as reaching it. A need at exactly the tether's length is reached.
 - The puppy's reach goes around obstacles as the tether does, and not through or over them.
 - The puppy has no width, so any gap that's drawn is wide enough. Hazards don't block a path.
-- An anchor with no way to any hazard is preferred to all others. Among equally good anchors, the
-  shorter tether wins, and then the one that's listed first.
+- An anchor or a pick with no way to any hazard is preferred to all others. Among equally good ones,
+  the shorter tether wins, then an anchor over a lawn, and then the one that's listed first.
 - An anchor or a need is refused if it's inside an obstacle, in a seam between two, or at a point
   where obstacles touch with open ground on two sides.
 - A hazard may touch or surround an obstacle, but is refused if its outline goes inside one, since
@@ -37,4 +52,5 @@
   come back to a point that it has already listed. Its bays aren't filled in.
 - A line of the file ends at any of Unicode's line breaks, and so does a comment. They are LF, CR LF,
   CR, VT, FF, U+0085, U+2028 and U+2029.
-- A name is one word with no comma. Anchors, needs and hazards can't share one, but obstacles can.
+- A name is one word with no comma. Anchors, lawns, needs and hazards can't share one, but
+  obstacles can.
