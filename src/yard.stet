@@ -2,10 +2,14 @@
 import ./geometry { Coordinate, Leg, Point, max_coordinate }
 import ./ground
 import ./hazards { Outline }
+import ./lawns { Lawn, Plot }
 import ./obstacles { Obstacle }
 
 // How far the puppy can stretch past the end of its tether.
 pub type Reach = Int where 0 <= it <= max_coordinate
+
+// Every point of every lawn counts, whether or not it's a spot.
+const max_lawn_points = 1_000_000
 
 pub data Place { name: Text, at: Point }
 pub data Hazard { name: Text, outline: Outline }
@@ -14,6 +18,7 @@ pub type Yard {
   pub readonly reach: Reach,
   pub readonly obstacles: List<Obstacle>,
   pub readonly anchors: List<Place>,
+  pub readonly lawns: List<Lawn>,
   pub readonly needs: List<Place>,
   pub readonly hazards: List<Hazard>,
 }
@@ -40,6 +45,7 @@ table Kind | form: Str {
   anchor   | "anchor NAME X,Y"
   need     | "need NAME X,Y"
   hazard   | "hazard NAME X,Y ..."
+  lawn     | "lawn NAME X,Y X,Y"
 }
 
 // A line of the file, without its first word and its comment.
@@ -104,6 +110,36 @@ fn Line.place(self, obstacles: [Obstacle]) -> Place {
   Place { name: @name(), at }
 }
 
+fn Line.plot(self) -> Plot {
+  [a, b] = @points() else fail @misshapen()
+  Plot.between(a, b)
+}
+
+fn Line.lawn(self, obstacles: [Obstacle]) -> Lawn {
+  plot = @plot()
+  spots = plot.spots(obstacles)
+  if spots.is_empty() {
+    fail @mistake("{@name()} has no spot for a stake: obstacles take up all of its points")
+  }
+
+  Lawn { name: @name(), plot, spots }
+}
+
+// This looks only at the lawns' corners, so that too much ground is refused without delay.
+fn limit_lawns(lines: [Line]) {
+  var total = 0
+  for line in lines {
+    if line.kind is not :lawn { continue }
+    total += line.plot().point_count()
+    if total > max_lawn_points {
+      fail line.mistake(
+        "{line.name()} takes the lawns past {max_lawn_points.with_commas()} points in all: "
+          + "give less ground, or use a larger unit"
+      )
+    }
+  }
+}
+
 // A hazard that's tangled, or inside an obstacle, is probably a typo, and could look out of reach.
 fn Line.hazard(self, obstacles: [Obstacle]) -> Hazard {
   claim if succeeds { keeps_out_of(result.outline, obstacles) }
@@ -149,6 +185,7 @@ fn missing(kind: Kind) -> Mistake { Mistake { line: none, message: "add a line `
 
 pub fn parse(text: Str) -> Yard {
   lines = split_lines(text)
+  limit_lawns(lines)
 
   // Obstacles are read first, since places are checked against them wherever they're listed.
   var obstacles = List<Obstacle>()
@@ -159,6 +196,7 @@ pub fn parse(text: Str) -> Yard {
 
   var reach: Reach? = none, names = Set<Text>()
   var anchors = List<Place>(), needs = List<Place>(), dangers = List<Hazard>()
+  var grass = List<Lawn>()
   for line in lines {
     match line.kind {
       :box | :polygon => continue
@@ -168,6 +206,7 @@ pub fn parse(text: Str) -> Yard {
         continue
       }
       :anchor => anchors.push(line.place(obstacles))
+      :lawn => grass.push(line.lawn(obstacles))
       :need => needs.push(line.place(obstacles))
       :hazard => dangers.push(line.hazard(obstacles))
     }
@@ -179,5 +218,5 @@ pub fn parse(text: Str) -> Yard {
   given_reach = reach else fail missing(:reach)
   if anchors.is_empty() { fail missing(:anchor) }
   if needs.is_empty() { fail missing(:need) }
-  Yard { reach: given_reach, obstacles, anchors, needs, hazards: dangers }
+  Yard { reach: given_reach, obstacles, anchors, lawns: grass, needs, hazards: dangers }
 }

@@ -57,7 +57,7 @@ test "a yard needs a reach, an anchor and a required point" {
 
 test "a line that can't be understood is refused, and never skipped" {
   expect problem_with("hazzard pond 1,1")
-    == "`hazzard` isn't one of reach, box, polygon, anchor, need, hazard"
+    == "`hazzard` isn't one of reach, box, polygon, anchor, need, hazard, lawn"
   expect problem_with(each("hazard", "hazard pond", "hazard 1,1 2,2"))
     == "expected `hazard NAME X,Y ...`"
   expect problem_with("need shade 1,1 2,2") == "expected `need NAME X,Y`"
@@ -87,6 +87,55 @@ test "a place can be on an obstacle's edge, but not inside it" {
   expect problem_with("need shade 6,6\nbox shed 5,5 7,7") == "shade is inside an obstacle"
   expect problem_with("anchor hook 7,7\nbox shed 5,5 7,7\nbox bin 7,7 8,8")
     .starts_with("hook is just where obstacles touch")
+}
+
+fn spots_of(lines: Str) -> Text {
+  parse("{smallest}{lines}").lawns[0].spots.map(spot => spot.describe()).join(" ")
+}
+
+test "a lawn is given by any two opposite corners, and may be a strip or a point" {
+  expect spots_of("lawn grass {each("-1,5 0,6", "0,6 -1,5", "-1,6 0,5", "0,5 -1,6")}")
+    == "-1,5 -1,6 0,5 0,6"
+  expect spots_of("lawn verge 7,3 5,3") == "5,3 6,3 7,3"
+  expect spots_of("lawn patch 1000000,1000000 1000000,1000000") == "1000000,1000000"
+  expect problem_with(each("lawn", "lawn grass 1,1", "lawn 1,1 2,2", "lawn grass 1,1 2,2 3,3"))
+    == "expected `lawn NAME X,Y X,Y`"
+}
+
+test "a lawn may overlap anything, but needs a spot where an anchor could be" {
+  sheds = "box shed 5,5 9,9\nbox bin 9,9 11,11"
+  expect spots_of("lawn corner 8,8 10,10\nlawn same 8,8 10,10\nhazard drain 8,10\n{sheds}")
+    == "8,9 8,10 9,8 9,10 10,8 10,9"
+  expect problem("{smallest}lawn grass {each("6,6 8,8", "8,8 8,8", "9,9 9,9")}\n{sheds}")
+    == "line 4: grass has no spot for a stake: obstacles take up all of its points"
+}
+
+test "a lawn can share its name only with an obstacle" {
+  other = each("anchor grass 5,5", "need grass 5,5", "hazard grass 5,5", "lawn grass 5,5 6,6")
+  lines = each("{other}\nlawn grass 0,0 1,1", "lawn grass 0,0 1,1\n{other}")
+  expect problem_with(lines) == "line 5: the name grass is already used"
+  expect problem_with("box grass 5,5 6,6\nlawn grass 0,0 1,1") == "accepted"
+}
+
+test "lawns have at most a million points in all, counting those that are buried or shared" {
+  too_many = "takes the lawns past 1,000,000 points in all: give less ground, or use a larger unit"
+  halves = "lawn front 0,0 999,499\nlawn back 999,499 0,0"
+  expect problem_with(halves) == "accepted"
+  expect problem_with("{halves}\nlawn tuft 0,0 0,0\nlawn more 0,0 0,0") == "line 6: tuft {too_many}"
+  expect problem_with("lawn strip 0,0 1000000,0\nbox wall 5,-1 999999,1") == "strip {too_many}"
+  expect problem_with("lawn all -1000000,-1000000 1000000,1000000") == "all {too_many}"
+
+  // The first lawn's points aren't searched, or it would be refused for having no spot.
+  expect problem_with("lawn buried 6,6 999,999\nlawn back 0,0 999,999\nbox barn 5,5 1000,1000")
+    == "line 5: back {too_many}"
+}
+
+test "a lawn's spots are just the points where an anchor is accepted" (seed: u64) {
+  solids = sketches.draw(seed, :crowded, 0).solids
+  points = List.filled_by(121, i => point(i / 11 - 4, i % 11 - 4))
+  text = "{Sketch { solids }.file()}anchor post 99,99\nneed water 99,99\nlawn grass -4,6 6,-4"
+  expect parse(text).lawns[0].spots
+    == points.filter(at => (Sketch { solids, anchors: [at] }).is_accepted())
 }
 
 test "a hazard can touch or surround an obstacle, but not go inside it" {
