@@ -111,3 +111,36 @@ pub fn shortest_routes(network: [List<Link>], start: Size, bound: Bound) -> List
 
   routes
 }
+
+// The least cost of taking one of these links and going on from there, given the cost from each
+// node.
+pub fn cost_by(links: [Link], costs: [Int?], bound: Bound) -> Int? {
+  var least: Int? = none
+  for link in links {
+    rest = costs[link.to] else continue
+    total = link.cost(bound) + rest
+    if least is some(known) and known <= total { continue }
+    least = total
+  }
+
+  least
+}
+
+// Returns the cost from each node to the nearest of `ends`, if it has a route to one. This is the
+// Bellman-Ford algorithm, which can work back from the ends without reversing the links.
+pub fn costs_to(network: [List<Link>], ends: [Int], bound: Bound) -> List<Int?> {
+  var costs = List.filled<Int?>(network.size, none)
+  for end in ends { costs[end] = 0 }
+
+  loop {
+    var has_changed = false
+    for node, links in network {
+      cost = cost_by(links, costs, bound) else continue
+      if costs[node] is some(known) and known <= cost { continue }
+      costs[node] = cost
+      has_changed = true
+    }
+
+    if not has_changed { return costs }
+  }
+}
