@@ -3,7 +3,7 @@
 import ./geometry { Point }
 import ./lengths { per_unit }
 import ./search { Link, total_cost }
-import ./survey { Reading, Survey, is_distance, measure }
+import ./survey { Chart, Reading, Survey, is_distance, measure }
 import ./taut { is_taut, is_walkable }
 import ./yard { Reach, Yard }
 
@@ -230,8 +230,9 @@ spec fn Choice.is_safe_in(self, yard: Yard) -> Bool {
 }
 
 // What the family relies on, stated of the yard itself and not of its brackets.
-pub proof fn recommendation_is_safe(yard: Yard) {
-  claim if measure(yard) returns surveys {
+pub proof fn recommendation_is_safe(chart: Chart) {
+  spec yard = chart.yard
+  claim if measure(chart) returns surveys {
     if recommend(surveys, yard.reach) returns some(choice) { choice.is_safe_in(yard) }
   }
 

@@ -11,6 +11,7 @@ fn at(low: Int, high: Int) -> Reading {
 
 fn anchor(need: Int, hazard: Int?) -> Survey {
   Survey {
+    mount: :anchor,
     anchor: Place { name: "post", at: point(0, 0) },
     needs: [at(need, need)],
     hazards: [if hazard is some(far) { at(far, far) } else { closed_off }],

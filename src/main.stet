@@ -6,7 +6,7 @@ import io
 import system
 import ./advice
 import ./report
-import ./survey
+import ./survey { Chart }
 import ./yard
 
 // Picks an anchor and a tether length that let a puppy reach what it needs, and no hazard.
@@ -36,7 +36,7 @@ fn main() -> u8 {
   text = input.utf8() else return complain(2, "the yard isn't UTF-8 text")
   plan = yard.parse(text) catch mistake { return complain(2, mistake.describe()) }
 
-  surveys = survey.measure(plan)
+  surveys = survey.measure(Chart(plan))
   choice = advice.recommend(surveys, plan.reach)
   io.with_stdout(add => add(report.write(surveys, plan.reach, choice))) catch e {
     return complain(3, "the output is incomplete: {e}")

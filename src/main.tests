@@ -303,7 +303,7 @@ fn checked_report(sketch: Sketch) -> Text {
   expect sections.size == sketch.anchors.size + 1
 
   var opinions = List<Opinion>()
-  for i, measured in survey.measure(yard.parse(sketch.file())) {
+  for i, measured in survey.measure(Chart(yard.parse(sketch.file()))) {
     lines = sections[i].lines()
     expect lines[0] == "Anchor a{i} at {sketch.anchors[i].x},{sketch.anchors[i].y}"
     rows = lines[2..].map(line => Row.read(line))

@@ -18,7 +18,10 @@ pub data Distance { length: Bracket, path: List<Link> }
 // `distance` is none if obstacles close the place off from the anchor.
 pub data Reading { name: Text, distance: Distance? }
 
-pub data Survey { anchor: Place, needs: List<Reading>, hazards: List<Reading> }
+// What the tether is tied to. A stake's place has the name of its lawn.
+pub type Mount = anchor | stake
+
+pub data Survey { mount: Mount, anchor: Place, needs: List<Reading>, hazards: List<Reading> }
 
 // Whether the path could really be walked to the goal, and is no longer than `length.high`.
 pub spec fn Distance.leads_to(self, start: Point, goal: Goal, obstacles: [Obstacle]) -> Bool {
@@ -143,17 +146,35 @@ fn sites_of(yard: Yard) -> List<Site> {
     + ground.bends(yard.obstacles).map(bend => Site.bend(bend))
 }
 
-fn survey_from(index: Size, yard: Yard, sites: [Site], network: [List<Link>]) -> Survey {
-  proved require index < yard.anchors.size and is_laid_out(sites, yard)
-  proved require is_network(network, sites, yard.obstacles)
-  claim result.anchor == yard.anchors[index] and result.is_true_to(yard)
+// A yard and its network, which is slow to build, so the anchors and the lawns share it.
+pub type Chart { pub readonly yard: Yard, sites: List<Site>, network: List<List<Link>> }
+  claim is_laid_out(@sites, @yard) and is_network(@network, @sites, @yard.obstacles)
+
+pub fn Chart.new(take yard: Yard) -> Chart {
+  claim result.yard == yard
+
+  sites = sites_of(yard)
+  network = sites.map(site => links_from(site, sites, yard.obstacles))
+  Chart { yard, sites, network }
+}
+
+// `start` is the anchor's node.
+fn survey_from(
+  mount: Mount,
+  anchor: Place,
+  start: Size,
+  yard: Yard,
+  sites: [Site],
+  network: [List<Link>],
+) -> Survey {
+  proved require start < sites.size and sites[start] == :anchor(anchor.at)
+  proved require is_laid_out(sites, yard) and is_network(network, sites, yard.obstacles)
+  claim result.mount == mount and result.anchor == anchor and result.is_true_to(yard)
 
   first_hazard = yard.needs.size
-  start = first_hazard + yard.hazards.size + index
   distances = distances_from(start, network)
-  spec anchor = yard.anchors[index].at
   prove every end in 0..first_hazard + yard.hazards.size {
-    is_distance(distances[end], anchor, goal_at(yard, end), yard.obstacles)
+    is_distance(distances[end], anchor.at, goal_at(yard, end), yard.obstacles)
   } by {
     trip = Trip {
       network,
@@ -161,7 +182,7 @@ fn survey_from(index: Size, yard: Yard, sites: [Site], network: [List<Link>]) ->
       obstacles: yard.obstacles,
       start,
       end,
-      anchor,
+      anchor: anchor.at,
       goal: goal_at(yard, end),
     }
 
@@ -169,7 +190,8 @@ fn survey_from(index: Size, yard: Yard, sites: [Site], network: [List<Link>]) ->
   }
 
   Survey {
-    anchor: yard.anchors[index],
+    mount,
+    anchor,
     needs: List.filled_by(yard.needs.size, i => Reading {
       name: yard.needs[i].name,
       distance: distances[i],
@@ -182,11 +204,26 @@ fn survey_from(index: Size, yard: Yard, sites: [Site], network: [List<Link>]) ->
 }
 
 // Returns a survey for each anchor.
-pub fn measure(yard: Yard) -> List<Survey> {
-  claim result.size == yard.anchors.size
-  claim every i, survey in result { survey.anchor == yard.anchors[i] and survey.is_true_to(yard) }
+pub fn measure(chart: Chart) -> List<Survey> {
+  claim result.size == chart.yard.anchors.size
+  claim every i, survey in result {
+    survey.mount is :anchor
+      and survey.anchor == chart.yard.anchors[i]
+      and survey.is_true_to(chart.yard)
+  }
 
-  sites = sites_of(yard)
-  network = sites.map(site => links_from(site, sites, yard.obstacles))
-  List.filled_by(yard.anchors.size, index => survey_from(index, yard, sites, network))
+  yard = chart.yard
+  first = yard.needs.size + yard.hazards.size
+  List.filled_by(yard.anchors.size, i => {
+    survey_from(:anchor, yard.anchors[i], first + i, yard, chart.sites, chart.network)
+  })
+}
+
+// No link leads to an anchor, so a stake can be added as one without changing any other links.
+pub fn measure_stake(chart: Chart, stake: Place) -> Survey {
+  claim result.mount is :stake and result.anchor == stake and result.is_true_to(chart.yard)
+
+  site = Site.anchor(stake.at)
+  network = chart.network + [links_from(site, chart.sites, chart.yard.obstacles)]
+  survey_from(:stake, stake, chart.sites.size, chart.yard, chart.sites + [site], network)
 }

@@ -3,7 +3,7 @@ import ./model { Model }
 import ./sketches { Canvas, Sketch, Style }
 
 fn first_survey(lines: Str) -> Survey {
-  measure(yard.parse("reach 0\n{lines.replace("; ", "\n")}"))[0]
+  measure(Chart(yard.parse("reach 0\n{lines.replace("; ", "\n")}")))[0]
 }
 
 fn summary(reading: Reading) -> Text {
@@ -83,7 +83,7 @@ fn expect_agreement(reading: Reading, rope: F64?, text: Str) {
 
 fn compare_with_model(sketch: Sketch) {
   text = sketch.file()
-  surveys = measure(yard.parse(text))
+  surveys = measure(Chart(yard.parse(text)))
   plain = Model(sketch.solids)
   for index, anchor in sketch.anchors {
     reached = plain.spread(anchor)
@@ -116,6 +116,16 @@ test "distances in any yard agree with a plain model" (seed: u64, style: Style) 
   compare_with_model(sketches.draw(seed, style, 6))
 }
 
+test "a stake gets the brackets and paths that an anchor there does" (seed: u64, style: Style) {
+  sketch = sketches.draw(seed, style, 6)
+  elsewhere = Chart(yard.parse(Sketch { ..sketch, anchors: [sketch.needs[0]] }.file()))
+  for tied in measure(Chart(yard.parse(sketch.file()))) {
+    staked = measure_stake(elsewhere, tied.anchor)
+    expect staked.needs.map(summary) == tied.needs.map(summary)
+    expect staked.hazards.map(summary) == tied.hazards.map(summary)
+  }
+}
+
 test "around a triangle of any size, a gate is no farther than its end" (
   corners: [Point; 3],
   post: Point,
@@ -124,7 +134,7 @@ test "around a triangle of any size, a gate is no farther than its end" (
   text = "reach 0\npolygon bed {corners.map(corner => corner.describe()).join(" ")}\n"
     + "anchor post {post.describe()}\nneed end {gate[0].describe()}\n"
     + "hazard gate {gate[0].describe()} {gate[1].describe()}"
-  found = measure(yard.parse(text) catch _ { return })[0]
+  found = measure(Chart(yard.parse(text) catch _ { return }))[0]
   to_end = found.needs[0].distance else panic("one triangle can't close anything off")
   expect found.hazards[0].distance is some(to_gate) and to_gate.length.low <= to_end.length.low
 }
@@ -183,7 +193,7 @@ test "a fence of pieces that only touch holds the puppy wherever it would hold w
       hazards: [[canvas.place(9, 9)]],
     }
 
-    found = measure(yard.parse(sketch.file()))[0]
+    found = measure(Chart(yard.parse(sketch.file())))[0]
     wet = flood(lawn)
     expect found.needs.map(need => need.distance is not none) == lawn.map(tile => wet.has(tile))
     expect found.hazards[0].distance is none
