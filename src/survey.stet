@@ -10,7 +10,7 @@ import ./search { Link, Route, is_walk, node_after, total_cost }
 import ./taut { Goal, is_last_leg, is_open, is_taut, is_walkable, turns_at_corner }
 import ./yard { Place, Yard }
 
-part proofs/survey
+part gauge, proofs/survey
 
 // No path is shorter than `length.low`, and `path` is no longer than `length.high`.
 pub data Distance { length: Bracket, path: List<Link> }

@@ -126,6 +126,32 @@ test "a stake gets the brackets and paths that an anchor there does" (seed: u64,
   }
 }
 
+fn extremes_in(survey: Survey) -> Extremes? {
+  highs = survey.needs.filter_map(need => need.distance?.length.high)
+  if highs.size < survey.needs.size { return none }
+  Extremes {
+    need: try highs.max(),
+    hazard: survey.hazards.filter_map(hazard => hazard.distance?.length.low).min(),
+  }
+}
+
+test "the gauge finds just what a whole survey does, even at a corner or in a hazard" {
+  set_time_limit(120s)
+  drawn = List.filled_by(400, seed => sketches.draw(u64(seed), Style.all[seed % 4], 1 + seed % 3))
+    + List.filled_by(100, seed => sketches.draw_penned(u64(seed), 1 + seed % 3))
+  for sketch in drawn {
+    points = (sketch.solids + sketch.hazards).flat_map(outline => outline) + sketch.needs
+    open = points.filter(at => (Sketch { solids: sketch.solids, anchors: [at] }).is_accepted())
+    chart = Chart(yard.parse(sketch.file()))
+    gauge = Gauge(chart)
+    for tied in measure(
+      Chart(yard.parse(Sketch { ..sketch, anchors: sketch.anchors + open }.file()))
+    ) {
+      expect gauge.extremes(tied.anchor.at) == extremes_in(tied)
+    }
+  }
+}
+
 test "around a triangle of any size, a gate is no farther than its end" (
   corners: [Point; 3],
   post: Point,
