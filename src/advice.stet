@@ -26,6 +26,9 @@ pub spec fn works(survey: Survey, reach: Int, length: Int) -> Bool {
   reaches(survey.needs, length) and avoids(survey.hazards, reach, length)
 }
 
+// The shortest tether that reaches this far, given in thousandths.
+pub fn length_for(distance: Int) -> Int { max(distance.ceil_div(per_unit), 1) }
+
 // The shortest tether that reaches every need, and the need that's farthest. `length` is none if
 // that need is closed off.
 pub data Minimum { length: Int?, need: Size }
@@ -59,7 +62,7 @@ pub fn minimum(needs: [Reading]) -> Minimum {
     }
   }
 
-  Minimum { length: max(most.ceil_div(per_unit), 1), need: farthest }
+  Minimum { length: length_for(most), need: farthest }
 }
 
 // The longest tether that avoids every hazard, and the hazard that's nearest. `length` is below 1
