@@ -1,11 +1,13 @@
 // tether [FILE]
 //
-// Reads a yard, and prints the tether lengths that work at each anchor and the one to use.
+// Reads a yard, and prints the tether lengths that work at each anchor and at the best spot of each
+// lawn, and the one to use.
 import cli
 import io
 import system
 import ./advice
 import ./report
+import ./stakes
 import ./survey { Chart }
 import ./yard
 
@@ -36,9 +38,12 @@ fn main() -> u8 {
   text = input.utf8() else return complain(2, "the yard isn't UTF-8 text")
   plan = yard.parse(text) catch mistake { return complain(2, mistake.describe()) }
 
-  surveys = survey.measure(Chart(plan))
-  choice = advice.recommend(surveys, plan.reach)
-  io.with_stdout(add => add(report.write(surveys, plan.reach, choice))) catch e {
+  reach = plan.reach
+  chart = Chart(plan)
+  anchors = survey.measure(chart)
+  findings = stakes.find(chart)
+  choice = advice.recommend(stakes.candidates(anchors, findings), reach)
+  io.with_stdout(add => add(report.write(anchors, findings, reach, choice))) catch e {
     return complain(3, "the output is incomplete: {e}")
   }
 

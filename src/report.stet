@@ -4,6 +4,7 @@ import ./advice { Choice, Tether }
 import ./geometry { Point }
 import ./lengths
 import ./search { Link }
+import ./stakes { Finding, candidates }
 import ./survey { Reading, Survey }
 import ./taut { is_taut }
 import ./yard { Hazard, Reach, Yard }
@@ -41,14 +42,31 @@ fn verdict(survey: Survey, reach: Reach) -> Text {
   "Lengths {shortest} to {maximum.length} work: {takes}, and {limit}."
 }
 
-fn section(survey: Survey, reach: Reach) -> Text {
+fn details(survey: Survey, reach: Reach) -> Text {
   rows = survey.needs.map(need => row("need", need))
     + survey.hazards.map(hazard => row("hazard", hazard))
-  "Anchor {survey.anchor.name} at {survey.anchor.at.describe()}\n"
-    + "  {verdict(survey, reach)}\n{unicode.format_table(rows, [])}\n"
+  "  {verdict(survey, reach)}\n{unicode.format_table(rows, [])}"
 }
 
-fn closed_off_line(hazard: Str, anchor: Str) -> Text {
+fn anchor_section(survey: Survey, reach: Reach) -> Text {
+  "Anchor {survey.anchor.name} at {survey.anchor.at.describe()}\n{details(survey, reach)}\n"
+}
+
+fn lawn_section(finding: Finding, reach: Reach) -> Text {
+  count = "  Spots that work: {finding.working} of {finding.spots}.\n"
+  pick =
+    finding.pick else return "Lawn {finding.lawn}, where no spot can get to every need\n{count}\n"
+
+  label = if finding.working > 0 { "best spot" } else { "nearest miss" }
+  "Lawn {finding.lawn}, {label} {pick.anchor.at.describe()}\n{count}{details(pick, reach)}\n"
+}
+
+fn closed_off_line(hazard: Str, survey: Survey) -> Text {
+  anchor: Str = match survey.mount {
+    :anchor => survey.anchor.name
+    :stake => "the stake"
+  }
+
   "Check where {hazard} is drawn: it's closed off from {anchor}, so it doesn't limit this tether.\n"
 }
 
@@ -60,27 +78,39 @@ fn warnings(survey: Survey) -> List<Text> {
 
   survey.hazards
     .filter(hazard => hazard.distance is none)
-    .map(hazard => closed_off_line(hazard.name, survey.anchor.name))
+    .map(hazard => closed_off_line(hazard.name, survey))
 }
 
 fn recommendation(survey: Survey, tether: Tether) -> Text {
-  use = "Use anchor {survey.anchor.name} with a tether of length {tether.length}.\n"
+  tie = match survey.mount {
+    :anchor => "Use anchor {survey.anchor.name}"
+    :stake => "Put a stake in {survey.anchor.name} at {survey.anchor.at.describe()},"
+  }
+
+  use = "{tie} with a tether of length {tether.length}.\n"
   clearance = tether.clearance else return use
   use
     + "At full stretch, the puppy stops at least {lengths.in_units(clearance.distance)} short of "
     + "{survey.hazards[clearance.hazard].name}.\n"
 }
 
-fn conclusion(surveys: [Survey], choice: Choice?) -> Text {
-  chosen = choice else return "No tether works at any anchor.\n"
+fn conclusion(anchors: [Survey], findings: [Finding], choice: Choice?) -> Text {
+  places = if findings.is_empty() { "at any anchor" } else { "at any anchor or on any lawn" }
+  chosen = choice else return "No tether works {places}.\n"
+  surveys = candidates(anchors, findings)
   survey = surveys[chosen.anchor]
   recommendation(survey, chosen.tether) + warnings(survey).join("")
 }
 
-pub fn write(surveys: [Survey], reach: Reach, choice: Choice?) -> Text {
-  claim if choice is some(chosen) { result.ends_with(warnings(surveys[chosen.anchor]).join("")) }
+// The choice is one of `candidates(anchors, findings)`.
+pub fn write(anchors: [Survey], findings: [Finding], reach: Reach, choice: Choice?) -> Text {
+  claim if choice is some(chosen) {
+    result.ends_with(warnings(candidates(anchors, findings)[chosen.anchor]).join(""))
+  }
 
-  surveys.map(survey => section(survey, reach)).join("") + conclusion(surveys, choice)
+  anchors.map(survey => anchor_section(survey, reach)).join("")
+    + findings.map(finding => lawn_section(finding, reach)).join("")
+    + conclusion(anchors, findings, choice)
 }
 
 spec fn is_closed_off(hazard: Hazard, anchor: Point, yard: Yard) -> Bool {
@@ -103,14 +133,13 @@ pub proof fn closed_off_hazards_are_named(yard: Yard, survey: Survey) {
   require survey.is_true_to(yard) and not yard.hazards.is_empty()
   claim every hazard in yard.hazards {
     if is_closed_off(hazard, survey.anchor.at, yard) {
-      warnings(survey).has(closed_off_line(hazard.name, survey.anchor.name))
+      warnings(survey).has(closed_off_line(hazard.name, survey))
     }
   }
 
   claim every line in warnings(survey) {
     any hazard in yard.hazards {
-      is_closed_off(hazard, survey.anchor.at, yard)
-        and line == closed_off_line(hazard.name, survey.anchor.name)
+      is_closed_off(hazard, survey.anchor.at, yard) and line == closed_off_line(hazard.name, survey)
     }
   }
 }

@@ -49,3 +49,8 @@ pub fn find(chart: Chart) -> List<Finding> {
   gauge = Gauge(chart)
   chart.yard.lawns.map(lawn => search_lawn(lawn, gauge))
 }
+
+// What the recommendation chooses among. The earlier wins a full tie, so the anchors come first.
+pub fn candidates(anchors: [Survey], findings: [Finding]) -> List<Survey> {
+  anchors + findings.filter_map(finding => finding.pick)
+}

@@ -181,7 +181,10 @@ fn split_lines(text: Str) -> List<Line> {
   lines
 }
 
-fn missing(kind: Kind) -> Mistake { Mistake { line: none, message: "add a line `{kind.form}`" } }
+// Any one of these kinds of line would do.
+fn missing(kinds: [Kind]) -> Mistake {
+  Mistake { line: none, message: "add a line {kinds.map(kind => "`{kind.form}`").join(" or ")}" }
+}
 
 pub fn parse(text: Str) -> Yard {
   lines = split_lines(text)
@@ -215,8 +218,8 @@ pub fn parse(text: Str) -> Yard {
     names.add(line.name())
   }
 
-  given_reach = reach else fail missing(:reach)
-  if anchors.is_empty() { fail missing(:anchor) }
-  if needs.is_empty() { fail missing(:need) }
+  given_reach = reach else fail missing([:reach])
+  if anchors.is_empty() and grass.is_empty() { fail missing([:anchor, :lawn]) }
+  if needs.is_empty() { fail missing([:need]) }
   Yard { reach: given_reach, obstacles, anchors, lawns: grass, needs, hazards: dangers }
 }

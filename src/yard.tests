@@ -48,9 +48,10 @@ test "a comment ends at just those characters where Unicode says that a line doe
   expect misread == []
 }
 
-test "a yard needs a reach, an anchor and a required point" {
+test "a yard needs a reach, an anchor or a lawn, and a required point" {
   expect problem("") == "add a line `reach LENGTH`"
-  expect problem("reach 1\nneed water 1,0") == "add a line `anchor NAME X,Y`"
+  expect problem("reach 1\nneed water 1,0") == "add a line `anchor NAME X,Y` or `lawn NAME X,Y X,Y`"
+  expect problem("reach 1\nneed water 1,0\nlawn grass 0,0 1,1") == "accepted"
   expect problem("reach 1\nanchor post 1,0") == "add a line `need NAME X,Y`"
   expect problem(smallest) == "accepted"
 }
