@@ -1,7 +1,9 @@
 // These tests run the real main on a simulated machine.
 import server/scenarios { CommandResult, run_command, start_command }
+import ./helpers { point }
 import ./second_opinion { Opinion, Row, closed_off }
 import ./sketches { Sketch, Style }
+import ./geometry
 
 const garden: [u8] = embed "../examples/garden.yard"
 
@@ -565,6 +567,82 @@ test "each line of a random yard's report agrees with a second opinion" with sce
       "No tether works",
       "Use anchor a2",
       "short of h2",
+      " then ",
+    ]
+    expect phrases.filter(phrase => not reports.any(text => text.contains(phrase))) == []
+  })
+}
+
+// What's printed below the heading for each of these anchors, in the same yard with no lawn.
+fn as_anchors(sketch: Sketch, anchors: [geometry.Point]) -> List<Text> {
+  if anchors.is_empty() { return [] }
+  report = run_command("", input: Sketch { ..sketch, anchors, lawns: [] }.file()).stdout
+  report.split_text("\n\n").list()[..anchors.size].map(section => section.lines()[1..].join("\n"))
+}
+
+fn rows_in(details: Str) -> List<Row> { details.lines()[1..].map(line => Row.read(line)) }
+
+// Works out the whole report by trying an anchor at each point of each lawn.
+fn expected_report(sketch: Sketch) -> Text {
+  var report = "", opinions = List<Opinion>()
+  for i, details in as_anchors(sketch, sketch.anchors) {
+    report.add("Anchor a{i} at {sketch.anchors[i].x},{sketch.anchors[i].y}\n{details}\n\n")
+    opinions.push(second_opinion.judge("a{i}", rows_in(details), sketch.reach))
+  }
+
+  for i, (a, b) in sketch.lawns {
+    var open = List<geometry.Point>()
+    for y in min(a.y, b.y)..=max(a.y, b.y) {
+      for x in min(a.x, b.x)..=max(a.x, b.x) { open.push(point(x, y)) }
+    }
+
+    open.retain(at => (Sketch { solids: sketch.solids, anchors: [at] }).is_accepted())
+    details = as_anchors(sketch, open)
+    spots = List.filled_by(open.size, k => {
+      second_opinion.judge_spot("l{i}", open[k].x, open[k].y, rows_in(details[k]), sketch.reach)
+    })
+
+    working = spots.count(spot => spot.opinion.length is not none)
+    count = "  Spots that work: {working} of {spots.size}.\n"
+    pick = second_opinion.pick(spots) else {
+      report.add("Lawn l{i}, where no spot can get to every need\n{count}\n")
+      continue
+    }
+
+    label = if pick.opinion.length is none { "nearest miss" } else { "best spot" }
+    index = spots.find(pick) else panic("the pick is a spot")
+    report.add("Lawn l{i}, {label} {pick.x},{pick.y}\n{count}{details[index]}\n\n")
+    opinions.push(pick.opinion)
+  }
+
+  report + second_opinion.conclude(opinions, has_lawn: true)
+}
+
+test "a random yard's lawns are reported as if an anchor was tried at each spot" with scenarios {
+  set_time_limit(300s)
+  with_tool(() => {
+    drawn = List.filled_by(200, seed => sketches.draw(u64(seed), Style.all[seed % 4], 1 + seed % 3))
+      + List.filled_by(200, seed => sketches.draw_safer(u64(seed), 1 + seed % 3))
+      + List.filled_by(100, seed => sketches.draw_penned(u64(seed), 1 + seed % 3))
+    reports = List.filled_by(drawn.size, seed => {
+      sketch = drawn[seed].with_lawns(u64(seed))
+      stdout = expected_report(sketch)
+      exit_code: u8 = if stdout.contains("No tether works") { 1 } else { 0 }
+      expect run_command("", input: sketch.file()) == CommandResult { exit_code, stdout }
+      stdout
+    })
+
+    // Each kind of sentence came up.
+    phrases = [
+      "best spot",
+      "nearest miss",
+      "where no spot can get to every need",
+      "can't get to any hazard",
+      "wasn't checked against any",
+      "closed off from the stake",
+      "Put a stake in l2",
+      "Use anchor a1",
+      "or on any lawn",
       " then ",
     ]
     expect phrases.filter(phrase => not reports.any(text => text.contains(phrase))) == []

@@ -36,10 +36,12 @@ fn first_length(passes: fn(Int) -> Bool) -> Int {
   passing
 }
 
-// `room` is none if no hazard can be reached.
+// `shortest` gets to every need, and `length` is the same if it's safe too. `room` is none if no
+// hazard can be reached.
 pub data Opinion {
-  anchor: Text,
+  advice: Text,
   verdict: Text,
+  shortest: Int?,
   length: Int?,
   room: Int?,
   hazard: Text,
@@ -87,8 +89,9 @@ pub fn judge(anchor: Str, rows: [Row], reach: Int) -> Opinion {
   }
 
   Opinion {
-    anchor,
+    advice: "Use anchor {anchor}",
     verdict,
+    shortest: if enough < longest_tried { enough } else { none },
     length: if enough < too_long { enough } else { none },
     room: if too_long < longest_tried { hazards[0].low - 1000 * (enough + reach) } else { none },
     hazard,
@@ -96,12 +99,40 @@ pub fn judge(anchor: Str, rows: [Row], reach: Int) -> Opinion {
   }
 }
 
-pub fn conclude(opinions: [Opinion]) -> Text {
+// A spot of a lawn, and the opinion of an anchor there.
+pub data Spot { x: Int, y: Int, opinion: Opinion }
+
+pub fn judge_spot(lawn: Str, x: Int, y: Int, rows: [Row], reach: Int) -> Spot {
+  opinion = judge("the stake", rows, reach)
+  Spot { x, y, opinion: Opinion { ..opinion, advice: "Put a stake in {lawn} at {x},{y}," } }
+}
+
+fn keep_most(edit spots: List<Spot>, score: fn(Spot) -> F64) {
+  most = spots.map(spot => score(spot)).max() else return
+  spots.retain(spot => score(spot) == most)
+}
+
+fn room_of(spot: Spot) -> F64 { F64(spot.opinion.room else closed_off) / 1000.0 }
+
+// Narrows the spots down by each rule in turn.
+pub fn pick(spots: [Spot]) -> Spot? {
+  var left = spots.filter(spot => spot.opinion.shortest is not none)
+  keep_most(edit left, spot => room_of(spot).ceil())
+  keep_most(edit left, spot => -F64(spot.opinion.shortest else 0))
+  keep_most(edit left, spot => room_of(spot))
+  keep_most(edit left, spot => -F64(spot.x))
+  keep_most(edit left, spot => -F64(spot.y))
+  left.first()
+}
+
+// The anchors' opinions come before the picks'.
+pub fn conclude(opinions: [Opinion], has_lawn: Bool = false) -> Text {
   ranked = opinions
     .filter(opinion => opinion.length is not none)
     .sorted_by(opinion => (-(opinion.room else closed_off), opinion.length else 0))
-  best = ranked.first() else return "No tether works at any anchor.\n"
-  use = "Use anchor {best.anchor} with a tether of length {best.length else 0}.\n"
+  best = ranked.first()
+    else return "No tether works at any anchor{if has_lawn { " or on any lawn" } else { "" }}.\n"
+  use = "{best.advice} with a tether of length {best.length else 0}.\n"
   room = best.room else return use + best.ending
   "{use}At full stretch, the puppy stops at least {(F64(room) / 1000.0).to_fixed(3)} short of "
     + "{best.hazard}.\n{best.ending}"

@@ -80,11 +80,13 @@ pub fn Canvas.hazard(edit self) -> List<Point> {
   @stamp(shore)
 }
 
-// Places are named by their positions: a0, a1 and so on for anchors, n0 for needs, h0 for hazards.
+// Places are named by their positions: a0, a1 and so on for anchors, l0 for lawns, n0 for needs and
+// h0 for hazards.
 pub data Sketch {
   reach: Int = 0,
   solids: List<List<Point>> = [],
   anchors: List<Point> = [],
+  lawns: List<(Point, Point)> = [],
   needs: List<Point> = [],
   hazards: List<List<Point>> = [],
 }
@@ -94,6 +96,7 @@ fn spell(points: [Point]) -> Text { points.map(at => "{at.x},{at.y}").join(" ") 
 pub fn Sketch.file(self) -> Text {
   var text = "reach {@reach}\n"
   for solid in @solids { text.add("polygon solid {spell(solid)}\n") }
+  for i, (a, b) in @lawns { text.add("lawn l{i} {spell([a, b])}\n") }
   for i, anchor in @anchors { text.add("anchor a{i} {spell([anchor])}\n") }
   for i, need in @needs { text.add("need n{i} {spell([need])}\n") }
   for i, hazard in @hazards { text.add("hazard h{i} {spell(hazard)}\n") }
@@ -168,6 +171,19 @@ pub fn draw_penned(seed: u64, places: Int) -> Sketch {
   }
 
   sketch
+}
+
+// Adds up to three small lawns, each with a corner at a place that's known to be open, and may take
+// the anchors away.
+pub fn Sketch.with_lawns(self, seed: u64) -> Sketch {
+  var rng = random.new(seed)
+  open = @anchors + @needs
+  lawns = List.filled_by(rng.between(1, 3), _ => {
+    corner = open[rng.below(open.size)]
+    (corner, point(corner.x + rng.between(-6, 6), corner.y + rng.between(-6, 6)))
+  })
+
+  Sketch { ..self, lawns, anchors: if rng.chance(0.5) { @anchors } else { [] } }
 }
 
 test "the sketches have the variety that other tests rely on" {
