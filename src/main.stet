@@ -40,10 +40,10 @@ fn main() -> u8 {
 
   reach = plan.reach
   chart = Chart(plan)
-  anchors = survey.measure(chart)
   findings = stakes.find(chart)
-  choice = advice.recommend(stakes.candidates(anchors, findings), reach)
-  io.with_stdout(add => add(report.write(anchors, findings, reach, choice))) catch e {
+  surveys = stakes.candidates(survey.measure(chart), findings)
+  choice = advice.recommend(surveys, reach)
+  io.with_stdout(add => add(report.write(surveys, findings, reach, choice))) catch e {
     return complain(3, "the output is incomplete: {e}")
   }
 

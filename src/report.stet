@@ -4,7 +4,7 @@ import ./advice { Choice, Tether }
 import ./geometry { Point }
 import ./lengths
 import ./search { Link }
-import ./stakes { Finding, candidates }
+import ./stakes { Finding }
 import ./survey { Reading, Survey }
 import ./taut { is_taut }
 import ./yard { Hazard, Reach, Yard }
@@ -94,23 +94,24 @@ fn recommendation(survey: Survey, tether: Tether) -> Text {
     + "{survey.hazards[clearance.hazard].name}.\n"
 }
 
-fn conclusion(anchors: [Survey], findings: [Finding], choice: Choice?) -> Text {
+fn conclusion(surveys: [Survey], findings: [Finding], choice: Choice?) -> Text {
   places = if findings.is_empty() { "at any anchor" } else { "at any anchor or on any lawn" }
   chosen = choice else return "No tether works {places}.\n"
-  surveys = candidates(anchors, findings)
   survey = surveys[chosen.anchor]
   recommendation(survey, chosen.tether) + warnings(survey).join("")
 }
 
-// The choice is one of `candidates(anchors, findings)`.
-pub fn write(anchors: [Survey], findings: [Finding], reach: Reach, choice: Choice?) -> Text {
-  claim if choice is some(chosen) {
-    result.ends_with(warnings(candidates(anchors, findings)[chosen.anchor]).join(""))
+// `surveys` are what the choice was made among, so they include the lawns' picks.
+pub fn write(surveys: [Survey], findings: [Finding], reach: Reach, choice: Choice?) -> Text {
+  claim if choice is some(chosen) { result.ends_with(warnings(surveys[chosen.anchor]).join("")) }
+
+  var sections = List<Text>()
+  for survey in surveys {
+    if survey.mount is :anchor { sections.push(anchor_section(survey, reach)) }
   }
 
-  anchors.map(survey => anchor_section(survey, reach)).join("")
-    + findings.map(finding => lawn_section(finding, reach)).join("")
-    + conclusion(anchors, findings, choice)
+  for finding in findings { sections.push(lawn_section(finding, reach)) }
+  sections.join("") + conclusion(surveys, findings, choice)
 }
 
 spec fn is_closed_off(hazard: Hazard, anchor: Point, yard: Yard) -> Bool {

@@ -51,6 +51,6 @@ pub fn find(chart: Chart) -> List<Finding> {
 }
 
 // What the recommendation chooses among. The earlier wins a full tie, so the anchors come first.
-pub fn candidates(anchors: [Survey], findings: [Finding]) -> List<Survey> {
+pub fn candidates(take anchors: List<Survey>, findings: [Finding]) -> List<Survey> {
   anchors + findings.filter_map(finding => finding.pick)
 }
