@@ -1,8 +1,8 @@
 # Puppy Tether Reach
 
-Works out what a tethered puppy can reach around the corners of a yard, and picks an anchor and a
-length that get it to what it needs and keep hazards out of range. It's for supervised yard time,
-and is only as good as your measurements.
+Works out what a tethered puppy can reach around the corners of a yard, and picks an anchor, or a
+spot for a stake, and a length that get it to what it needs and keep hazards out of range. It's for
+supervised yard time, and is only as good as your measurements.
 
     stet build -o tmp/tether
     tmp/tether examples/garden.yard
@@ -36,7 +36,8 @@ This is examples/garden.yard:
 | `reach LENGTH` | How far the puppy can stretch past the end of its tether. Give exactly one. |
 | `box NAME X,Y X,Y` | A solid rectangle, by two opposite corners. |
 | `polygon NAME X,Y X,Y X,Y ...` | A solid convex shape. Build other shapes from pieces that touch or overlap. |
-| `anchor NAME X,Y` | Where a tether could be tied, which may be on a wall. Give at least one. |
+| `anchor NAME X,Y` | Where a tether could be tied, which may be on a wall. Give at least one anchor or lawn. |
+| `lawn NAME X,Y X,Y` | A rectangle where a stake could go, by two opposite corners. It may be a strip or a point. |
 | `need NAME X,Y` | A point that the puppy has to reach. Give at least one. |
 | `hazard NAME X,Y ...` | A spot (one point), a line such as a gate (two), or an area such as a pond (more). |
 
@@ -93,6 +94,68 @@ outer face of a closed fence:
     Check where gate is drawn: it's closed off from post, so it doesn't limit this tether.
 
 Time grows with the cube of the number of corners. A few hundred obstacles take a few seconds.
+
+## Finding where to put a stake
+
+Give the ground as a lawn, and the program finds the place. This is examples/lawn.yard:
+
+    # The same garden with only its post, and the grass where a stake could go.
+    reach 2
+
+    box house 0,0 30,10
+    box shed 14,18 20,24
+
+    anchor post 27,20
+    lawn grass 0,10 40,35
+
+    need water 4,12
+    need shade 17,25
+
+    hazard gate 40,12 40,16
+    hazard pond 28,28 34,26 37,31 31,34
+
+`tmp/tether examples/lawn.yard` prints:
+
+    Anchor post at 27,20
+      No length works: water takes 25, but pond rules out 6 and up.
+      need    water  24.351 to 24.352  straight
+      need    shade  11.224 to 11.226  by way of 20,24
+      hazard  gate   13.601 to 13.602  straight
+      hazard  pond   7.905 to 7.906    straight
+
+    Lawn grass, best spot 8,21
+      Spots that work: 337 of 1041.
+      Lengths 10 to 19 work: shade takes 10, and pond rules out 20 and up.
+      need    water  9.848 to 9.849    straight
+      need    shade  9.870 to 9.872    by way of 14,24
+      hazard  gate   32.784 to 32.786  by way of 14,18
+      hazard  pond   21.268 to 21.270  by way of 14,24
+
+    Put a stake in grass at 8,21, with a tether of length 10.
+    At full stretch, the puppy stops at least 9.268 short of pond.
+
+A lawn's *spots* are its whole-number points, edges included, at which an anchor would be accepted.
+Each is judged just as an anchor there would be. Lawns block nothing, and may overlap obstacles,
+hazards and each other. A lawn with no spot is refused, and so is one that takes the lawns past
+1,000,000 points in all, counting those that aren't spots.
+
+A spot's *room* is how far the puppy stops short of the nearest hazard, on the shortest tether that
+gets to every need. It may be negative, and is unlimited if no hazard can be reached. Of the spots
+that can get to every need, the lawn's *pick* is the one with:
+1. The most room, rounded up to a whole unit, since a hair's more isn't worth a far longer tether.
+2. The shorter tether.
+3. The most room, unrounded.
+4. The least X, and then the least Y.
+
+If no spot works, the pick is shown as the `nearest miss`, so that you can see what to move. If no
+spot can get to every need, the heading says so, and only the count follows.
+
+The recommendation is chosen among the anchors and the picks, with room unrounded. On a full tie an
+anchor beats a lawn, and an earlier lawn beats a later one. A stake gets the same warnings as an
+anchor.
+
+Among 20 boxes, a lawn of 200 by 200 takes under a second, and the largest takes about ten seconds
+and 60 MB.
 
 ## What's proved, and what's tested
 

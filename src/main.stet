@@ -11,7 +11,7 @@ import ./stakes
 import ./survey { Chart }
 import ./yard
 
-// Picks an anchor and a tether length that let a puppy reach what it needs, and no hazard.
+// Picks where to tie a tether, and how long, so that a puppy reaches what it needs and no hazard.
 //
 // FILE, or standard input, describes the yard in whole numbers, with a line for each thing:
 //
@@ -19,8 +19,23 @@ import ./yard
 //     box NAME X,Y X,Y              a solid rectangle, by two opposite corners
 //     polygon NAME X,Y X,Y X,Y ...  a solid convex shape
 //     anchor NAME X,Y               where a tether could be tied
+//     lawn NAME X,Y X,Y             a rectangle where a stake could go, by two opposite corners
 //     need NAME X,Y                 a point that the puppy has to reach
 //     hazard NAME X,Y ...           a point, a line or an area to keep out of range
+//
+// Give at least one anchor or lawn. Each point of a lawn is tried as an anchor, and lawns can have
+// 1,000,000 points in all. For example, this yard:
+//
+//     reach 2
+//     lawn grass 0,0 20,10
+//     need water 4,2
+//     need shade 12,8
+//     hazard gate 20,3 20,7
+//
+// gets this advice:
+//
+//     Put a stake in grass at 5,8, with a tether of length 7.
+//     At full stretch, the puppy stops at least 6.033 short of gate.
 //
 // It exits with 0 if a tether works, 1 if none does, 2 if the yard can't be read, and 3 if the
 // output can't be written, or 141 if that's because a pipe was closed.

@@ -6,6 +6,8 @@ import ./sketches { Sketch, Style }
 import ./geometry
 
 const garden: [u8] = embed "../examples/garden.yard"
+const lawn_example: [u8] = embed "../examples/lawn.yard"
+const readme: [u8] = embed "../README.md"
 
 fn with_tool(scene: fn()) {
   scenarios.run(main, autostart: false, () => {
@@ -286,6 +288,29 @@ test "a lawn gets a stake where the only anchor fails" with scenarios {
     """
   with_tool(() => {
     expect run_command("", input: input) == CommandResult { stdout: expected }
+  })
+}
+
+fn indented(text: Str) -> Text {
+  text.lines().map(line => if line.is_empty() { "\n" } else { "    {line}\n" }).join("")
+}
+
+test "the README's lawn runs as shown" with scenarios {
+  with_tool(() => {
+    scenarios.write_file("lawn.yard", lawn_example)
+    shown = "{indented(lawn_example.utf8_lossy())}\n`tmp/tether examples/lawn.yard` prints:\n\n"
+      + "{indented(run_command("lawn.yard").stdout)}\nA lawn's"
+    expect readme.contains(shown)
+  })
+}
+
+test "the help's lawn runs as shown" with scenarios {
+  with_tool(() => {
+    help = run_command("--help").stdout
+    expect help.contains("lawn NAME X,Y X,Y")
+    (_, some(rest)) = help.cut_text("this yard:\n\n") else panic("the help has an example")
+    [example, _, advice, ..] = rest.split_text("\n\n").list() else panic("it has its advice")
+    expect run_command("", input: example).stdout.ends_with("\n\n{advice}\n")
   })
 }
 
