@@ -8,6 +8,24 @@ pub data Plot { least: Point, most: Point } where least.x <= most.x and least.y 
 
 pub data Lawn { name: Text, plot: Plot, spots: List<Point> }
 
+pub spec fn Plot.includes(self, point: Point) -> Bool {
+  @least.x <= point.x <= @most.x and @least.y <= point.y <= @most.y
+}
+
+// Whether the list has each point of the plot that's on open ground, just once, and nothing else.
+pub spec fn are_spots(spots: [Point], plot: Plot, obstacles: [Obstacle]) -> Bool {
+  opaque
+  every point: Point {
+    spots.has(point) == (plot.includes(point) and ground.footing(point, obstacles) is :open)
+  } and has_no_repeats(spots)
+}
+
+spec fn has_no_repeats(spots: [Point]) -> Bool {
+  every j in 0..spots.size {
+    every i in 0..j { spots[i] != spots[j] }
+  }
+}
+
 // `a` and `b` are any two opposite corners.
 pub fn Plot.between(a: Point, b: Point) -> Plot {
   Plot {
@@ -20,9 +38,23 @@ pub fn Plot.point_count(self) -> Int { (@most.x - @least.x + 1) * (@most.y - @le
 
 // The points at which an anchor would be accepted.
 pub fn Plot.spots(self, obstacles: [Obstacle]) -> List<Point> {
+  claim are_spots(result, self, obstacles)
+
   var spots = List<Point>()
   for x in @least.x..@most.x + 1 {
+    invariant has_no_repeats(spots) and every point: Point {
+      spots.has(point)
+        == (point.x < x and @includes(point) and ground.footing(point, obstacles) is :open)
+    }
+
     for y in @least.y..@most.y + 1 {
+      invariant has_no_repeats(spots) and every point: Point {
+        spots.has(point)
+          == ((point.x < x or (point.x == x and point.y < y))
+            and @includes(point)
+            and ground.footing(point, obstacles) is :open)
+      }
+
       at = Point { x, y }
       if ground.footing(at, obstacles) is :open { spots.push(at) }
     }

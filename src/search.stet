@@ -112,11 +112,36 @@ pub fn shortest_routes(network: [List<Link>], start: Size, bound: Bound) -> List
   routes
 }
 
+pub spec fn leads_to_any(network: [List<Link>], start: Int, links: [Link], ends: [Int]) -> Bool {
+  end = node_after(start, links, links.size)
+  ends.has(end) and is_walk(network, start, links, end)
+}
+
+// Whether no walk to one of the ends costs less, one costs just that, and the cost is only none if
+// there's no such walk.
+pub spec fn is_least_cost(
+  cost: Int?,
+  network: [List<Link>],
+  start: Int,
+  ends: [Int],
+  bound: Bound,
+) -> Bool {
+  is_real_cost(cost, network, start, ends, bound, network.size) and every links: List<Link> {
+    if leads_to_any(network, start, links, ends) { is_within(cost, total_cost(links, bound)) }
+  }
+}
+
+pub spec fn is_within(cost: Int?, total: Int) -> Bool { cost is some(least) and least <= total }
+
 // The least cost of taking one of these links and going on from there, given the cost from each
 // node.
 pub fn cost_by(links: [Link], costs: [Int?], bound: Bound) -> Int? {
+  claim is_cost_by(result, links, costs, bound)
+
   var least: Int? = none
-  for link in links {
+  for index, link in links {
+    invariant is_cost_by(least, links[..index], costs, bound)
+
     rest = costs[link.to] else continue
     total = link.cost(bound) + rest
     if least is some(known) and known <= total { continue }
@@ -126,21 +151,29 @@ pub fn cost_by(links: [Link], costs: [Int?], bound: Bound) -> Int? {
   least
 }
 
+// Given the costs by routes of some number of links, returns those by routes of up to one more.
+fn one_link_farther(costs: [Int?], network: [List<Link>], ends: [Int], bound: Bound) -> List<Int?> {
+  claim follow_from(result, costs, network, ends, bound)
+
+  var next = network.map(links => cost_by(links, costs, bound))
+  for end in ends { next[end] = 0 }
+  next
+}
+
 // Returns the cost from each node to the nearest of `ends`, if it has a route to one. This is the
 // Bellman-Ford algorithm, which can work back from the ends without reversing the links.
 pub fn costs_to(network: [List<Link>], ends: [Int], bound: Bound) -> List<Int?> {
+  claim are_costs_to(result, network, ends, bound)
+
   var costs = List.filled<Int?>(network.size, none)
-  for end in ends { costs[end] = 0 }
+  for round in 0..=network.size {
+    invariant costs.size == network.size and are_real_costs(costs, network, ends, bound, round)
 
-  loop {
-    var has_changed = false
-    for node, links in network {
-      cost = cost_by(links, costs, bound) else continue
-      if costs[node] is some(known) and known <= cost { continue }
-      costs[node] = cost
-      has_changed = true
-    }
-
-    if not has_changed { return costs }
+    next = one_link_farther(costs, network, ends, bound)
+    if next == costs { return costs }
+    proof next_are_real(next, costs, network, ends, bound, round)
+    costs = next
   }
+
+  panic("a shortest route has fewer links than there are nodes")
 }

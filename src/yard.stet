@@ -2,7 +2,7 @@
 import ./geometry { Coordinate, Leg, Point, max_coordinate }
 import ./ground
 import ./hazards { Outline }
-import ./lawns { Lawn, Plot }
+import ./lawns { Lawn, Plot, are_spots }
 import ./obstacles { Obstacle }
 
 // How far the puppy can stretch past the end of its tether.
@@ -23,6 +23,7 @@ pub type Yard {
   pub readonly hazards: List<Hazard>,
 }
   claim every hazard in @hazards { keeps_out_of(hazard.outline, @obstacles) }
+  claim every lawn in @lawns { are_spots(lawn.spots, lawn.plot, @obstacles) }
 
 // Whether no side of the outline goes inside an obstacle. `hazards.is_approach` relies on this.
 spec fn keeps_out_of(outline: [Point], obstacles: [Obstacle]) -> Bool {
@@ -116,6 +117,8 @@ fn Line.plot(self) -> Plot {
 }
 
 fn Line.lawn(self, obstacles: [Obstacle]) -> Lawn {
+  claim if succeeds { are_spots(result.spots, result.plot, obstacles) }
+
   plot = @plot()
   spots = plot.spots(obstacles)
   if spots.is_empty() {

@@ -47,3 +47,182 @@ proof fn no_walk_is_shorter(
     no_walk_is_shorter(routes, network, start, links[..last], node, bound)
   }
 }
+
+// Whether some walk to an end, of fewer than `limit` links, has just this cost.
+spec fn is_real_cost(
+  cost: Int?,
+  network: [List<Link>],
+  start: Int,
+  ends: [Int],
+  bound: Bound,
+  limit: Int,
+) -> Bool {
+  opaque
+  total = cost else return true
+  any links: List<Link> {
+    links.size < limit
+      and leads_to_any(network, start, links, ends)
+      and total_cost(links, bound) == total
+  }
+}
+
+spec fn are_real_costs(
+  costs: [Int?],
+  network: [List<Link>],
+  ends: [Int],
+  bound: Bound,
+  limit: Int,
+) -> Bool {
+  every node, cost in costs { is_real_cost(cost, network, node, ends, bound, limit) }
+}
+
+// Whether none of these links would improve on the cost.
+spec fn has_no_shortcut(cost: Int?, links: [Link], costs: [Int?], bound: Bound) -> Bool {
+  every link in links {
+    link.to < costs.size
+      and if costs[link.to] is some(rest) { is_within(cost, link.cost(bound) + rest) } else { true }
+  }
+}
+
+pub spec fn is_cost_by(cost: Int?, links: [Link], costs: [Int?], bound: Bound) -> Bool {
+  has_no_shortcut(cost, links, costs, bound)
+    and if cost is some(total) {
+      any link in links {
+        costs[link.to] is some(rest) and total == link.cost(bound) + rest
+      }
+    } else {
+      true
+    }
+}
+
+spec fn follow_from(
+  next: [Int?],
+  costs: [Int?],
+  network: [List<Link>],
+  ends: [Int],
+  bound: Bound,
+) -> Bool {
+  next.size == network.size
+    and every end in ends { 0 <= end < network.size }
+    and every node, cost in next {
+      if ends.has(node) { cost == 0 } else { is_cost_by(cost, network[node], costs, bound) }
+    }
+}
+
+// Whether every cost is real, and can't be improved. `cost_by_is_least` shows that that's enough.
+pub spec fn are_costs_to(costs: [Int?], network: [List<Link>], ends: [Int], bound: Bound) -> Bool {
+  opaque
+  follow_from(costs, costs, network, ends, bound)
+    and are_real_costs(costs, network, ends, bound, network.size)
+}
+
+proof fn walk_begins(
+  network: [List<Link>],
+  node: Int,
+  link: Link,
+  rest: [Link],
+  ends: [Int],
+  bound: Bound,
+) {
+  require 0 <= node < network.size, network[node].has(link)
+  require leads_to_any(network, link.to, rest, ends)
+  claim leads_to_any(network, node, [link] + rest, ends)
+  claim total_cost([link] + rest, bound) == link.cost(bound) + total_cost(rest, bound)
+}
+
+proof fn cost_by_is_real(
+  cost: Int?,
+  network: [List<Link>],
+  node: Int,
+  costs: [Int?],
+  ends: [Int],
+  bound: Bound,
+  limit: Int,
+) {
+  require 0 <= node < network.size, is_cost_by(cost, network[node], costs, bound)
+  require are_real_costs(costs, network, ends, bound, limit), limit <= Size.max_items()
+  claim is_real_cost(cost, network, node, ends, bound, limit + 1)
+
+  prove every link in network[node], rest: List<Link> {
+    if leads_to_any(network, link.to, rest, ends) {
+      leads_to_any(network, node, [link] + rest, ends)
+        and total_cost([link] + rest, bound) == link.cost(bound) + total_cost(rest, bound)
+    }
+  } by {
+    walk_begins(network, node, link, rest, ends, bound)
+  }
+}
+
+proof fn next_are_real(
+  next: [Int?],
+  costs: [Int?],
+  network: [List<Link>],
+  ends: [Int],
+  bound: Bound,
+  limit: Int,
+) {
+  require follow_from(next, costs, network, ends, bound)
+  require are_real_costs(costs, network, ends, bound, limit), 0 <= limit <= Size.max_items()
+  claim are_real_costs(next, network, ends, bound, limit + 1)
+
+  prove every node, cost in next { is_real_cost(cost, network, node, ends, bound, limit + 1) } by {
+    if ends.has(node) {
+      prove leads_to_any(network, node, [], ends) and total_cost([], bound) == 0
+    } else {
+      cost_by_is_real(cost, network, node, costs, ends, bound, limit)
+    }
+  }
+}
+
+proof fn no_walk_costs_less(
+  costs: [Int?],
+  network: [List<Link>],
+  start: Int,
+  links: [Link],
+  ends: [Int],
+  bound: Bound,
+) {
+  require follow_from(costs, costs, network, ends, bound), leads_to_any(network, start, links, ends)
+  claim 0 <= start < costs.size and is_within(costs[start], total_cost(links, bound))
+
+  decreases links.size
+
+  if links.size > 0 {
+    prove leads_to_any(network, links[0].to, links[1..], ends)
+    prove total_cost(links, bound) == links[0].cost(bound) + total_cost(links[1..], bound)
+    no_walk_costs_less(costs, network, links[0].to, links[1..], ends, bound)
+    prove total_cost(links, bound) >= 0
+  }
+}
+
+// `cost_by` gives the least cost from a new node that has these links.
+pub proof fn cost_by_is_least(
+  cost: Int?,
+  links: List<Link>,
+  costs: [Int?],
+  network: [List<Link>],
+  ends: [Int],
+  bound: Bound,
+) {
+  require are_costs_to(costs, network, ends, bound), is_cost_by(cost, links, costs, bound)
+  require network.size <= Size.max_items()
+  claim is_least_cost(cost, network + [links], network.size, ends, bound)
+
+  unfold are_costs_to(costs, network, ends, bound)
+  larger = network + [links]
+  prove every node, rest in costs {
+    is_real_cost(rest, larger, node, ends, bound, network.size)
+  } by {
+    prove every walk: List<Link> {
+      if leads_to_any(network, node, walk, ends) { leads_to_any(larger, node, walk, ends) }
+    }
+  }
+
+  cost_by_is_real(cost, larger, network.size, costs, ends, bound, network.size)
+  prove follow_from(costs + [cost], costs + [cost], larger, ends, bound)
+  prove every walk: List<Link> {
+    if leads_to_any(larger, network.size, walk, ends) { is_within(cost, total_cost(walk, bound)) }
+  } by {
+    no_walk_costs_less(costs + [cost], larger, network.size, walk, ends, bound)
+  }
+}
