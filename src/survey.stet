@@ -6,11 +6,14 @@ import ./ground { Bend, all_corners, is_bend }
 import ./hazards { Target }
 import ./lengths { Bracket }
 import ./obstacles { Obstacle }
-import ./search { Link, Route, is_walk, node_after, total_cost }
+import ./search {
+  Bound, Link, Route, are_costs_to, is_cost_by, is_walk, is_within, leads_to_any, node_after,
+  total_cost,
+}
 import ./taut { Goal, is_last_leg, is_open, is_taut, is_walkable, turns_at_corner }
 import ./yard { Place, Yard }
 
-part gauge, proofs/survey
+part gauge, proofs/survey, proofs/gauge
 
 // No path is shorter than `length.low`, and `path` is no longer than `length.high`.
 pub data Distance { length: Bracket, path: List<Link> }

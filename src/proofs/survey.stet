@@ -71,7 +71,7 @@ spec fn is_laid_out(sites: [Site], yard: Yard) -> Bool {
 }
 
 // A proof's lists have no limit, but a link's `to` has to fit in the program.
-const max_list_size = 1 << 48
+const max_list_size = 1 << 56
 
 // An anchor and a goal, and the nodes `start` and `end` that stand for them.
 spec data Trip {
