@@ -3,14 +3,59 @@ import ./advice
 import ./geometry { Point }
 import ./lawns { Lawn }
 import ./lengths { per_unit }
-import ./survey { Chart, Gauge, Survey, measure_stake }
-import ./yard { Place }
+import ./survey {
+  Chart, Gauge, Survey, has_hazards_beyond, has_needs_within, is_cut_off, is_nearest_hazard,
+  measure_stake,
+}
+import ./yard { Place, Yard }
+
+part proofs/stakes
+
+spec fn is_long_enough(length: Int, at: Point, yard: Yard) -> Bool {
+  length >= 1 and has_needs_within(yard, at, length * per_unit)
+}
+
+// Whether a tether that's tied here could get to every need and stop short of every hazard.
+spec fn has_tether(at: Point, yard: Yard) -> Bool {
+  opaque
+  any length: Int {
+    is_long_enough(length, at, yard)
+      and has_hazards_beyond(yard, at, (length + yard.reach) * per_unit + 1)
+  }
+}
 
 // A spot that can get to every need, and the shortest tether that does. `room` is what that tether
 // leaves before the nearest hazard, in thousandths. It's none if no hazard can be reached.
 data Standing { at: Point, length: Int, room: Int? }
 
+spec fn Standing.is_true_to(self, yard: Yard) -> Bool {
+  opaque
+  is_long_enough(@length, @at, yard)
+    and not is_long_enough(@length - 1, @at, yard)
+    and match @room {
+      some(room) => is_nearest_hazard(room + (@length + yard.reach) * per_unit, yard, @at)
+      none => is_nearest_hazard(none, yard, @at)
+    }
+}
+
+// The order of the spots, one rule at a time.
+spec fn Standing.comes_before(self, other: Standing) -> Bool {
+  if (@room is none) != (other.room is none) { return @room is none }
+  (mine, theirs) = (@room else 0, other.room else 0)
+  (my_units, their_units) =
+    ((mine + per_unit - 1).floor_div(per_unit), (theirs + per_unit - 1).floor_div(per_unit))
+  if my_units != their_units { return my_units > their_units }
+  if @length != other.length { return @length < other.length }
+  if mine != theirs { return mine > theirs }
+  if @at.x != other.at.x { @at.x < other.at.x } else { @at.y < other.at.y }
+}
+
 fn standing_at(at: Point, gauge: Gauge) -> Standing? {
+  claim match result {
+    some(standing) => standing.at == at and standing.is_true_to(gauge.chart.yard)
+    none => is_cut_off(gauge.chart.yard, at)
+  }
+
   extremes = try gauge.extremes(at)
   length = advice.length_for(extremes.need)
   stretch = (length + gauge.chart.yard.reach) * per_unit
@@ -31,19 +76,69 @@ fn Standing.rank(self) -> (Bool, Int, Int, Int, Int, Int) {
 // `working` of the lawn's `spots` work. `pick` is none if no spot can get to every need.
 pub data Finding { lawn: Text, spots: Int, working: Int, pick: Survey? }
 
+// Whether it can get to every need, and no spot of the lawn comes before it.
+spec fn is_pick(at: Point, lawn: Lawn, yard: Yard) -> Bool {
+  lawn.spots.has(at) and any best: Standing {
+    best.at == at
+      and best.is_true_to(yard)
+      and every spot in lawn.spots { holds_off(best, spot, yard) }
+  }
+}
+
+spec fn holds_off(best: Standing, spot: Point, yard: Yard) -> Bool {
+  opaque
+  every other: Standing {
+    if other.at == spot and other.is_true_to(yard) { not other.comes_before(best) }
+  }
+}
+
+spec fn Finding.is_true_to(self, lawn: Lawn, yard: Yard) -> Bool {
+  opaque
+  @lawn == lawn.name
+    and @spots == lawn.spots.size
+    and @working == lawn.spots.count(at => has_tether(at, yard))
+    and match @pick {
+      some(pick) => pick.mount is :stake
+        and pick.anchor.name == lawn.name
+        and pick.is_true_to(yard)
+        and is_pick(pick.anchor.at, lawn, yard)
+        and has_tether(pick.anchor.at, yard) == (@working > 0)
+      none => @working == 0 and every at in lawn.spots { is_cut_off(yard, at) }
+    }
+}
+
 fn search_lawn(lawn: Lawn, gauge: Gauge) -> Finding {
-  standings = lawn.spots.filter_map(at => standing_at(at, gauge))
-  best = standings.min_by(standing => standing.rank())
+  spec yard = gauge.chart.yard
+  claim result.is_true_to(lawn, yard)
+
+  var best: Standing? = none, working = 0
+  for index, at in lawn.spots {
+    invariant working == lawn.spots[..index].count(spot => has_tether(spot, yard))
+    invariant is_best_of(best, lawn.spots[..index], yard)
+    invariant (working > 0) == (best is some(known) and known.works())
+
+    found = standing_at(at, gauge)
+    proof tries_spot(found, best, lawn.spots, index, yard)
+    standing = found else continue
+    if standing.works() { working += 1 }
+    if best is some(known) and known.rank() <= standing.rank() { continue }
+    best = standing
+  }
+
+  proof if best is some(known) { works_if_tethered(known, yard) }
   Finding {
     lawn: lawn.name,
     spots: lawn.spots.size,
-    working: standings.count(standing => standing.works()),
+    working,
     pick: best.map(spot => measure_stake(gauge.chart, Place { name: lawn.name, at: spot.at })),
   }
 }
 
 // Returns a finding for each lawn.
 pub fn find(chart: Chart) -> List<Finding> {
+  claim result.size == chart.yard.lawns.size
+  claim every i, finding in result { finding.is_true_to(chart.yard.lawns[i], chart.yard) }
+
   // A yard with no lawn shouldn't wait for a gauge.
   if chart.yard.lawns.is_empty() { return [] }
   gauge = Gauge(chart)

@@ -1,0 +1,58 @@
+part of stakes
+
+spec fn is_best_of(best: Standing?, spots: [Point], yard: Yard) -> Bool {
+  match best {
+    some(known) => spots.has(known.at)
+      and known.is_true_to(yard)
+      and every spot in spots { holds_off(known, spot, yard) }
+    none => every spot in spots { is_cut_off(yard, spot) }
+  }
+}
+
+proof fn has_one_standing(one: Standing, other: Standing, yard: Yard) {
+  require one.at == other.at, one.is_true_to(yard), other.is_true_to(yard)
+  claim one == other
+
+  unfold one.is_true_to(yard)
+  unfold other.is_true_to(yard)
+  prove one.length == other.length
+}
+
+proof fn works_if_tethered(standing: Standing, yard: Yard) {
+  require standing.is_true_to(yard)
+  claim has_tether(standing.at, yard) == standing.works()
+
+  unfold standing.is_true_to(yard)
+  unfold has_tether(standing.at, yard)
+  prove every length: Int {
+    if is_long_enough(length, standing.at, yard) { length >= standing.length }
+  }
+}
+
+proof fn tries_spot(found: Standing?, best: Standing?, spots: [Point], index: Int, yard: Yard) {
+  require 0 <= index < spots.size, is_best_of(best, spots[..index], yard)
+  require match found {
+    some(standing) => standing.at == spots[index] and standing.is_true_to(yard)
+    none => is_cut_off(yard, spots[index])
+  }
+
+  claim has_tether(spots[index], yard) == (found is some(standing) and standing.works())
+  claim is_best_of(
+    if found is some(standing) and not (best is some(known) and not standing.comes_before(known)) {
+      found
+    } else {
+      best
+    },
+    spots[..index + 1],
+    yard,
+  )
+
+  if found is some(standing) {
+    works_if_tethered(standing, yard)
+    prove every other: Standing {
+      if other.at == standing.at and other.is_true_to(yard) { other == standing }
+    } by {
+      has_one_standing(other, standing, yard)
+    }
+  }
+}
