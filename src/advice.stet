@@ -3,7 +3,7 @@
 import ./geometry { Point }
 import ./lengths { per_unit }
 import ./search { Link, total_cost }
-import ./survey { Chart, Reading, Survey, is_distance, measure }
+import ./survey { Reading, Survey }
 import ./taut { is_taut, is_walkable }
 import ./yard { Reach, Yard }
 
@@ -224,24 +224,12 @@ spec fn stops_short(yard: Yard, anchor: Point, length: Int, margin: Int) -> Bool
   }
 }
 
-spec fn Choice.is_safe_in(self, yard: Yard) -> Bool {
-  margin = @tether.clearance?.distance else 1
-  @anchor < yard.anchors.size
-    and gets_to_needs(yard, yard.anchors[@anchor].at, @tether.length)
-    and margin > 0
-    and stops_short(yard, yard.anchors[@anchor].at, @tether.length, margin)
+pub spec fn Tether.is_safe_at(self, anchor: Point, yard: Yard) -> Bool {
+  margin = @clearance?.distance else 1
+  gets_to_needs(yard, anchor, @length) and margin > 0 and stops_short(yard, anchor, @length, margin)
 }
 
-// What the family relies on, stated of the yard itself and not of its brackets.
-pub proof fn recommendation_is_safe(chart: Chart) {
-  spec yard = chart.yard
-  claim if measure(chart) returns surveys {
-    if recommend(surveys, yard.reach) returns some(choice) { choice.is_safe_in(yard) }
-  }
-
-  prove every survey: Survey, choice: Choice {
-    if choice.follows_from(survey, yard) { choice.is_safe_in(yard) }
-  } by {
-    suitable_is_safe(yard, survey, choice)
-  }
+pub proof fn suitable_is_safe(tether: Tether, survey: Survey, yard: Yard) {
+  require survey.is_true_to(yard), tether.suits(survey, yard.reach)
+  claim tether.is_safe_at(survey.anchor.at, yard)
 }

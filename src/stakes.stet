@@ -1,11 +1,11 @@
 // Finds the best spot for a stake on each lawn.
-import ./advice
+import ./advice { Tether, recommend }
 import ./geometry { Point }
 import ./lawns { Lawn }
 import ./lengths { per_unit }
 import ./survey {
   Chart, Gauge, Survey, has_hazards_beyond, has_needs_within, is_cut_off, is_nearest_hazard,
-  measure_stake,
+  measure, measure_stake,
 }
 import ./yard { Place, Yard }
 
@@ -148,4 +148,56 @@ pub fn find(chart: Chart) -> List<Finding> {
 // What the recommendation chooses among. The earlier wins a full tie, so the anchors come first.
 pub fn candidates(take anchors: List<Survey>, findings: [Finding]) -> List<Survey> {
   anchors + findings.filter_map(finding => finding.pick)
+}
+
+// Whether the survey is from one of the yard's anchors, or from a spot of the lawn that it names.
+spec fn is_on_offer(survey: Survey, yard: Yard) -> Bool {
+  match survey.mount {
+    :anchor => yard.anchors.has(survey.anchor)
+    :stake => any lawn in yard.lawns {
+      lawn.name == survey.anchor.name and lawn.spots.has(survey.anchor.at)
+    }
+  }
+}
+
+// What the family relies on, stated of the yard itself and not of its brackets.
+pub proof fn recommendation_is_safe(chart: Chart, surveys: [Survey]) {
+  spec yard = chart.yard
+
+  require surveys == candidates(measure(chart), find(chart))
+
+  claim every survey in surveys { is_on_offer(survey, yard) and survey.is_true_to(yard) }
+  claim if recommend(surveys, yard.reach) returns some(choice) {
+    choice.tether.is_safe_at(surveys[choice.anchor].anchor.at, yard)
+  }
+
+  prove every survey in surveys, tether: Tether {
+    if tether.suits(survey, yard.reach) { tether.is_safe_at(survey.anchor.at, yard) }
+  } by {
+    advice.suitable_is_safe(tether, survey, yard)
+  }
+}
+
+// If any spot of any lawn works, a tether is recommended.
+pub proof fn working_spot_is_not_missed(chart: Chart, findings: [Finding], surveys: [Survey]) {
+  spec yard = chart.yard
+
+  require findings == find(chart), surveys == candidates(measure(chart), findings)
+  require any lawn in yard.lawns {
+    any spot in lawn.spots { has_tether(spot, yard) }
+  }
+
+  claim recommend(surveys, yard.reach) is not none
+
+  prove every i, lawn in yard.lawns {
+    every spot in lawn.spots {
+      if has_tether(spot, yard) {
+        findings[i].pick is some(pick)
+          and surveys.has(pick)
+          and any length: Int { advice.works(pick, yard.reach, length) }
+      }
+    }
+  } by {
+    pick_works(findings[i], lawn, spot, yard)
+  }
 }

@@ -8,15 +8,3 @@ spec fn holds_off(best: Choice?, index: Int, survey: Survey, reach: Int) -> Bool
     }
   }
 }
-
-spec fn Choice.follows_from(self, survey: Survey, yard: Yard) -> Bool {
-  @anchor < yard.anchors.size
-    and survey.anchor == yard.anchors[@anchor]
-    and survey.is_true_to(yard)
-    and @tether.suits(survey, yard.reach)
-}
-
-proof fn suitable_is_safe(yard: Yard, survey: Survey, choice: Choice) {
-  require choice.follows_from(survey, yard)
-  claim choice.is_safe_in(yard)
-}

@@ -56,3 +56,27 @@ proof fn tries_spot(found: Standing?, best: Standing?, spots: [Point], index: In
     }
   }
 }
+
+proof fn survey_shows_it(survey: Survey, length: Int, yard: Yard) {
+  require survey.is_true_to(yard), is_long_enough(length, survey.anchor.at, yard)
+  require has_hazards_beyond(yard, survey.anchor.at, (length + yard.reach) * per_unit + 1)
+  claim advice.works(survey, yard.reach, length)
+}
+
+proof fn pick_works(finding: Finding, lawn: Lawn, spot: Point, yard: Yard) {
+  require finding.is_true_to(lawn, yard), lawn.spots.has(spot), has_tether(spot, yard)
+  claim finding.pick is some(pick) and any length: Int { advice.works(pick, yard.reach, length) }
+
+  unfold finding.is_true_to(lawn, yard)
+  prove finding.working > 0
+  if finding.pick is some(pick) {
+    prove every length: Int {
+      if is_long_enough(length, pick.anchor.at, yard)
+          and has_hazards_beyond(yard, pick.anchor.at, (length + yard.reach) * per_unit + 1) {
+        advice.works(pick, yard.reach, length)
+      }
+    } by {
+      survey_shows_it(pick, length, yard)
+    }
+  }
+}
