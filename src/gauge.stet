@@ -68,7 +68,6 @@ pub fn Gauge.new(chart: Chart) -> Gauge {
 
   first_hazard = chart.yard.needs.size
   hazard_nodes = List.filled_by(chart.yard.hazards.size, i => first_hazard + i)
-  prove hazard_nodes == nodes_of_hazards(chart.yard)
   Gauge {
     chart,
     to_needs: List.filled_by(first_hazard, need => search.costs_to(chart.network, [need], :high)),

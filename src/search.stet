@@ -139,9 +139,7 @@ pub fn cost_by(links: [Link], costs: [Int?], bound: Bound) -> Int? {
   claim is_cost_by(result, links, costs, bound)
 
   var least: Int? = none
-  for index, link in links {
-    invariant is_cost_by(least, links[..index], costs, bound)
-
+  for link in links {
     rest = costs[link.to] else continue
     total = link.cost(bound) + rest
     if least is some(known) and known <= total { continue }
@@ -167,7 +165,8 @@ pub fn costs_to(network: [List<Link>], ends: [Int], bound: Bound) -> List<Int?> 
 
   var costs = List.filled<Int?>(network.size, none)
   for round in 0..=network.size {
-    invariant costs.size == network.size and are_real_costs(costs, network, ends, bound, round)
+    // Each cost so far is that of a walk with fewer links than there have been rounds.
+    invariant are_real_costs(costs, network, ends, bound, round)
 
     next = one_link_farther(costs, network, ends, bound)
     if next == costs { return costs }

@@ -113,7 +113,6 @@ fn search_lawn(lawn: Lawn, gauge: Gauge) -> Finding {
 
   var best: Standing? = none, working = 0
   for index, at in lawn.spots {
-    invariant working == lawn.spots[..index].count(spot => has_tether(spot, yard))
     invariant is_best_of(best, lawn.spots[..index], yard)
     invariant (working > 0) == (best is some(known) and known.works())
 

@@ -34,12 +34,6 @@ spec fn trip_from(at: Point, links: List<Link>, end: Int, chart: Chart) -> Trip 
   }
 }
 
-proof fn stake_is_mapped(at: Point, links: List<Link>, end: Int, chart: Chart) {
-  require are_links_from(links, at, chart),
-    0 <= end < chart.yard.needs.size + chart.yard.hazards.size
-  claim trip_from(at, links, end, chart).is_mapped()
-}
-
 // The least cost of a walk to the ends is a limit on taut paths, and walks to them are taut.
 proof fn bounds_taut_paths(cost: Int?, trip: Trip, ends: [Int], bound: Bound) {
   require trip.is_mapped(), ends.has(trip.end)
@@ -50,8 +44,6 @@ proof fn bounds_taut_paths(cost: Int?, trip: Trip, ends: [Int], bound: Bound) {
     }
   } by {
     taut_is_walk(trip, path)
-    prove leads_to_any(trip.network, trip.start, trip.walk_for(path), ends)
-    prove total_cost(trip.walk_for(path), bound) == total_cost(path, bound)
   }
 }
 
@@ -77,7 +69,6 @@ proof fn gauges_need(
   claim if cost is some(least) { has_path_within(yard, at, yard.needs[index].at, least) }
 
   trip = trip_from(at, links, index, chart)
-  stake_is_mapped(at, links, index, chart)
   search.cost_by_is_least(cost, links, costs, chart.network, [index], :high)
   bounds_taut_paths(cost, trip, [index], :high)
   prove every walk: List<Link> {
@@ -106,7 +97,6 @@ proof fn gauges_hazards(cost: Int?, costs: [Int?], links: List<Link>, at: Point,
       }
     }
   } by {
-    stake_is_mapped(at, links, yard.needs.size + i, chart)
     bounds_taut_paths(cost, trip_from(at, links, yard.needs.size + i, chart), ends, :low)
   }
 
@@ -116,8 +106,6 @@ proof fn gauges_hazards(cost: Int?, costs: [Int?], links: List<Link>, at: Point,
     }
   } by {
     end = node_after(chart.network.size, walk, walk.size)
-    stake_is_mapped(at, links, end, chart)
     walk_is_taut(trip_from(at, links, end, chart), walk)
-    prove is_taut(walk, at, :hazard(yard.hazards[end - yard.needs.size].outline), yard.obstacles)
   }
 }

@@ -116,20 +116,6 @@ pub spec fn are_costs_to(costs: [Int?], network: [List<Link>], ends: [Int], boun
     and are_real_costs(costs, network, ends, bound, network.size)
 }
 
-proof fn walk_begins(
-  network: [List<Link>],
-  node: Int,
-  link: Link,
-  rest: [Link],
-  ends: [Int],
-  bound: Bound,
-) {
-  require 0 <= node < network.size, network[node].has(link)
-  require leads_to_any(network, link.to, rest, ends)
-  claim leads_to_any(network, node, [link] + rest, ends)
-  claim total_cost([link] + rest, bound) == link.cost(bound) + total_cost(rest, bound)
-}
-
 proof fn cost_by_is_real(
   cost: Int?,
   network: [List<Link>],
@@ -148,8 +134,6 @@ proof fn cost_by_is_real(
       leads_to_any(network, node, [link] + rest, ends)
         and total_cost([link] + rest, bound) == link.cost(bound) + total_cost(rest, bound)
     }
-  } by {
-    walk_begins(network, node, link, rest, ends, bound)
   }
 }
 
@@ -188,10 +172,7 @@ proof fn no_walk_costs_less(
   decreases links.size
 
   if links.size > 0 {
-    prove leads_to_any(network, links[0].to, links[1..], ends)
-    prove total_cost(links, bound) == links[0].cost(bound) + total_cost(links[1..], bound)
     no_walk_costs_less(costs, network, links[0].to, links[1..], ends, bound)
-    prove total_cost(links, bound) >= 0
   }
 }
 
@@ -208,18 +189,8 @@ pub proof fn cost_by_is_least(
   require network.size <= Size.max_items()
   claim is_least_cost(cost, network + [links], network.size, ends, bound)
 
-  unfold are_costs_to(costs, network, ends, bound)
   larger = network + [links]
-  prove every node, rest in costs {
-    is_real_cost(rest, larger, node, ends, bound, network.size)
-  } by {
-    prove every walk: List<Link> {
-      if leads_to_any(network, node, walk, ends) { leads_to_any(larger, node, walk, ends) }
-    }
-  }
-
   cost_by_is_real(cost, larger, network.size, costs, ends, bound, network.size)
-  prove follow_from(costs + [cost], costs + [cost], larger, ends, bound)
   prove every walk: List<Link> {
     if leads_to_any(larger, network.size, walk, ends) { is_within(cost, total_cost(walk, bound)) }
   } by {

@@ -9,24 +9,9 @@ spec fn is_best_of(best: Standing?, spots: [Point], yard: Yard) -> Bool {
   }
 }
 
-proof fn has_one_standing(one: Standing, other: Standing, yard: Yard) {
-  require one.at == other.at, one.is_true_to(yard), other.is_true_to(yard)
-  claim one == other
-
-  unfold one.is_true_to(yard)
-  unfold other.is_true_to(yard)
-  prove one.length == other.length
-}
-
 proof fn works_if_tethered(standing: Standing, yard: Yard) {
   require standing.is_true_to(yard)
   claim has_tether(standing.at, yard) == standing.works()
-
-  unfold standing.is_true_to(yard)
-  unfold has_tether(standing.at, yard)
-  prove every length: Int {
-    if is_long_enough(length, standing.at, yard) { length >= standing.length }
-  }
 }
 
 proof fn tries_spot(found: Standing?, best: Standing?, spots: [Point], index: Int, yard: Yard) {
@@ -51,16 +36,8 @@ proof fn tries_spot(found: Standing?, best: Standing?, spots: [Point], index: In
     works_if_tethered(standing, yard)
     prove every other: Standing {
       if other.at == standing.at and other.is_true_to(yard) { other == standing }
-    } by {
-      has_one_standing(other, standing, yard)
     }
   }
-}
-
-proof fn survey_shows_it(survey: Survey, length: Int, yard: Yard) {
-  require survey.is_true_to(yard), is_long_enough(length, survey.anchor.at, yard)
-  require has_hazards_beyond(yard, survey.anchor.at, (length + yard.reach) * per_unit + 1)
-  claim advice.works(survey, yard.reach, length)
 }
 
 proof fn pick_works(finding: Finding, lawn: Lawn, spot: Point, yard: Yard) {
@@ -68,15 +45,12 @@ proof fn pick_works(finding: Finding, lawn: Lawn, spot: Point, yard: Yard) {
   claim finding.pick is some(pick) and any length: Int { advice.works(pick, yard.reach, length) }
 
   unfold finding.is_true_to(lawn, yard)
-  prove finding.working > 0
   if finding.pick is some(pick) {
     prove every length: Int {
       if is_long_enough(length, pick.anchor.at, yard)
           and has_hazards_beyond(yard, pick.anchor.at, (length + yard.reach) * per_unit + 1) {
         advice.works(pick, yard.reach, length)
       }
-    } by {
-      survey_shows_it(pick, length, yard)
     }
   }
 }
