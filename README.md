@@ -159,7 +159,7 @@ and 60 MB.
 
 ## What's proved, and what's tested
 
-**Proved,** for the yard as it was read:
+**Proved,** for the yard as it was read. What's said of an anchor holds for a lawn's pick too.
 - **Paths.** Each is unbroken from its anchor, and ends at its required point or on its hazard. No
   point of it is inside an obstacle. Between its two ends it never slips between obstacles that
   touch, either along a leg or at a turn.
@@ -171,8 +171,13 @@ and 60 MB.
   figure.
 - **The advice.** An anchor's shortest and longest lengths are exactly those that its brackets
   allow, and are put down to the farthest need and the nearest hazard. If any length works at any
-  anchor, a tether is recommended, and no other that works leaves more room before a hazard. Ties go
-  to the shorter tether, and then to the earlier anchor.
+  anchor, a tether is recommended, and no other that works at an anchor or a pick leaves more room
+  before a hazard. Ties go to the shorter tether, and then to the earlier anchor.
+- **Lawns.** A lawn's spots are just those of its points that pass an anchor's test for open ground,
+  each once. Its count of spots that work is exact. Its pick is one of its spots that can get to
+  every need, and no spot comes before it in the order above. It only has no pick if every spot is
+  closed off from some need. A stake is only recommended at a spot of the lawn that's named, and if
+  any spot of any lawn works, a tether is recommended.
 - **Hazards that weren't measured.** An anchor's verdict ends "the puppy can't get to any hazard"
   only if a hazard is listed, and no taut path leads from that anchor to any of them. A report that
   recommends a tether ends with its warnings. Where hazards are listed, those are a "Check where"
@@ -197,10 +202,13 @@ operations in src/geometry.stet, and the thousand steps to a unit in src/lengths
 - That an anchor or a need is refused if it's buried, or just where obstacles touch. A fence of
   pieces relies on this too, since a tether tied at such a joint could leave on either side. The
   refusals are compared with the model on a small grid, and must stay the same when its angles are
-  squeezed. Whole fences are compared with a flood fill.
+  squeezed. Whole fences are compared with a flood fill. The same test decides what's a spot.
+- That a full tie goes to an anchor over a lawn, and to an earlier lawn over a later one.
 - That every convex outline is accepted. All outlines of up to six points on a 3 by 3 grid are tried.
 - That a convex pond whose points are out of order is either refused or keeps all of its water.
-- Reading the file, which includes making a box's outline from its two corners.
+- Reading the file, which includes making a box or a lawn from its two corners, and refusing a lawn
+  that has no spot or too many points.
 - The rest of the printed report, and the exit code. That includes the warnings' wording and order,
   and what's said when no hazard is listed. For 2,700 random yards, the tables are read back, and
-  each sentence of advice is worked out again from them.
+  each sentence of advice is worked out again from them. For 500 more with lawns, the whole report
+  is worked out again by putting an anchor at each spot.
