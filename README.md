@@ -155,7 +155,7 @@ anchor beats a lawn, and an earlier lawn beats a later one. A stake gets the sam
 anchor.
 
 Among 20 boxes, a lawn of 200 by 200 takes under a second, and the largest takes about ten seconds
-and 60 MB.
+and 20 MB.
 
 ## What's proved, and what's tested
 
