@@ -16,13 +16,18 @@
 10. If any spot of any lawn works, I'm offered a tether.
 11. No spot of a lawn comes before its pick in the order below, and its count of spots that work is
     exact.
+12. When I list sizes, the recommended length is one of them, unless I'm told to have the tether cut.
+13. Listing sizes never changes where the tether is tied.
 
 ## Other rules
 - The tether alone has to reach each required point. The puppy's reach counts toward hazards only.
 - Obstacles that touch are sealed, whether they share a side or just a corner, so a fence can be
   built from pieces. A real gap has to be drawn as a gap.
-- The best tether is the shortest that works, at the anchor or lawn's pick where it leaves the most
-  room before a hazard, unrounded.
+- The tether is tied at the anchor or lawn's pick whose shortest working length leaves the most room
+  before a hazard, unrounded. That length is recommended, or the shortest listed size that fits.
+- A size fits only if it works at that place. So one that's long enough, but would let the puppy
+  touch a hazard, doesn't fit (rules 2 and 5). If none fits, the tether is to be cut, even if a
+  listed size would work somewhere else.
 - A lawn's spots are its whole-number points, edges included, at which an anchor would be accepted.
   Each is judged just as an anchor there would be. A lawn may overlap anything, and blocks nothing.
 - A lawn's pick is one of the spots that can get to every need. A spot's room is the bottom of its
