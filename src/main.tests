@@ -495,6 +495,17 @@ test "a lawn with no spot, or too many points, is refused by its line and name" 
   })
 }
 
+test "a bad sizes line is refused by its number" with scenarios {
+  (lines, message) = each(
+    ("sizes 10 15\nsizes 20\n", "line 5: the sizes were already given"),
+    ("sizes 10 0\n", "line 4: sizes have to be whole numbers from 1 to 1000000, and `0` isn't"),
+    ("sizes\n", "line 4: expected `sizes LENGTH ...`"),
+  )
+  with_tool(() => {
+    expect run_with(lines) == CommandResult { exit_code: 2, stderr: "tether: {message}\n" }
+  })
+}
+
 test "input that can't be used exits with 2, and recommends nothing" with scenarios {
   with_tool(() => {
     expect run_with("hazard gate")

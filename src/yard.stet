@@ -8,6 +8,11 @@ import ./obstacles { Obstacle }
 // How far the puppy can stretch past the end of its tether.
 pub type Reach = Int where 0 <= it <= max_coordinate
 
+const max_shop_size = 1_000_000
+
+// A length that tethers are sold in.
+pub type ShopSize = Int where 1 <= it <= max_shop_size
+
 // Every point of every lawn counts, whether or not it's a spot.
 const max_lawn_points = 1_000_000
 
@@ -21,6 +26,7 @@ pub type Yard {
   pub readonly lawns: List<Lawn>,
   pub readonly needs: List<Place>,
   pub readonly hazards: List<Hazard>,
+  pub readonly sizes: List<ShopSize>,  // This is empty if there's no `sizes` line.
 }
   claim every hazard in @hazards { keeps_out_of(hazard.outline, @obstacles) }
   claim every lawn in @lawns { are_spots(lawn.spots, lawn.plot, @obstacles) }
@@ -47,6 +53,7 @@ table Kind | form: Str {
   need     | "need NAME X,Y"
   hazard   | "hazard NAME X,Y ..."
   lawn     | "lawn NAME X,Y X,Y"
+  sizes    | "sizes LENGTH ..."
 }
 
 // A line of the file, without its first word and its comment.
@@ -85,6 +92,14 @@ fn Line.reach(self) -> Reach {
   [word] = @words else fail @misshapen()
   if word.to_int() is some(number) and Reach.of(number) is some(reach) { return reach }
   fail @mistake("the reach has to be a whole number from 0 to {max_coordinate}")
+}
+
+fn Line.sizes(self) -> List<ShopSize> {
+  if @words.is_empty() { fail @misshapen() }
+  @words.map(word => {
+    if word.to_int() is some(number) and ShopSize.of(number) is some(size) { return size }
+    fail @mistake("sizes have to be whole numbers from 1 to {max_shop_size}, and `{word}` isn't")
+  })
 }
 
 fn Line.box(self) -> Obstacle {
@@ -202,13 +217,18 @@ pub fn parse(text: Str) -> Yard {
 
   var reach: Reach? = none, names = Set<Text>()
   var anchors = List<Place>(), needs = List<Place>(), dangers = List<Hazard>()
-  var grass = List<Lawn>()
+  var grass = List<Lawn>(), sizes = List<ShopSize>()
   for line in lines {
     match line.kind {
       :box | :polygon => continue
       :reach => {
         if reach is not none { fail line.mistake("the reach was already given") }
         reach = line.reach()
+        continue
+      }
+      :sizes => {
+        if not sizes.is_empty() { fail line.mistake("the sizes were already given") }
+        sizes = line.sizes()
         continue
       }
       :anchor => anchors.push(line.place(obstacles))
@@ -224,5 +244,5 @@ pub fn parse(text: Str) -> Yard {
   given_reach = reach else fail missing([:reach])
   if anchors.is_empty() and grass.is_empty() { fail missing([:anchor, :lawn]) }
   if needs.is_empty() { fail missing([:need]) }
-  Yard { reach: given_reach, obstacles, anchors, lawns: grass, needs, hazards: dangers }
+  Yard { reach: given_reach, obstacles, anchors, lawns: grass, needs, hazards: dangers, sizes }
 }

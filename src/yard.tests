@@ -58,7 +58,7 @@ test "a yard needs a reach, an anchor or a lawn, and a required point" {
 
 test "a line that can't be understood is refused, and never skipped" {
   expect problem_with("hazzard pond 1,1")
-    == "`hazzard` isn't one of reach, box, polygon, anchor, need, hazard, lawn"
+    == "`hazzard` isn't one of reach, box, polygon, anchor, need, hazard, lawn, sizes"
   expect problem_with(each("hazard", "hazard pond", "hazard 1,1 2,2"))
     == "expected `hazard NAME X,Y ...`"
   expect problem_with("need shade 1,1 2,2") == "expected `need NAME X,Y`"
@@ -76,6 +76,23 @@ test "numbers are whole and in range" {
   expect problem_with("need shade -1000000,1000000") == "accepted"
   expect problem("reach {each("-1", "1.5", "1000001")}")
     == "line 1: the reach has to be a whole number from 0 to 1000000"
+}
+
+test "sizes are optional, and may repeat or come in any order" {
+  expect parse(smallest).sizes == []
+  expect parse("sizes 15 1000000 1 15  # in feet\n{smallest}").sizes == [15, 1_000_000, 1, 15]
+
+  // A size isn't a name.
+  expect problem_with("sizes 10\nanchor 10 5,5\nneed sizes 6,6") == "accepted"
+}
+
+test "a sizes line is refused if it's a second one, is empty, or has anything else in it" {
+  expect problem_with("sizes 10\nsizes 10") == "line 5: the sizes were already given"
+  expect problem_with(each("sizes", "sizes # 10")) == "expected `sizes LENGTH ...`"
+
+  word = each("0", "-5", "1000001", "7.5", "10,15", "1,000", "20ft", "99999999999999999999")
+  expect problem_with("sizes 10 {word} 30")
+    == "sizes have to be whole numbers from 1 to 1000000, and `{word}` isn't"
 }
 
 test "an obstacle is convex and has some area" {
