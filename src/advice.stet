@@ -5,7 +5,7 @@ import ./lengths { per_unit }
 import ./search { Link, total_cost }
 import ./survey { Reading, Survey }
 import ./taut { is_taut, is_walkable }
-import ./yard { Reach, Yard }
+import ./yard { Reach, ShopSize, Yard }
 
 part proofs/advice
 
@@ -155,7 +155,17 @@ fn Tether.is_better_than(self, other: Tether) -> Bool {
   }
 }
 
-pub data Choice { anchor: Size, tether: Tether }
+// Returns none if each size is too short, or would let the puppy touch a hazard.
+fn Tether.rounded_up(self, sizes: [ShopSize]) -> Tether? {
+  length = try sizes.filter(size => size >= @length).min()
+  spare = @clearance else return Tether { length, clearance: none }
+  distance = spare.distance - (length - @length) * per_unit
+  if distance <= 0 { return none }
+  Tether { length, clearance: Clearance { hazard: spare.hazard, distance } }
+}
+
+// The tether must be cut if sizes are listed, but none of them fits.
+pub data Choice { anchor: Size, tether: Tether, must_be_cut: Bool = false }
 
 // Whether a tether of `length` at the anchor `index` would leave more room before every hazard, or
 // as much room while being shorter, or else listed earlier.
@@ -166,8 +176,8 @@ spec fn Choice.is_beaten_by(self, index: Int, survey: Survey, reach: Int, length
   are_beyond(survey.hazards, if wins_tie { matched } else { matched + 1 })
 }
 
-// Of anchors that are equally good, it picks the first.
-pub fn recommend(surveys: [Survey], reach: Reach) -> Choice? {
+// Each anchor is judged by its shortest tether. Of those that are equally good, it picks the first.
+fn choose(surveys: [Survey], reach: Reach) -> Choice? {
   claim if result is some(choice) {
     choice.anchor < surveys.size and choice.tether.suits(surveys[choice.anchor], reach)
   }
@@ -200,6 +210,15 @@ pub fn recommend(surveys: [Survey], reach: Reach) -> Choice? {
   }
 
   best
+}
+
+// The place is chosen first, so the sizes can only change the length.
+pub fn recommend(surveys: [Survey], reach: Reach, sizes: [ShopSize]) -> Choice? {
+  best = try choose(surveys, reach)
+  match best.tether.rounded_up(sizes) {
+    some(tether) => Choice { anchor: best.anchor, tether }
+    none => Choice { ..best, must_be_cut: not sizes.is_empty() }
+  }
 }
 
 // Whether the puppy can walk to every need on the tether alone.

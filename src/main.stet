@@ -57,7 +57,7 @@ fn main() -> u8 {
   chart = Chart(plan)
   findings = stakes.find(chart)
   surveys = stakes.candidates(survey.measure(chart), findings)
-  choice = advice.recommend(surveys, reach)
+  choice = advice.recommend(surveys, reach, chart.yard.sizes)
   io.with_stdout(add => add(report.write(surveys, findings, reach, choice))) catch e {
     return complain(3, "the output is incomplete: {e}")
   }

@@ -1,6 +1,6 @@
 // Puts the surveys and the advice into words.
 import unicode
-import ./advice { Choice, Tether }
+import ./advice { Choice }
 import ./geometry { Point }
 import ./lengths
 import ./search { Link }
@@ -81,14 +81,18 @@ fn warnings(survey: Survey) -> List<Text> {
     .map(hazard => closed_off_line(hazard.name, survey))
 }
 
-fn recommendation(survey: Survey, tether: Tether) -> Text {
+fn recommendation(survey: Survey, choice: Choice) -> Text {
   tie = match survey.mount {
     :anchor => "Use anchor {survey.anchor.name}"
     :stake => "Put a stake in {survey.anchor.name} at {survey.anchor.at.describe()},"
   }
 
-  use = "{tie} with a tether of length {tether.length}.\n"
-  clearance = tether.clearance else return use
+  var use = "{tie} with a tether of length {choice.tether.length}.\n"
+  if choice.must_be_cut {
+    use.add("No listed size fits here, so have the tether cut to length.\n")
+  }
+
+  clearance = choice.tether.clearance else return use
   use
     + "At full stretch, the puppy stops at least {lengths.in_units(clearance.distance)} short of "
     + "{survey.hazards[clearance.hazard].name}.\n"
@@ -98,7 +102,7 @@ fn conclusion(surveys: [Survey], findings: [Finding], choice: Choice?) -> Text {
   places = if findings.is_empty() { "at any anchor" } else { "at any anchor or on any lawn" }
   chosen = choice else return "No tether works {places}.\n"
   survey = surveys[chosen.anchor]
-  recommendation(survey, chosen.tether) + warnings(survey).join("")
+  recommendation(survey, chosen) + warnings(survey).join("")
 }
 
 // `surveys` are what the choice was made among, so they include the lawns' picks.

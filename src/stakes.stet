@@ -166,7 +166,7 @@ pub proof fn recommendation_is_safe(chart: Chart, surveys: [Survey]) {
   require surveys == candidates(measure(chart), find(chart))
 
   claim every survey in surveys { is_on_offer(survey, yard) and survey.is_true_to(yard) }
-  claim if recommend(surveys, yard.reach) returns some(choice) {
+  claim if recommend(surveys, yard.reach, yard.sizes) returns some(choice) {
     choice.tether.is_safe_at(surveys[choice.anchor].anchor.at, yard)
   }
 
@@ -186,7 +186,7 @@ pub proof fn working_spot_is_not_missed(chart: Chart, findings: [Finding], surve
     any spot in lawn.spots { has_tether(spot, yard) }
   }
 
-  claim recommend(surveys, yard.reach) is not none
+  claim recommend(surveys, yard.reach, yard.sizes) is not none
 
   prove every i, lawn in yard.lawns {
     every spot in lawn.spots {
