@@ -678,7 +678,7 @@ fn checked_report(sketch: Sketch) -> Text {
     opinions.push(opinion)
   }
 
-  expect sections[sketch.anchors.size] == second_opinion.conclude(opinions)
+  expect sections[sketch.anchors.size] == second_opinion.conclude(opinions, sketch.sizes)
   expect outcome.exit_code == if opinions.all(opinion => opinion.length is none) { 1 } else { 0 }
   outcome.stdout
 }
@@ -757,7 +757,7 @@ fn expected_report(sketch: Sketch) -> Text {
     opinions.push(pick.opinion)
   }
 
-  report + second_opinion.conclude(opinions, has_lawn: true)
+  report + second_opinion.conclude(opinions, sketch.sizes, has_lawn: not sketch.lawns.is_empty())
 }
 
 test "a random yard's lawns are reported as if an anchor was tried at each spot" with scenarios {
@@ -786,6 +786,34 @@ test "a random yard's lawns are reported as if an anchor was tried at each spot"
       "Use anchor a1",
       "or on any lawn",
       " then ",
+    ]
+    expect phrases.filter(phrase => not reports.any(text => text.contains(phrase))) == []
+  })
+}
+
+test "a random yard's sizes change only the advice from its length on" with scenarios {
+  set_time_limit(120s)
+  with_tool(() => {
+    drawn = List.filled_by(500, seed => sketches.draw_safer(u64(seed), 1 + seed % 3))
+      + List.filled_by(100, seed => sketches.draw_penned(u64(seed), 1 + seed % 3))
+    reports = List.filled_by(drawn.size, seed => {
+      plain = if seed % 4 == 0 { drawn[seed].with_lawns(u64(seed)) } else { drawn[seed] }
+      sized = plain.with_sizes(u64(seed))
+      before = run_command("", input: plain.file())
+      after = run_command("", input: sized.file())
+      expect after == CommandResult { exit_code: before.exit_code, stdout: expected_report(sized) }
+      expect after.stdout.cut_text(" of length ").0 == before.stdout.cut_text(" of length ").0
+      after.stdout
+    })
+
+    // Each kind of sentence came up.
+    phrases = [
+      "Put a stake",
+      "Use anchor a2",
+      "No tether works",
+      "cut to length.\nAt full stretch",
+      "cut to length.\nCheck where",
+      "of length 16.\nAt full stretch",
     ]
     expect phrases.filter(phrase => not reports.any(text => text.contains(phrase))) == []
   })

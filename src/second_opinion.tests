@@ -36,13 +36,14 @@ fn first_length(passes: fn(Int) -> Bool) -> Int {
   passing
 }
 
-// `shortest` gets to every need, and `length` is the same if it's safe too. `room` is none if no
-// hazard can be reached.
+// `shortest` gets to every need, and `length` is the same if it's safe too. `too_long` is the first
+// length that isn't safe. `room` is none if no hazard can be reached.
 pub data Opinion {
   advice: Text,
   verdict: Text,
   shortest: Int?,
   length: Int?,
+  too_long: Int,
   room: Int?,
   hazard: Text,
   ending: Text,
@@ -93,6 +94,7 @@ pub fn judge(anchor: Str, rows: [Row], reach: Int) -> Opinion {
     verdict,
     shortest: if enough < longest_tried { enough } else { none },
     length: if enough < too_long { enough } else { none },
+    too_long,
     room: if too_long < longest_tried { hazards[0].low - 1000 * (enough + reach) } else { none },
     hazard,
     ending: ending_for(anchor, rows),
@@ -126,14 +128,21 @@ pub fn pick(spots: [Spot]) -> Spot? {
 }
 
 // The anchors' opinions come before the picks'.
-pub fn conclude(opinions: [Opinion], has_lawn: Bool = false) -> Text {
+pub fn conclude(opinions: [Opinion], sizes: [Int], has_lawn: Bool = false) -> Text {
   ranked = opinions
     .filter(opinion => opinion.length is not none)
     .sorted_by(opinion => (-(opinion.room else closed_off), opinion.length else 0))
   best = ranked.first()
     else return "No tether works at any anchor{if has_lawn { " or on any lawn" } else { "" }}.\n"
-  use = "{best.advice} with a tether of length {best.length else 0}.\n"
-  room = best.room else return use + best.ending
+  least = best.length else panic("only those with a length are ranked")
+  sold = sizes.sorted().first_where(size => least <= size < best.too_long)
+  length = sold else least
+  var use = "{best.advice} with a tether of length {length}.\n"
+  if sizes.size > 0 and not sizes.has(length) {
+    use.add("No listed size fits here, so have the tether cut to length.\n")
+  }
+
+  room = best.room.map(most => most + 1000 * least - 1000 * length) else return use + best.ending
   "{use}At full stretch, the puppy stops at least {(F64(room) / 1000.0).to_fixed(3)} short of "
     + "{best.hazard}.\n{best.ending}"
 }

@@ -89,6 +89,7 @@ pub data Sketch {
   lawns: List<(Point, Point)> = [],
   needs: List<Point> = [],
   hazards: List<List<Point>> = [],
+  sizes: List<Int> = [],
 }
 
 fn spell(points: [Point]) -> Text { points.map(at => "{at.x},{at.y}").join(" ") }
@@ -100,6 +101,7 @@ pub fn Sketch.file(self) -> Text {
   for i, anchor in @anchors { text.add("anchor a{i} {spell([anchor])}\n") }
   for i, need in @needs { text.add("need n{i} {spell([need])}\n") }
   for i, hazard in @hazards { text.add("hazard h{i} {spell(hazard)}\n") }
+  if not @sizes.is_empty() { text.add("sizes {@sizes.map(size => "{size}").join(" ")}\n") }
   text
 }
 
@@ -184,6 +186,12 @@ pub fn Sketch.with_lawns(self, seed: u64) -> Sketch {
   })
 
   Sketch { ..self, lawns, anchors: if rng.chance(0.5) { @anchors } else { [] } }
+}
+
+// Adds up to four sizes, near the lengths that a small yard takes.
+pub fn Sketch.with_sizes(self, seed: u64) -> Sketch {
+  var rng = random.stream(seed, Style.all.size)
+  Sketch { ..self, sizes: List.filled_by(rng.between(1, 4), _ => rng.between(1, 16)) }
 }
 
 test "the sketches have the variety that other tests rely on" {
