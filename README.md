@@ -40,6 +40,7 @@ This is examples/garden.yard:
 | `lawn NAME X,Y X,Y` | A rectangle where a stake could go, by two opposite corners. It may be a strip or a point. |
 | `need NAME X,Y` | A point that the puppy has to reach. Give at least one. |
 | `hazard NAME X,Y ...` | A spot (one point), a line such as a gate (two), or an area such as a pond (more). |
+| `sizes LENGTH ...` | The lengths that tethers are sold in: one or more, from 1 to 1,000,000, in any order. Give at most one such line. |
 
 Lines can come in any order, and `#` starts a comment. Numbers are whole, all in one unit, and at
 most 1,000,000 either side of zero. Use a smaller unit, such as inches, for a finer answer. The yard
@@ -82,7 +83,8 @@ face you meant. A gate on the far face of a fence with open ends is measured the
 Each distance is along the shortest taut path, and is a bracket that holds the true length. A need
 is judged by the top of its bracket and a hazard by the bottom, so a close call counts against the
 tether. The puppy's reach counts toward hazards only. The recommendation is the shortest length that
-works, at the anchor where that leaves the most room before a hazard.
+works, at the anchor where that leaves the most room before a hazard. A `sizes` line may then round
+that length up, as described below.
 
 A recommendation ends with a warning if the yard has no hazard line:
 
@@ -94,6 +96,24 @@ outer face of a closed fence:
     Check where gate is drawn: it's closed off from post, so it doesn't limit this tether.
 
 Time grows with the cube of the number of corners. A few hundred obstacles take a few seconds.
+
+## Getting a length that the shop sells
+
+List the sizes that you can buy, and the length is rounded up to the shortest one that's at least as
+long. With `sizes 10 15 20 30`, the garden gets:
+
+    Use anchor porch with a tether of length 20.
+    At full stretch, the puppy stops at least 5.228 short of pond.
+
+A size doesn't fit if it's too short, or if it would let the puppy touch a hazard. If none fits, the
+length isn't rounded. With `sizes 10 15 30`, the garden gets:
+
+    Use anchor porch with a tether of length 19.
+    No listed size fits here, so have the tether cut to length.
+    At full stretch, the puppy stops at least 6.228 short of pond.
+
+Sizes never change where the tether is tied, even if one would work elsewhere, as 15 would at the
+tree. Nor do they change the sections above the recommendation, the warnings or the exit code.
 
 ## Finding where to put a stake
 

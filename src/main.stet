@@ -22,6 +22,7 @@ import ./yard
 //     lawn NAME X,Y X,Y             a rectangle where a stake could go, by two opposite corners
 //     need NAME X,Y                 a point that the puppy has to reach
 //     hazard NAME X,Y ...           a point, a line or an area to keep out of range
+//     sizes LENGTH ...              the lengths that tethers are sold in (optional)
 //
 // Give at least one anchor or lawn. Each point of a lawn is tried as an anchor, and lawns can have
 // 1,000,000 points in all. For example, this yard:
@@ -36,6 +37,10 @@ import ./yard
 //
 //     Put a stake in grass at 5,8, with a tether of length 7.
 //     At full stretch, the puppy stops at least 6.033 short of gate.
+//
+// With a line such as `sizes 10 15 20 30`, the length is rounded up to a listed size. If each one
+// is too short, or would let the puppy touch a hazard, you're told to have the tether cut to
+// length.
 //
 // It exits with 0 if a tether works, 1 if none does, 2 if the yard can't be read, and 3 if the
 // output can't be written, or 141 if that's because a pipe was closed.

@@ -528,6 +528,16 @@ test "the garden's tether isn't rounded up to a size that gets to the pond" with
   })
 }
 
+test "the README's sizes run as shown, and the help has the line" with scenarios {
+  line = each("sizes 10 15 20 30", "sizes 10 15 30")
+  with_tool(() => {
+    report = run_command("", input: "{garden.utf8_lossy()}{line}").stdout
+    ending = report.trim_prefix(sections_of(report))
+    expect readme.contains("With `{line}`, the garden gets:\n\n{indented(ending)}\n")
+    expect run_command("--help").stdout.contains("sizes LENGTH ...")
+  })
+}
+
 test "a report doesn't change if its length is a listed size" with scenarios {
   input = lawn_example.utf8_lossy()
   with_tool(() => {

@@ -32,6 +32,12 @@ expect_text err 'no such file or folder'
 expect_exit 3 sh -c '"$PROGRAM" small >&-'
 expect_text err 'the output is incomplete'
 
+# Every size that can be listed, longest first, but for the 5 that the water takes.
+{ cat small; printf 'sizes '; seq 1000000 -1 1 | grep -vx 5 | tr '\n' ' '; } > shop
+expect_exit 0 "$PROGRAM" shop
+expect_text out 'Use anchor post with a tether of length 6.'
+expect_text out 'the puppy stops at least 2.000 short of gate.'
+
 # A slalom of 500 walls. Each is 1 thick, and the way to the next is the long side of a 3-4-5
 # triangle, so the water is 6 * 500 + 5 away.
 awk 'BEGIN {
