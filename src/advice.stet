@@ -116,18 +116,21 @@ pub data Clearance { hazard: Size, distance: Int }
 // `clearance` is none if no hazard can be reached on any tether.
 pub data Tether { length: Int, clearance: Clearance? }
 
-// Whether the tether is the shortest that works at its anchor, and its clearance is just what it
-// leaves before the nearest hazard.
+// Whether the tether works at its anchor, and its clearance is just what it leaves before the
+// nearest hazard.
+pub spec fn Tether.fits(self, survey: Survey, reach: Int) -> Bool {
+  works(survey, reach, @length) and match @clearance {
+    some(spare) =>
+      is_nearest(survey.hazards, spare.hazard, (@length + reach) * per_unit + spare.distance)
+    none => are_closed_off(survey.hazards)
+  }
+}
+
+// Whether it fits, and is the shortest that works.
 pub spec fn Tether.suits(self, survey: Survey, reach: Int) -> Bool {
-  works(survey, reach, @length)
-    and every length: Int {
-      if works(survey, reach, length) { @length <= length }
-    }
-    and match @clearance {
-      some(spare) =>
-        is_nearest(survey.hazards, spare.hazard, (@length + reach) * per_unit + spare.distance)
-      none => are_closed_off(survey.hazards)
-    }
+  @fits(survey, reach) and every length: Int {
+    if works(survey, reach, length) { @length <= length }
+  }
 }
 
 pub fn tether_for(survey: Survey, reach: Reach) -> Tether? {
@@ -212,13 +215,44 @@ fn choose(surveys: [Survey], reach: Reach) -> Choice? {
   best
 }
 
+// Whether the length is the shortest listed size that works. If there's none, it's the shortest
+// length that works, and has to be cut if any sizes are listed.
+spec fn Choice.is_sized_by(self, sizes: [ShopSize], survey: Survey, reach: Int) -> Bool {
+  if every size in sizes { not works(survey, reach, size) } {
+    return @tether.suits(survey, reach) and @must_be_cut == (sizes.size > 0)
+  }
+
+  not @must_be_cut and any size in sizes { size == @tether.length } and every size in sizes {
+    if works(survey, reach, size) { @tether.length <= size }
+  }
+}
+
 // The place is chosen first, so the sizes can only change the length.
 pub fn recommend(surveys: [Survey], reach: Reach, sizes: [ShopSize]) -> Choice? {
+  claim result?.anchor == choose(surveys, reach)?.anchor
+  claim if result is some(choice) {
+    choice.anchor < surveys.size
+      and choice.tether.fits(surveys[choice.anchor], reach)
+      and choice.is_sized_by(sizes, surveys[choice.anchor], reach)
+  }
+
   best = try choose(surveys, reach)
   match best.tether.rounded_up(sizes) {
     some(tether) => Choice { anchor: best.anchor, tether }
     none => Choice { ..best, must_be_cut: not sizes.is_empty() }
   }
+}
+
+pub proof fn length_is_sold_or_cut(surveys: [Survey], reach: Reach, sizes: [ShopSize]) {
+  require not sizes.is_empty()
+  claim if recommend(surveys, reach, sizes) is some(choice) {
+    choice.must_be_cut or any size in sizes { size == choice.tether.length }
+  }
+}
+
+// This includes whether there's a tether at all.
+pub proof fn sizes_never_move_tether(surveys: [Survey], reach: Reach, sizes: [ShopSize]) {
+  claim recommend(surveys, reach, sizes)?.anchor == recommend(surveys, reach, [])?.anchor
 }
 
 // Whether the puppy can walk to every need on the tether alone.
@@ -248,7 +282,7 @@ pub spec fn Tether.is_safe_at(self, anchor: Point, yard: Yard) -> Bool {
   gets_to_needs(yard, anchor, @length) and margin > 0 and stops_short(yard, anchor, @length, margin)
 }
 
-pub proof fn suitable_is_safe(tether: Tether, survey: Survey, yard: Yard) {
-  require survey.is_true_to(yard), tether.suits(survey, yard.reach)
+pub proof fn fitting_is_safe(tether: Tether, survey: Survey, yard: Yard) {
+  require survey.is_true_to(yard), tether.fits(survey, yard.reach)
   claim tether.is_safe_at(survey.anchor.at, yard)
 }

@@ -81,6 +81,8 @@ fn warnings(survey: Survey) -> List<Text> {
     .map(hazard => closed_off_line(hazard.name, survey))
 }
 
+const cut_line = "No listed size fits here, so have the tether cut to length.\n"
+
 fn recommendation(survey: Survey, choice: Choice) -> Text {
   tie = match survey.mount {
     :anchor => "Use anchor {survey.anchor.name}"
@@ -88,9 +90,7 @@ fn recommendation(survey: Survey, choice: Choice) -> Text {
   }
 
   var use = "{tie} with a tether of length {choice.tether.length}.\n"
-  if choice.must_be_cut {
-    use.add("No listed size fits here, so have the tether cut to length.\n")
-  }
+  if choice.must_be_cut { use.add(cut_line) }
 
   clearance = choice.tether.clearance else return use
   use
@@ -108,6 +108,7 @@ fn conclusion(surveys: [Survey], findings: [Finding], choice: Choice?) -> Text {
 // `surveys` are what the choice was made among, so they include the lawns' picks.
 pub fn write(surveys: [Survey], findings: [Finding], reach: Reach, choice: Choice?) -> Text {
   claim if choice is some(chosen) { result.ends_with(warnings(surveys[chosen.anchor]).join("")) }
+  claim if choice is some(chosen) and chosen.must_be_cut { result.contains(cut_line) }
 
   var sections = List<Text>()
   for survey in surveys {

@@ -171,9 +171,9 @@ pub proof fn recommendation_is_safe(chart: Chart, surveys: [Survey]) {
   }
 
   prove every survey in surveys, tether: Tether {
-    if tether.suits(survey, yard.reach) { tether.is_safe_at(survey.anchor.at, yard) }
+    if tether.fits(survey, yard.reach) { tether.is_safe_at(survey.anchor.at, yard) }
   } by {
-    advice.suitable_is_safe(tether, survey, yard)
+    advice.fitting_is_safe(tether, survey, yard)
   }
 }
 
