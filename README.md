@@ -188,11 +188,16 @@ and 20 MB.
   thousandth. A place is only called closed off if no taut path gets there.
 - **The recommended tether** is long enough to walk a path to every required point. With the puppy's
   reach added, it's shorter than every taut path to every hazard, by at least the "stops at least"
-  figure.
+  figure. That holds whether or not it was rounded up to a size.
 - **The advice.** An anchor's shortest and longest lengths are exactly those that its brackets
   allow, and are put down to the farthest need and the nearest hazard. If any length works at any
-  anchor, a tether is recommended, and no other that works at an anchor or a pick leaves more room
-  before a hazard. Ties go to the shorter tether, and then to the earlier anchor.
+  anchor, a tether is recommended. Before it's rounded up to a size, no other that works at an
+  anchor or a pick leaves more room before a hazard. Ties go to the shorter tether, and then to the
+  earlier anchor.
+- **Sizes.** If any listed size works at the recommended place, the length is the shortest one that
+  does. If none does, it's the shortest length that works there, and the report says to have the
+  tether cut. Given the same measurements, the same anchor or stake is recommended with any sizes as
+  with none.
 - **Lawns.** A lawn's spots are just those of its points that pass an anchor's test for open ground,
   each once. Its count of spots that work is exact. Its pick is one of its spots that can get to
   every need, and no spot comes before it in the order above. It only has no pick if every spot is
@@ -224,11 +229,14 @@ operations in src/geometry.stet, and the thousand steps to a unit in src/lengths
   refusals are compared with the model on a small grid, and must stay the same when its angles are
   squeezed. Whole fences are compared with a flood fill. The same test decides what's a spot.
 - That a full tie goes to an anchor over a lawn, and to an earlier lawn over a later one.
-- That every convex outline is accepted. All outlines of up to six points on a 3 by 3 grid are tried.
+- That sizes change nothing in the anchors' and lawns' sections. Where the line about cutting is
+  printed, and that it's left out when it isn't needed.
+ is accepted. All outlines of up to six points on a 3 by 3 grid are tried.
 - That a convex pond whose points are out of order is either refused or keeps all of its water.
 - Reading the file, which includes making a box or a lawn from its two corners, and refusing a lawn
   that has no spot or too many points.
 - The rest of the printed report, and the exit code. That includes the warnings' wording and order,
   and what's said when no hazard is listed. For 2,700 random yards, the tables are read back, and
   each sentence of advice is worked out again from them. For 500 more with lawns, the whole report
-  is worked out again by putting an anchor at each spot.
+  is worked out again by putting an anchor at each spot. So it is for 600 with sizes, which are also
+  compared with the same yards without them.
