@@ -194,8 +194,8 @@ and 20 MB.
   anchor, a tether is recommended. Before it's rounded up to a size, no other that works at an
   anchor or a pick leaves more room before a hazard. Ties go to the shorter tether, and then to the
   earlier anchor.
-- **Sizes.** If any listed size works at the recommended place, the length is the shortest one that
-  does. If none does, it's the shortest length that works there, and the report says to have the
+- **Sizes.** When sizes are listed, the length is the shortest of them that works at the recommended
+  place. If none does, it's the shortest length that works there, and the report says to have the
   tether cut. Given the same measurements, the same anchor or stake is recommended with any sizes as
   with none.
 - **Lawns.** A lawn's spots are just those of its points that pass an anchor's test for open ground,
