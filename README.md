@@ -179,7 +179,14 @@ and 20 MB.
 
 ## What's proved, and what's tested
 
-**Proved,** for the yard as it was read. What's said of an anchor holds for a lawn's pick too.
+The proofs are about *taut paths* (src/taut.stet). Such a path is made of clear, straight legs, and
+turns only at corners that it grazes. It meets a hazard square on, at one of the hazard's points, or
+at an obstacle's corner. That no other way is shorter than the best taut path is a fact of geometry
+which is **only tested, and staying clear of hazards depends on it.**
+
+**Proved,** of the answers that the program works out. Reading the yard and printing the answers are
+only tested, except where a rule speaks of the report. What's said of an anchor holds for a lawn's
+pick too.
 - **Paths.** Each is unbroken from its anchor, and ends at its required point or on its hazard. No
   point of it is inside an obstacle. Between its two ends it never slips between obstacles that
   touch, either along a leg or at a turn.
@@ -189,34 +196,23 @@ and 20 MB.
 - **The recommended tether** is long enough to walk a path to every required point. With the puppy's
   reach added, it's shorter than every taut path to every hazard, by at least the "stops at least"
   figure. That holds whether or not it was rounded up to a size.
-- **The advice.** An anchor's shortest and longest lengths are exactly those that its brackets
-  allow, and are put down to the farthest need and the nearest hazard. If any length works at any
-  anchor, a tether is recommended. Before it's rounded up to a size, no other that works at an
-  anchor or a pick leaves more room before a hazard. Ties go to the shorter tether, and then to the
-  earlier anchor.
+- **An anchor's lengths.** Its shortest and longest are exactly those that its brackets allow, and
+  are put down to the farthest need and the nearest hazard.
+- **The choice of place.** If any of the places that are compared works, a tether is recommended.
+  It's at the one that leaves the most room before a hazard, before any rounding up to a size. Ties
+  go to the shorter tether, and then to the earlier place. That the places compared are all of the
+  anchors and then all of the picks, each in the file's order, is only tested.
 - **Sizes.** When sizes are listed, the length is the shortest of them that works at the recommended
   place. If none does, it's the shortest length that works there, and the report says to have the
-  tether cut. Given the same measurements, the same anchor or stake is recommended with any sizes as
-  with none.
+  tether cut. Sizes play no part in comparing the places.
 - **Lawns.** A lawn's spots are just those of its points that pass an anchor's test for open ground,
-  each once. Its count of spots that work is exact. Its pick is one of its spots that can get to
-  every need, and no spot comes before it in the order above. It only has no pick if every spot is
-  closed off from some need. A stake is only recommended at a spot of the lawn that's named, and if
-  any spot of any lawn works, a tether is recommended.
-- **Hazards that weren't measured.** An anchor's verdict ends "the puppy can't get to any hazard"
-  only if a hazard is listed, and no taut path leads from that anchor to any of them. A report that
-  recommends a tether ends with its warnings. Where hazards are listed, those are a "Check where"
-  line for each one that no taut path leads to from that anchor, and nothing else.
-
-**Where the proofs stop.** A *taut path* (src/taut.stet) is made of clear, straight legs, turns only
-at corners that it grazes, and meets a hazard square on, at one of the hazard's points, or at an
-obstacle's corner. That no other way is shorter than the best taut path is a fact of geometry which
-is **only tested, and staying clear of hazards depends on it.** It's compared with a separate, plain
-model on 3,200 random yards. They have up to three anchors, polygons of up to eight corners, concave
-ponds, coordinates in the hundreds of thousands, and gaps of less than a unit. The proofs also don't
-show that the command finishes without crashing, or that src/main.stet passes the right values from
-one proved step to the next. They share a little arithmetic with the code: `side` and the vector
-operations in src/geometry.stet, and the thousand steps to a unit in src/lengths.stet.
+  each once. Its count of spots that work is exact. If any spot can get to every need, the lawn has
+  a pick, which is the first of those spots in the order above. A stake is only recommended at a
+  spot of the lawn that's named, and if any spot of any lawn works, a tether is recommended.
+- **Hazards that are closed off.** The report says "the puppy can't get to any hazard" of an anchor
+  only if a hazard is listed, and no taut path leads from there to any of them. A report that
+  recommends a tether ends with its warnings. Where hazards are listed, there's one for each hazard
+  that no taut path leads to from that anchor, and no other.
 
 **Checked on every run,** by checks that are proved to be enough. A yard that fails one is refused.
 - An obstacle is the convex shape that was given: none of the given points is left outside it, and
@@ -224,19 +220,25 @@ operations in src/geometry.stet, and the thousand steps to a unit in src/lengths
 - No side of a hazard goes inside an obstacle.
 
 **Only tested:**
-- That an anchor or a need is refused if it's buried, or just where obstacles touch. A fence of
-  pieces relies on this too, since a tether tied at such a joint could leave on either side. The
-  refusals are compared with the model on a small grid, and must stay the same when its angles are
-  squeezed. Whole fences are compared with a flood fill. The same test decides what's a spot.
-- That a full tie goes to an anchor over a lawn, and to an earlier lawn over a later one.
-- That sizes change nothing in the anchors' and lawns' sections. Where the line about cutting is
-  printed, and that it's left out when it isn't needed.
- is accepted. All outlines of up to six points on a 3 by 3 grid are tried.
+- That no way is shorter than the best taut path. Distances are compared with a separate, plain
+  model on 3,200 random yards. They have up to three anchors, polygons of up to eight corners,
+  concave ponds, coordinates in the hundreds of thousands, and gaps of less than a unit.
+- That the command finishes without crashing, and that src/main.stet passes the right values from
+  one proved step to the next.
+- A little arithmetic that the proofs share with the code: `side` and the vector operations in
+  src/geometry.stet, and the thousand steps to a unit in src/lengths.stet.
+- The test for open ground, which refuses an anchor or a need that's inside an obstacle or just
+  where two touch, and decides what's a spot. A fence of pieces relies on it, since a tether tied at
+  such a joint could leave on either side. It's compared with the model on a small grid, and tried
+  on very narrow angles. Whole fences are compared with a flood fill.
+- That every convex obstacle is accepted. All outlines of up to six points on a 3 by 3 grid are
+  tried.
 - That a convex pond whose points are out of order is either refused or keeps all of its water.
-- Reading the file, which includes making a box or a lawn from its two corners, and refusing a lawn
-  that has no spot or too many points.
-- The rest of the printed report, and the exit code. That includes the warnings' wording and order,
-  and what's said when no hazard is listed. For 2,700 random yards, the tables are read back, and
-  each sentence of advice is worked out again from them. For 500 more with lawns, the whole report
-  is worked out again by putting an anchor at each spot. So it is for 600 with sizes, which are also
-  compared with the same yards without them.
+- That sizes change nothing in the anchors' and lawns' sections.
+- Reading the file. That includes the sizes, making a box or a lawn from its two corners, and
+  refusing a lawn that has no spot or too many points.
+- The rest of the report, and the exit code. That includes every printed name and number, the
+  wording and order of the lines, the warning when no hazard is listed, and leaving out the line
+  about cutting when it isn't needed. For 2,700 random yards, each sentence of advice is worked out
+  again from the printed tables. For 500 with lawns and 600 with sizes, the whole report is worked
+  out again, with an anchor put at each spot.
