@@ -254,6 +254,24 @@ test "a pond whose corners are out of order doesn't get a tether that reaches it
   })
 }
 
+test "a pond that's given by two corners is said to be taken as a line" with scenarios {
+  input = "reach 2\nanchor post 22,-2\nneed water 22,-10\nhazard pond 0,0 20,20\n"
+  expected = """
+    Anchor post at 22,-2
+      Lengths 8 to 14 work: water takes 8, and pond rules out 15 and up.
+      need    water  exactly 8.000     straight
+      hazard  pond   16.970 to 16.971  straight
+
+    Use anchor post with a tether of length 8.
+    At full stretch, the puppy stops at least 6.970 short of pond.
+    Check pond: it's taken as a line, not an area. For an area, list every corner.
+
+    """
+  with_tool(() => {
+    expect run_command("", input: input) == CommandResult { stdout: expected }
+  })
+}
+
 test "a lawn gets a stake where the only anchor fails" with scenarios {
   input = """
     reach 2
