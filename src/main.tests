@@ -706,7 +706,7 @@ fn checked_report(sketch: Sketch) -> Text {
     opinions.push(opinion)
   }
 
-  expect sections[sketch.anchors.size] == second_opinion.conclude(opinions, sketch.sizes)
+  expect sections[sketch.anchors.size] == second_opinion.conclude(opinions, sketch)
   expect outcome.exit_code == if opinions.all(opinion => opinion.length is none) { 1 } else { 0 }
   outcome.stdout
 }
@@ -731,6 +731,8 @@ test "each line of a random yard's report agrees with a second opinion" with sce
       "this tether.\nCheck where h2",
       "short of h1.\nCheck where h0",
       "closed off from a2",
+      "this tether.\nCheck h0: it's taken as a line",
+      "every corner.\nCheck h2: it's taken as a line",
       "every length",
       "Only length",
       "Lengths 2 to",
@@ -785,7 +787,7 @@ fn expected_report(sketch: Sketch) -> Text {
     opinions.push(pick.opinion)
   }
 
-  report + second_opinion.conclude(opinions, sketch.sizes, has_lawn: not sketch.lawns.is_empty())
+  report + second_opinion.conclude(opinions, sketch)
 }
 
 test "a random yard's lawns are reported as if an anchor was tried at each spot" with scenarios {
@@ -810,6 +812,7 @@ test "a random yard's lawns are reported as if an anchor was tried at each spot"
       "can't get to any hazard",
       "wasn't checked against any",
       "closed off from the stake",
+      "it's taken as a line",
       "Put a stake in l2",
       "Use anchor a1",
       "or on any lawn",

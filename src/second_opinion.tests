@@ -1,5 +1,6 @@
-// Reads the tables of a printed report, and works out the advice again from their numbers alone, by
-// trying lengths. It shares no code with the program.
+// Reads the tables of a printed report, and works out the advice again from their numbers and the
+// sketch, by trying lengths. It shares no code with the program.
+import ./sketches { Sketch }
 
 // The bounds are in thousandths, and are both `closed_off` for a place that is.
 pub data Row { kind: Text, name: Text, low: Int, high: Int, turns: List<Text> }
@@ -127,8 +128,21 @@ pub fn pick(spots: [Spot]) -> Spot? {
   left.first()
 }
 
+// A line for each hazard whose points, on a `box` line, would have drawn an area.
+fn doubts_about(sketch: Sketch) -> Text {
+  var doubts = ""
+  for i, hazard in sketch.hazards {
+    if hazard is [a, b] and (a.x - b.x) * (a.y - b.y) != 0 {
+      doubts.add("Check h{i}: it's taken as a line, not an area. For an area, list every corner.\n")
+    }
+  }
+
+  doubts
+}
+
 // The anchors' opinions come before the picks'.
-pub fn conclude(opinions: [Opinion], sizes: [Int], has_lawn: Bool = false) -> Text {
+pub fn conclude(opinions: [Opinion], sketch: Sketch) -> Text {
+  (sizes, has_lawn) = (sketch.sizes, not sketch.lawns.is_empty())
   ranked = opinions
     .filter(opinion => opinion.length is not none)
     .sorted_by(opinion => (-(opinion.room else closed_off), opinion.length else 0))
@@ -142,7 +156,8 @@ pub fn conclude(opinions: [Opinion], sizes: [Int], has_lawn: Bool = false) -> Te
     use.add("No listed size fits here, so have the tether cut to length.\n")
   }
 
-  room = best.room.map(most => most + 1000 * least - 1000 * length) else return use + best.ending
+  ending = best.ending + doubts_about(sketch)
+  room = best.room.map(most => most + 1000 * least - 1000 * length) else return use + ending
   "{use}At full stretch, the puppy stops at least {(F64(room) / 1000.0).to_fixed(3)} short of "
-    + "{best.hazard}.\n{best.ending}"
+    + "{best.hazard}.\n{ending}"
 }
