@@ -39,9 +39,12 @@
   A point that's in two lawns counts twice.
 - A yard with no hazard line is accepted. Where lengths work, the verdict says that no hazard is
   listed, and a recommendation ends by saying that it wasn't checked against any.
-- A hazard that's closed off from the recommended anchor or stake is accepted. The report ends with
-  a line for each, in the file's order and after any "At full stretch" line, that says to check
-  where it's drawn. When no tether works, neither kind of closing line is printed.
+- A hazard that's closed off from the recommended anchor or stake is accepted. The report has a line
+  for each, in the file's order and after any "At full stretch" line, that says to check where it's
+  drawn.
+- A hazard that's given by exactly two points is a line. If they differ in both X and Y, the report
+  says so last of all, in the file's order, whether or not the hazard is closed off.
+- When no tether works, none of those closing lines is printed.
 - A tether is a whole number of units long, and at least 1.
 - Just touching a hazard counts as reaching it. A need at exactly the tether's length is reached.
 - The puppy's reach goes around obstacles as the tether does, and not through or over them.

@@ -95,6 +95,11 @@ outer face of a closed fence:
 
     Check where gate is drawn: it's closed off from post, so it doesn't limit this tether.
 
+Last of all comes one for each hazard that's given by just two points that differ in both X and Y.
+That's a slanted line, though a box is written the same way:
+
+    Check pond: it's taken as a line, not an area. For an area, list every corner.
+
 Time grows with the cube of the number of corners. A few hundred obstacles take a few seconds.
 
 ## Getting a length that the shop sells
@@ -211,8 +216,8 @@ pick too.
   spot of the lawn that's named, and if any spot of any lawn works, a tether is recommended.
 - **Hazards that are closed off.** The report says "the puppy can't get to any hazard" of an anchor
   only if a hazard is listed, and no taut path leads from there to any of them. A report that
-  recommends a tether ends with its warnings. Where hazards are listed, there's one for each hazard
-  that no taut path leads to from that anchor, and no other.
+  recommends a tether ends with its warnings. Where hazards are listed, those call each hazard
+  closed off that no taut path leads to from that anchor, and no other.
 
 **Checked on every run,** by checks that are proved to be enough. A yard that fails one is refused.
 - An obstacle is the convex shape that was given: none of the given points is left outside it, and
@@ -238,7 +243,7 @@ pick too.
 - Reading the file. That includes the sizes, making a box or a lawn from its two corners, and
   refusing a lawn that has no spot or too many points.
 - The rest of the report, and the exit code. That includes every printed name and number, the
-  wording and order of the lines, the warning when no hazard is listed, and leaving out the line
-  about cutting when it isn't needed. For 2,700 random yards, each sentence of advice is worked out
-  again from the printed tables. For 500 with lawns and 600 with sizes, the whole report is worked
-  out again, with an anchor put at each spot.
+  wording and order of the lines, the warning when no hazard is listed, which hazards are said to be
+  taken as lines, and leaving out the line about cutting when it isn't needed. For 2,700 random
+  yards, each sentence of advice is worked out again from the printed tables. For 500 with lawns and
+  600 with sizes, the whole report is worked out again, with an anchor put at each spot.

@@ -58,12 +58,11 @@ fn main() -> u8 {
   text = input.utf8() else return complain(2, "the yard isn't UTF-8 text")
   plan = yard.parse(text) catch mistake { return complain(2, mistake.describe()) }
 
-  reach = plan.reach
   chart = Chart(plan)
   findings = stakes.find(chart)
   surveys = stakes.candidates(survey.measure(chart), findings)
-  choice = advice.recommend(surveys, reach, chart.yard.sizes)
-  io.with_stdout(add => add(report.write(surveys, findings, reach, choice))) catch e {
+  choice = advice.recommend(surveys, chart.yard.reach, chart.yard.sizes)
+  io.with_stdout(add => add(report.write(surveys, findings, chart.yard, choice))) catch e {
     return complain(3, "the output is incomplete: {e}")
   }
 

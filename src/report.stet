@@ -81,6 +81,13 @@ fn warnings(survey: Survey) -> List<Text> {
     .map(hazard => closed_off_line(hazard.name, survey))
 }
 
+// A slanted line is written just as a box is, so an area may have been meant.
+fn slant_warnings(hazards: [Hazard]) -> List<Text> {
+  hazards.filter(hazard => hazard.outline is [a, b] and a.x != b.x and a.y != b.y).map(hazard => {
+    "Check {hazard.name}: it's taken as a line, not an area. For an area, list every corner.\n"
+  })
+}
+
 const cut_line = "No listed size fits here, so have the tether cut to length.\n"
 
 fn recommendation(survey: Survey, choice: Choice) -> Text {
@@ -98,25 +105,30 @@ fn recommendation(survey: Survey, choice: Choice) -> Text {
     + "{survey.hazards[clearance.hazard].name}.\n"
 }
 
-fn conclusion(surveys: [Survey], findings: [Finding], choice: Choice?) -> Text {
+fn conclusion(surveys: [Survey], findings: [Finding], hazards: [Hazard], choice: Choice?) -> Text {
   places = if findings.is_empty() { "at any anchor" } else { "at any anchor or on any lawn" }
   chosen = choice else return "No tether works {places}.\n"
   survey = surveys[chosen.anchor]
-  recommendation(survey, chosen) + warnings(survey).join("")
+  recommendation(survey, chosen) + warnings(survey).join("") + slant_warnings(hazards).join("")
 }
 
 // `surveys` are what the choice was made among, so they include the lawns' picks.
-pub fn write(surveys: [Survey], findings: [Finding], reach: Reach, choice: Choice?) -> Text {
-  claim if choice is some(chosen) { result.ends_with(warnings(surveys[chosen.anchor]).join("")) }
+pub fn write(surveys: [Survey], findings: [Finding], yard: Yard, choice: Choice?) -> Text {
+  claim if choice is some(chosen) {
+    result.ends_with(
+      warnings(surveys[chosen.anchor]).join("") + slant_warnings(yard.hazards).join("")
+    )
+  }
+
   claim if choice is some(chosen) and chosen.must_be_cut { result.contains(cut_line) }
 
   var sections = List<Text>()
   for survey in surveys {
-    if survey.mount is :anchor { sections.push(anchor_section(survey, reach)) }
+    if survey.mount is :anchor { sections.push(anchor_section(survey, yard.reach)) }
   }
 
-  for finding in findings { sections.push(lawn_section(finding, reach)) }
-  sections.join("") + conclusion(surveys, findings, choice)
+  for finding in findings { sections.push(lawn_section(finding, yard.reach)) }
+  sections.join("") + conclusion(surveys, findings, yard.hazards, choice)
 }
 
 spec fn is_closed_off(hazard: Hazard, anchor: Point, yard: Yard) -> Bool {
