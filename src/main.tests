@@ -533,16 +533,72 @@ test "the garden's tether is rounded up to a listed size" with scenarios {
 
 test "the garden's tether isn't rounded up to a size that gets to the pond" with scenarios {
   // The porch rules out 26 and up. 15 would work, but only at the tree.
-  sizes = each("26", "10 15 30")
+  (sizes, risky) = each(("26", 26), ("10 15 30", 30))
   ending = """
     Use anchor porch with a tether of length 19.
     No listed size fits here, so have the tether cut to length.
+    Don't round up to {risky}: the puppy could get to pond.
     At full stretch, the puppy stops at least 6.228 short of pond.
 
     """
   with_tool(() => {
     expect run_command("", input: "{garden.utf8_lossy()}sizes {sizes}\n")
       == CommandResult { stdout: sections_of(run_command("garden.yard").stdout) + ending }
+  })
+}
+
+test "a size on which the puppy would just touch a hazard is warned against" with scenarios {
+  expected = """
+    Anchor post at 0,0
+      Lengths 5 to 9 work: water takes 5, and gate rules out 10 and up.
+      need    water  exactly 5.000   straight
+      hazard  gate   exactly 12.000  straight
+
+    Use anchor post with a tether of length 5.
+    No listed size fits here, so have the tether cut to length.
+    Don't round up to 10: the puppy could get to gate.
+    At full stretch, the puppy stops at least 5.000 short of gate.
+
+    """
+  with_tool(() => {
+    expect run_with("hazard gate 12,-2 12,2\nsizes 10 4\n") == CommandResult { stdout: expected }
+  })
+}
+
+test "a stake's advice can have every kind of warning, in order" with scenarios {
+  input = """
+    reach 2
+    box fence -1,-1 31,0
+    box fence -1,20 31,21
+    box fence -1,0 0,20
+    box fence 30,0 31,20
+    lawn side 26,9 28,11
+    need water 20,10
+    hazard ditch 40,0 44,20
+    hazard gate 0,8 0,12
+    hazard pond 2,8 6,12
+    sizes 50 5 25 30
+    """
+  expected = """
+    Lawn side, best spot 26,10
+      Spots that work: 9 of 9.
+      Lengths 6 to 18 work: water takes 6, and pond rules out 19 and up.
+      need    water  exactly 6.000     straight
+      hazard  ditch  closed off
+      hazard  gate   exactly 26.000    straight
+      hazard  pond   20.099 to 20.100  straight
+
+    Put a stake in side at 26,10, with a tether of length 6.
+    No listed size fits here, so have the tether cut to length.
+    Don't round up to 25: the puppy could get to pond.
+    At full stretch, the puppy stops at least 12.099 short of pond.
+    Check where ditch is drawn: it's closed off from the stake, so it doesn't limit this tether.
+    Check ditch: it's taken as a line, not an area. For an area, list every corner.
+    Check pond: it's taken as a line, not an area. For an area, list every corner.
+
+    """
+  with_tool(() => {
+    expect run_command("", input: input) == CommandResult { stdout: expected }
   })
 }
 
