@@ -900,6 +900,7 @@ test "a random yard's sizes change only the advice from its length on" with scen
       "No tether works",
       "cut to length.\nAt full stretch",
       "cut to length.\nCheck where",
+      "cut to length.\nDon't round up to 16",
       "of length 16.\nAt full stretch",
     ]
     expect phrases.filter(phrase => not reports.any(text => text.contains(phrase))) == []

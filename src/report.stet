@@ -7,7 +7,7 @@ import ./search { Link }
 import ./stakes { Finding }
 import ./survey { Reading, Survey }
 import ./taut { is_taut }
-import ./yard { Hazard, Reach, Yard }
+import ./yard { Hazard, Reach, ShopSize, Yard }
 
 fn row(kind: Str, reading: Reading) -> List<Text> {
   far = reading.distance else return ["  {kind}", reading.name, "closed off"]
@@ -90,6 +90,10 @@ fn slant_warnings(hazards: [Hazard]) -> List<Text> {
 
 const cut_line = "No listed size fits here, so have the tether cut to length.\n"
 
+fn risk_line(size: ShopSize, hazard: Str) -> Text {
+  "Don't round up to {size}: the puppy could get to {hazard}.\n"
+}
+
 fn recommendation(survey: Survey, choice: Choice) -> Text {
   tie = match survey.mount {
     :anchor => "Use anchor {survey.anchor.name}"
@@ -160,4 +164,23 @@ pub proof fn closed_off_hazards_are_named(yard: Yard, survey: Survey) {
       is_closed_off(hazard, survey.anchor.at, yard) and line == closed_off_line(hazard.name, survey)
     }
   }
+}
+
+// If I'm told to have the tether cut though a size is long enough, I'm told straight afterward not
+// to round up to the shortest such size, and which hazard it gets to.
+pub proof fn long_size_is_warned_against(
+  surveys: [Survey],
+  findings: [Finding],
+  yard: Yard,
+  choice: Choice,
+  size: ShopSize,
+) {
+  require advice.recommend(surveys, yard.reach, yard.sizes) == choice, choice.must_be_cut
+  require yard.sizes.has(size), size >= choice.tether.length
+  require every other in yard.sizes { other < choice.tether.length or other >= size }
+
+  claim choice.tether.clearance is some(spare)
+    and write(surveys, findings, yard, choice).contains(
+      cut_line + risk_line(size, surveys[choice.anchor].hazards[spare.hazard].name)
+    )
 }

@@ -154,6 +154,9 @@ pub fn conclude(opinions: [Opinion], sketch: Sketch) -> Text {
   var use = "{best.advice} with a tether of length {length}.\n"
   if sizes.size > 0 and not sizes.has(length) {
     use.add("No listed size fits here, so have the tether cut to length.\n")
+    if sizes.sorted().first_where(size => size >= best.too_long) is some(size) {
+      use.add("Don't round up to {size}: the puppy could get to {best.hazard}.\n")
+    }
   }
 
   ending = best.ending + doubts_about(sketch)
