@@ -18,6 +18,8 @@
     exact.
 12. When I list sizes, the recommended length is one of them, unless I'm told to have the tether cut.
 13. Listing sizes never changes where the tether is tied.
+14. If I'm told to have the tether cut though a listed size is long enough, I'm told not to round up
+    to it.
 
 ## Other rules
 - The tether alone has to reach each required point. The puppy's reach counts toward hazards only.

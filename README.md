@@ -115,7 +115,10 @@ length isn't rounded. With `sizes 10 15 30`, the garden gets:
 
     Use anchor porch with a tether of length 19.
     No listed size fits here, so have the tether cut to length.
+    Don't round up to 30: the puppy could get to pond.
     At full stretch, the puppy stops at least 6.228 short of pond.
+
+The third line names the shortest size that's long enough. It's left out if all are too short.
 
 Sizes never change where the tether is tied, even if one would work elsewhere, as 15 would at the
 tree. Nor do they change the sections above the recommendation, the warnings or the exit code.
@@ -209,7 +212,8 @@ pick too.
   anchors and then all of the picks, each in the file's order, is only tested.
 - **Sizes.** When sizes are listed, the length is the shortest of them that works at the recommended
   place. If none does, it's the shortest length that works there, and the report says to have the
-  tether cut. Sizes play no part in comparing the places.
+  tether cut. If some size is long enough, the next line says not to round up to the shortest such,
+  and names the nearest hazard. Sizes play no part in comparing the places.
 - **Lawns.** A lawn's spots are just those of its points that pass an anchor's test for open ground,
   each once. Its count of spots that work is exact. If any spot can get to every need, the lawn has
   a pick, which is the first of those spots in the order above. A stake is only recommended at a
@@ -244,6 +248,7 @@ pick too.
   refusing a lawn that has no spot or too many points.
 - The rest of the report, and the exit code. That includes every printed name and number, the
   wording and order of the lines, the warning when no hazard is listed, which hazards are said to be
-  taken as lines, and leaving out the line about cutting when it isn't needed. For 2,700 random
-  yards, each sentence of advice is worked out again from the printed tables. For 500 with lawns and
-  600 with sizes, the whole report is worked out again, with an anchor put at each spot.
+  taken as lines, and leaving out the lines about cutting and rounding up when they aren't needed.
+  For 2,700 random yards, each sentence of advice is worked out again from the printed tables. For
+  500 with lawns and 600 with sizes, the whole report is worked out again, with an anchor put at
+  each spot.

@@ -158,17 +158,22 @@ fn Tether.is_better_than(self, other: Tether) -> Bool {
   }
 }
 
-// Returns none if each size is too short, or would let the puppy touch a hazard.
-fn Tether.rounded_up(self, sizes: [ShopSize]) -> Tether? {
-  length = try sizes.filter(size => size >= @length).min()
+// Returns none if that length would let the puppy touch a hazard.
+fn Tether.rounded_up(self, length: ShopSize) -> Tether? {
   spare = @clearance else return Tether { length, clearance: none }
   distance = spare.distance - (length - @length) * per_unit
   if distance <= 0 { return none }
   Tether { length, clearance: Clearance { hazard: spare.hazard, distance } }
 }
 
-// The tether must be cut if sizes are listed, but none of them fits.
-pub data Choice { anchor: Size, tether: Tether, must_be_cut: Bool = false }
+// The tether must be cut if sizes are listed, but none of them fits. `risky_size` is then the
+// shortest that's long enough, if any is.
+pub data Choice {
+  anchor: Size,
+  tether: Tether,
+  must_be_cut: Bool = false,
+  risky_size: ShopSize? = none,
+}
 
 // Whether a tether of `length` at the anchor `index` would leave more room before every hazard, or
 // as much room while being shorter, or else listed earlier.
@@ -237,9 +242,12 @@ pub fn recommend(surveys: [Survey], reach: Reach, sizes: [ShopSize]) -> Choice? 
   }
 
   best = try choose(surveys, reach)
-  match best.tether.rounded_up(sizes) {
+  size = sizes.filter(each => each >= best.tether.length).min()
+    else return Choice { ..best, must_be_cut: not sizes.is_empty() }
+
+  match best.tether.rounded_up(size) {
     some(tether) => Choice { anchor: best.anchor, tether }
-    none => Choice { ..best, must_be_cut: not sizes.is_empty() }
+    none => Choice { ..best, must_be_cut: true, risky_size: size }
   }
 }
 

@@ -40,7 +40,7 @@ import ./yard
 //
 // With a line such as `sizes 10 15 20 30`, the length is rounded up to a listed size. If each one
 // is too short, or would let the puppy touch a hazard, you're told to have the tether cut to
-// length.
+// length, and not to round up to the next size if there is one.
 //
 // It exits with 0 if a tether works, 1 if none does, 2 if the yard can't be read, and 3 if the
 // output can't be written, or 141 if that's because a pipe was closed.

@@ -104,9 +104,11 @@ fn recommendation(survey: Survey, choice: Choice) -> Text {
   if choice.must_be_cut { use.add(cut_line) }
 
   clearance = choice.tether.clearance else return use
-  use
-    + "At full stretch, the puppy stops at least {lengths.in_units(clearance.distance)} short of "
-    + "{survey.hazards[clearance.hazard].name}.\n"
+  hazard = survey.hazards[clearance.hazard].name
+  if choice.risky_size is some(size) { use.add(risk_line(size, hazard)) }
+
+  spare = lengths.in_units(clearance.distance)
+  "{use}At full stretch, the puppy stops at least {spare} short of {hazard}.\n"
 }
 
 fn conclusion(surveys: [Survey], findings: [Finding], hazards: [Hazard], choice: Choice?) -> Text {
@@ -125,6 +127,12 @@ pub fn write(surveys: [Survey], findings: [Finding], yard: Yard, choice: Choice?
   }
 
   claim if choice is some(chosen) and chosen.must_be_cut { result.contains(cut_line) }
+  claim if choice is some(chosen)
+      and chosen.must_be_cut
+      and chosen.risky_size is some(size)
+      and chosen.tether.clearance is some(spare) {
+    result.contains(cut_line + risk_line(size, surveys[chosen.anchor].hazards[spare.hazard].name))
+  }
 
   var sections = List<Text>()
   for survey in surveys {
@@ -179,8 +187,10 @@ pub proof fn long_size_is_warned_against(
   require yard.sizes.has(size), size >= choice.tether.length
   require every other in yard.sizes { other < choice.tether.length or other >= size }
 
-  claim choice.tether.clearance is some(spare)
-    and write(surveys, findings, yard, choice).contains(
-      cut_line + risk_line(size, surveys[choice.anchor].hazards[spare.hazard].name)
-    )
+  claim if write(surveys, findings, yard, choice) returns text {
+    choice.tether.clearance is some(spare)
+      and text.contains(
+        cut_line + risk_line(size, surveys[choice.anchor].hazards[spare.hazard].name)
+      )
+  }
 }
