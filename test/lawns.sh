@@ -46,6 +46,40 @@ yews() {
   }'
 }
 
+# A round pond of 200 points, by its middle.
+pond() {
+  awk -v x="$1" -v y="$2" 'BEGIN {
+    printf "hazard pond"
+    for (i = 0; i < 200; i++) {
+      angle = i * 6.2831853 / 200
+      printf " %d,%d", x + 150 * cos(angle) + 0.5, y + 150 * sin(angle) + 0.5
+    }
+    print ""
+  }'
+}
+
+# A garden of 60 by 50 feet, with 280 pickets around it.
+picket_garden() {
+  printf 'reach 24\nlawn grass 0,0 720,600\nneed water 100,150\nneed shade 200,220\n'
+  echo 'hazard gate 720,200 720,248'
+  awk 'BEGIN {
+    for (x = 0; x < 720; x += 9) {
+      print "box picket " x ",-1", x + 4 ",0\nbox picket " x ",600", x + 4 ",601"
+    }
+    for (y = 0; y < 600; y += 10) {
+      print "box picket -1," y, "0," y + 4 "\nbox picket 720," y, "721," y + 4
+    }
+  }'
+}
+
+# It closes half of the lawn off from the needs.
+pen() {
+  printf 'box fence 500,-10 502,970\nbox fence -10,-10 -5,970\n'
+  printf 'box fence -10,-10 500,-5\nbox fence -10,965 500,970\n'
+}
+
+house() { echo 'box house 150,400 800,420'; }
+
 { lawn; trees; } | expect_in_time orchard \
   'Spots that work: 428013 of 921021.' \
   'Put a stake in grass at 156,286, with a tether of length 148.' \
@@ -55,3 +89,22 @@ yews() {
   'Spots that work: 199383 of 921101.' \
   'Put a stake in grass at 281,139, with a tether of length 182.' \
   'the puppy stops at least 355.200 short of yew6.'
+
+{ lawn; beds; pond 700 750; } | expect_in_time pond \
+  'Spots that work: 241755 of 921101.' \
+  'Put a stake in grass at 208,224, with a tether of length 133.' \
+  'the puppy stops at least 413.014 short of pond.'
+
+picket_garden | expect_in_time pickets \
+  'Spots that work: 226419 of 433320.' \
+  'Put a stake in grass at 125,220, with a tether of length 75.' \
+  'the puppy stops at least 496.000 short of gate.'
+
+{ lawn; trees; pen; } | expect_in_time pen \
+  'Spots that work: 480211 of 920060.' \
+  'Put a stake in grass at 193,243, with a tether of length 132.'
+
+{ lawn; trees; house; yews 20 550 48 96; pond 700 -160; } | expect_in_time 'all together' \
+  'Spots that work: 122735 of 908690.' \
+  'Put a stake in grass at 254,171, with a tether of length 156.' \
+  'the puppy stops at least 222.260 short of yew3.'
