@@ -22,8 +22,13 @@ pub spec fn is_squeezed(leg: Leg, spot: Spot, obstacles: [Obstacle]) -> Bool {
 // A leg may touch obstacles on its left or on its right, but not on both, since that could be a
 // seam between two of them. No path is lost by this: one that grazes a corner on its left and later
 // one on its right is found as two legs, which meet at the first corner.
-pub fn is_clear(leg: Leg, obstacles: [Obstacle]) -> Bool {
+//
+// `suspect` is the obstacle that last blocked a leg. It's tried first, since one wall often blocks
+// many legs in a row.
+pub fn is_clear(leg: Leg, obstacles: [Obstacle], edit suspect: Size) -> Bool {
   claim result == lies_clear(leg, obstacles)
+
+  if obstacles.get(suspect)?.contact(leg) is some(:blocks) { return false }
 
   var touches_left = false, touches_right = false
   for index, obstacle in obstacles {
@@ -37,7 +42,10 @@ pub fn is_clear(leg: Leg, obstacles: [Obstacle]) -> Bool {
       :apart => {}
       :touches_left => touches_left = true
       :touches_right => touches_right = true
-      :blocks => return false
+      :blocks => {
+        suspect = index
+        return false
+      }
     }
   }
 

@@ -5,16 +5,18 @@ fn leg(x: Int, y: Int, to_x: Int, to_y: Int) -> Leg { Leg.between(point(x, y), p
 
 test "a leg runs along a wall of several pieces, but not along the seam between them" {
   wall = [box(0, 0, 2, 4), box(2, 0, 4, 4)]
-  expect is_clear(leg(-1, 0, 5, 0), wall)
-  expect not is_clear(leg(2, -1, 2, 5), wall)
-  expect not is_clear(leg(2, 0, 2, 4), wall)
-  expect not is_clear(leg(1, -1, 1, 5), wall)
+  var suspect: Size = each(0..3)
+  expect is_clear(leg(-1, 0, 5, 0), wall, edit suspect)
+  expect not is_clear(leg(2, -1, 2, 5), wall, edit suspect)
+  expect not is_clear(leg(2, 0, 2, 4), wall, edit suspect)
+  expect not is_clear(leg(1, -1, 1, 5), wall, edit suspect)
 }
 
 test "there's no way between two corners that touch" {
   pair = [box(0, 0, 2, 2), box(2, 2, 4, 4)]
-  expect not is_clear(leg(0, 4, 4, 0), pair)
-  expect not is_clear(leg(2, 4, 2, 0), pair)
+  var suspect: Size = each(0..3)
+  expect not is_clear(leg(0, 4, 4, 0), pair, edit suspect)
+  expect not is_clear(leg(2, 4, 2, 0), pair, edit suspect)
 
   shared_corner = bends(pair).first_where(bend => bend.at == point(2, 2)) else panic("no bend")
   expect not shared_corner.is_grazed_by(each(leg(0, 4, 2, 2), leg(2, 4, 2, 2), leg(0, 2, 2, 2)))

@@ -185,6 +185,13 @@ pub fn Obstacle.contact(self, leg: Leg) -> Contact {
   claim if result is :touches_left { @is_met_by(leg) and @is_left_of(leg) }
   claim if result is :touches_right { @is_met_by(leg) and @is_right_of(leg) }
 
+  // Most obstacles are well to one side, and this is the quickest way to see it.
+  if @corners.all(corner => leg.side(corner.at) > 0)
+      or @corners.all(corner => leg.side(corner.at) < 0) {
+    proof keeps_off_line(self, leg)
+    return :apart
+  }
+
   var contact = Contact.blocks
   for index, corner in @corners {
     invariant match contact {

@@ -98,7 +98,7 @@ fn legs_between(from: Site, to: Site) -> List<Leg> {
 fn links_from(from: Site, sites: [Site], obstacles: [Obstacle]) -> List<Link> {
   claim every link: Link { result.has(link) == is_step(link, from, sites, obstacles) }
 
-  var links = List<Link>()
+  var links = List<Link>(), suspect: Size = 0
   for to, site in sites {
     // The list has just the steps to the sites before this one.
     invariant every link: Link {
@@ -115,7 +115,9 @@ fn links_from(from: Site, sites: [Site], obstacles: [Obstacle]) -> List<Link> {
       }
 
       proof geometry.has_one_measure(leg)
-      if ground.is_clear(leg, obstacles) { links.push(Link { to, leg, length: leg.length() }) }
+      if ground.is_clear(leg, obstacles, edit suspect) {
+        links.push(Link { to, leg, length: leg.length() })
+      }
     }
   }
 

@@ -121,6 +121,18 @@ proof fn line_misses(obstacle: Obstacle, leg: Leg, corner: Corner) {
   }
 }
 
+// If all of the corners are strictly to one side of the line, the nearest opens away from it.
+proof fn keeps_off_line(obstacle: Obstacle, leg: Leg) {
+  require (every corner in obstacle.corners { leg.side(corner.at) > 0 })
+    or (every corner in obstacle.corners { leg.side(corner.at) < 0 })
+  claim not obstacle.is_entered_by(leg) and not obstacle.is_met_by(leg)
+
+  if obstacle.corners.min_by(corner => leg.side(corner.at).abs()) is some(nearest) {
+    has_neighbors(obstacle, nearest)
+    line_misses(obstacle, leg, nearest)
+  }
+}
+
 spec fn Obstacle.has_side_against(self, leg: Leg) -> Bool {
   any corner in @corners { leg.keeps_right_of(corner.at, corner.after) }
 }
