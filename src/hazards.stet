@@ -1,5 +1,7 @@
 // The shape of a hazard, and the places where a tether could first meet it.
+import ./extents { encloses, ends_in }
 import ./geometry { Leg, Point, Spot, Vector, is_between, side }
+import ./lawns { Plot }
 
 part proofs/hazards
 
@@ -150,6 +152,16 @@ pub fn Target.approaches(self, from: Point) -> List<Leg> {
 
   if covers(@outline, from) { return [Leg.between(from, from)] }
   legs_to_stops(from, @stops) + legs_to_sides(from, @outline)
+}
+
+pub fn Target.extent(self) -> Plot {
+  claim every leg: Leg {
+    if @admits(leg) { ends_in(leg, result) }
+  } by {
+    approach_ends_in(self, leg, result)
+  }
+
+  extents.around(@outline + @stops)
 }
 
 fn legs_to_stops(from: Point, stops: [Point]) -> List<Leg> {

@@ -58,3 +58,70 @@ pub proof fn admits_approaches(target: Target, outline: [Point], corners: [Point
   require target.is_for(outline, corners)
   claim target.admits(leg) == is_approach(leg, outline, corners)
 }
+
+// Among the first sides, those that go up past a point to their west outnumber those that come down
+// by just what the outline has climbed.
+proof fn crossings_add_up(outline: [Point], point: Point, count: Int) {
+  spec first = sides_of(outline)[..count]
+
+  require outline.size > 0, 0 <= count <= outline.size
+  require every corner in outline { point.x < corner.x }
+
+  claim first.count(((a, b)) => rises_past(a, b, point))
+      - first.count(((a, b)) => rises_past(b, a, point))
+    == Int(outline[if count < outline.size { count } else { 0 }].y > point.y)
+      - Int(outline[0].y > point.y)
+
+  decreases count
+
+  if count > 0 {
+    crossings_add_up(outline, point, count - 1)
+    (from, to) = sides_of(outline)[count - 1]
+    rises_if_east(from, to, point)
+    rises_if_east(to, from, point)
+  }
+}
+
+proof fn rises_if_east(a: Point, b: Point, point: Point) {
+  claim if point.x < min(a.x, b.x) { rises_past(a, b, point) == (a.y <= point.y < b.y) }
+  claim if point.x > max(a.x, b.x) { not rises_past(a, b, point) }
+}
+
+// An outline winds around no point outside its rectangle.
+proof fn includes_only_within(outline: [Point], point: Point, extent: Plot) {
+  require outline.size > 0, encloses(extent, outline), not extent.includes(point)
+  claim not includes(outline, point)
+
+  prove every ends in sides_of(outline) { extent.includes(ends.0) and extent.includes(ends.1) }
+
+  if point.x < extent.least.x {
+    crossings_add_up(outline, point, outline.size)
+    prove sides_of(outline)[..outline.size] == sides_of(outline)
+  } else {
+    prove every ends in sides_of(outline) {
+      not rises_past(ends.0, ends.1, point) and not rises_past(ends.1, ends.0, point)
+    } by {
+      rises_if_east(ends.0, ends.1, point)
+      rises_if_east(ends.1, ends.0, point)
+    }
+  }
+}
+
+proof fn approach_ends_in(target: Target, leg: Leg, extent: Plot) {
+  require target.admits(leg), encloses(extent, target.outline), encloses(extent, target.stops)
+  claim ends_in(leg, extent)
+
+  if not extent.includes(leg.from) { includes_only_within(target.outline, leg.from, extent) }
+  prove every point: Point {
+    if leg.runs_to(point) and extent.includes(point) { ends_in(leg, extent) }
+  } by {
+    extents.ends_at_point(leg, point, extent)
+  }
+
+  prove every ends in sides_of(target.outline) {
+    if is_square_on(leg, ends.0, ends.1) { ends_in(leg, extent) }
+  } by {
+    square_on_lands(leg, ends.0, ends.1)
+    extents.ends_on_segment(leg, ends.0, ends.1, extent)
+  }
+}
