@@ -1,6 +1,6 @@
 // A whole survey is too slow for each spot of a lawn. But a path goes on the same way after its
 // first leg wherever it started, so the rest is worked out once for each node, and a spot only
-// needs its own links.
+// needs its best first leg.
 part of survey
 
 // The top of the farthest need's bracket, and the bottom of the nearest hazard's. `hazard` is none
@@ -53,12 +53,32 @@ pub spec fn is_farthest_need(distance: Int, yard: Yard, start: Point) -> Bool {
     and (distance == 0 or (distance > 0 and not has_needs_within(yard, start, distance - 1)))
 }
 
+fn Site.extent(self) -> Plot {
+  claim every leg: Leg {
+    if @receives(leg) { ends_in(leg, result) }
+  } by {
+    prove every at: Point {
+      if leg.runs_to(at) and result.includes(at) { ends_in(leg, result) }
+    } by {
+      extents.ends_at_point(leg, at, result)
+    }
+  }
+
+  match self {
+    :bend(bend) => Plot.between(bend.at, bend.at)
+    :need(at) | :anchor(at) => Plot.between(at, at)
+    :hazard(target) => target.extent()
+  }
+}
+
 // The cost from each node to each need by the highs, and to the nearest hazard by the lows.
 pub type Gauge {
   pub readonly chart: read Chart,
   to_needs: List<List<Int?>>,
   to_hazards: List<Int?>,
+  extents: List<Plot>,
 }
+  claim are_extents(@extents, @chart.sites)
   claim @to_needs.size == @chart.yard.needs.size
   claim every need, costs in @to_needs { are_costs_to(costs, @chart.network, [need], :high) }
   claim are_costs_to(@to_hazards, @chart.network, nodes_of_hazards(@chart.yard), :low)
@@ -72,7 +92,43 @@ pub fn Gauge.new(chart: Chart) -> Gauge {
     chart,
     to_needs: List.filled_by(first_hazard, need => search.costs_to(chart.network, [need], :high)),
     to_hazards: search.costs_to(chart.network, hazard_nodes, :low),
+    extents: chart.sites.map(site => site.extent()),
   }
+}
+
+// The least cost of a first leg and the way on from its end, given the cost from each node. Most of
+// the time would go on whether legs are clear, so that's only asked of one that would be the best.
+fn Gauge.cost_from(self, at: Point, costs: [Int?], bound: Bound) -> Int? {
+  require costs.size == @extents.size
+  claim is_cost_from(result, at, costs, bound, @chart)
+
+  var least: Int? = none, suspect: Size = 0
+  for to, cost in costs {
+    invariant least is none or is_cost_of_step(least, at, costs, bound, @chart)
+    invariant every link: Link {
+      if link.to < to { is_no_shortcut(link, least, at, costs, bound, @chart) }
+    }
+
+    rest = cost else continue
+    if least is some(known) and extents.is_beyond(@extents[to], at, known - rest) { continue }
+
+    legs = legs_between(:anchor(at), @chart.sites[to])
+    for index, leg in legs {
+      invariant least is none or is_cost_of_step(least, at, costs, bound, @chart)
+      invariant every link: Link {
+        if link.to < to or (link.to == to and legs[..index].has(link.leg)) {
+          is_no_shortcut(link, least, at, costs, bound, @chart)
+        }
+      }
+
+      proof geometry.has_one_measure(leg)
+      total = Link { to, leg, length: leg.length() }.cost(bound) + rest
+      if least is some(known) and known <= total { continue }
+      if ground.is_clear(leg, @chart.yard.obstacles, edit suspect) { least = total }
+    }
+  }
+
+  least
 }
 
 // Returns what a survey from this point would find, or none if a need is closed off from it.
@@ -84,19 +140,18 @@ pub fn Gauge.extremes(self, at: Point) -> Extremes? {
     none => is_cut_off(yard, at)
   }
 
-  links = links_from(:anchor(at), @chart.sites, @chart.yard.obstacles)
   var farthest = 0
   for index, costs in @to_needs {
     invariant farthest >= 0
       and every need in yard.needs[..index] { has_path_within(yard, at, need.at, farthest) }
     invariant farthest == 0 or not has_needs_within(yard, at, farthest - 1)
 
-    cost = search.cost_by(links, costs, :high)
-    proof gauges_need(cost, index, costs, links, at, @chart)
+    cost = @cost_from(at, costs, :high)
+    proof gauges_need(cost, index, costs, at, @chart)
     farthest = max(farthest, try cost)
   }
 
-  hazard = search.cost_by(links, @to_hazards, :low)
-  proof gauges_hazards(hazard, @to_hazards, links, at, @chart)
+  hazard = @cost_from(at, @to_hazards, :low)
+  proof gauges_hazards(hazard, @to_hazards, at, @chart)
   Extremes { need: farthest, hazard }
 }

@@ -135,7 +135,7 @@ pub spec fn is_within(cost: Int?, total: Int) -> Bool { cost is some(least) and 
 
 // The least cost of taking one of these links and going on from there, given the cost from each
 // node.
-pub fn cost_by(links: [Link], costs: [Int?], bound: Bound) -> Int? {
+fn cost_by(links: [Link], costs: [Int?], bound: Bound) -> Int? {
   claim is_cost_by(result, links, costs, bound)
 
   var least: Int? = none

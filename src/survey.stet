@@ -1,14 +1,15 @@
 // Measures the shortest taut path from each anchor to each place. Such a path is straight except
 // where it turns around a corner, so it's a route through the network of clear legs between
 // corners.
+import ./extents { ends_in }
 import ./geometry { Leg, Point }
 import ./ground { Bend, all_corners, is_bend }
 import ./hazards { Target }
+import ./lawns { Plot }
 import ./lengths { Bracket }
 import ./obstacles { Obstacle }
 import ./search {
-  Bound, Link, Route, are_costs_to, is_cost_by, is_walk, is_within, leads_to_any, node_after,
-  total_cost,
+  Bound, Link, Route, are_costs_to, is_walk, is_within, leads_to_any, node_after, total_cost,
 }
 import ./taut { Goal, is_last_leg, is_open, is_taut, is_walkable, turns_at_corner }
 import ./yard { Place, Yard }
@@ -182,7 +183,6 @@ fn survey_from(
     is_distance(distances[end], anchor.at, goal_at(yard, end), yard.obstacles)
   } by {
     trip = Trip {
-      network,
       sites,
       obstacles: yard.obstacles,
       start,
@@ -191,7 +191,7 @@ fn survey_from(
       goal: goal_at(yard, end),
     }
 
-    reads_distance(trip, distances[end])
+    reads_distance(trip, network, distances[end])
   }
 
   Survey {

@@ -13,52 +13,160 @@ spec fn nodes_of_hazards(yard: Yard) -> [Int] {
   nodes
 }
 
-spec fn are_links_from(links: [Link], at: Point, chart: Chart) -> Bool {
-  every link: Link {
-    links.has(link) == is_step(link, :anchor(at), chart.sites, chart.yard.obstacles)
+spec fn are_extents(plots: [Plot], sites: [Site]) -> Bool {
+  plots.size == sites.size and every node, site in sites {
+    every leg: Leg {
+      if site.receives(leg) { ends_in(leg, plots[node]) }
+    }
   }
 }
 
-// The trip to a place, from a stake that's added to the network as its last node.
-spec fn trip_from(at: Point, links: List<Link>, end: Int, chart: Chart) -> Trip {
+// The cost of taking this link from a stake and going on, if that can be done.
+spec fn cost_by_step(link: Link, at: Point, costs: [Int?], bound: Bound, chart: Chart) -> Int? {
+  if link.to >= costs.size { return none }
+  if not is_step(link, :anchor(at), chart.sites, chart.yard.obstacles) { return none }
+  link.cost(bound) + try costs[link.to]
+}
+
+spec fn is_no_shortcut(
+  link: Link,
+  cost: Int?,
+  at: Point,
+  costs: [Int?],
+  bound: Bound,
+  chart: Chart,
+) -> Bool {
+  if cost_by_step(link, at, costs, bound, chart) is some(total) {
+    is_within(cost, total)
+  } else {
+    true
+  }
+}
+
+spec fn is_cost_of_step(cost: Int?, at: Point, costs: [Int?], bound: Bound, chart: Chart) -> Bool {
+  any link: Link { cost_by_step(link, at, costs, bound, chart) == cost }
+}
+
+// Whether it's the least cost by any first step, and is only none if there's no way.
+spec fn is_cost_from(cost: Int?, at: Point, costs: [Int?], bound: Bound, chart: Chart) -> Bool {
+  (cost is none or is_cost_of_step(cost, at, costs, bound, chart))
+    and every link: Link { is_no_shortcut(link, cost, at, costs, bound, chart) }
+}
+
+// The trip to a place, from a stake that's added as the last site.
+spec fn trip_from(at: Point, end: Int, chart: Chart) -> Trip {
   require 0 <= end < chart.yard.needs.size + chart.yard.hazards.size
 
   Trip {
-    network: chart.network + [links],
     sites: chart.sites + [Site.anchor(at)],
     obstacles: chart.yard.obstacles,
-    start: chart.network.size,
+    start: chart.sites.size,
     end,
     anchor: at,
     goal: goal_at(chart.yard, end),
   }
 }
 
-// The least cost of a walk to the ends is a limit on taut paths, and walks to them are taut.
-proof fn bounds_taut_paths(cost: Int?, trip: Trip, ends: [Int], bound: Bound) {
-  require trip.is_mapped(), ends.has(trip.end)
-  require search.is_least_cost(cost, trip.network, trip.start, ends, bound)
-  claim every path: List<Link> {
-    if is_taut(path, trip.anchor, trip.goal, trip.obstacles) {
-      is_within(cost, total_cost(path, bound))
+// No step leads to a stake, so a trip from one is a first step and then a walk in the chart.
+proof fn trip_splits(links: [Link], at: Point, end: Int, chart: Chart) {
+  require 0 <= end < chart.yard.needs.size + chart.yard.hazards.size
+  claim trip_from(at, end, chart).is_made_by(links)
+    == (links.size > 0
+      and is_step(links[0], :anchor(at), chart.sites, chart.yard.obstacles)
+      and is_walk(chart.network, links[0].to, links[1..], end))
+
+  trip = trip_from(at, end, chart)
+  if links.size > 0 {
+    prove every i in 0..links.size {
+      node_after(links[0].to, links[1..], i) == node_after(trip.start, links, i + 1)
     }
-  } by {
-    taut_is_walk(trip, path)
+
+    prove if trip.is_made_by(links) {
+      every link in links { link.to < chart.sites.size }
+    }
   }
 }
 
-proof fn gauges_need(
+// The least cost is a limit on the taut paths to each end.
+proof fn bounds_taut_paths(
   cost: Int?,
-  index: Int,
-  costs: [Int?],
-  links: List<Link>,
   at: Point,
+  costs: [Int?],
+  ends: [Int],
+  end: Int,
+  bound: Bound,
   chart: Chart,
 ) {
+  require 0 <= end < chart.yard.needs.size + chart.yard.hazards.size, ends.has(end)
+  require are_costs_to(costs, chart.network, ends, bound),
+    is_cost_from(cost, at, costs, bound, chart)
+  claim every path: List<Link> {
+    if is_taut(path, at, goal_at(chart.yard, end), chart.yard.obstacles) {
+      is_within(cost, total_cost(path, bound))
+    }
+  } by {
+    trip = trip_from(at, end, chart)
+    taut_is_walk(trip, path)
+    walk = trip.walk_for(path)
+    trip_splits(walk, at, end, chart)
+    search.cost_is_least(costs, chart.network, walk[0].to, ends, bound)
+    prove leads_to_any(chart.network, walk[0].to, walk[1..], ends)
+    prove is_no_shortcut(walk[0], cost, at, costs, bound, chart)
+    prove total_cost(walk, bound) == walk[0].cost(bound) + total_cost(walk[1..], bound)
+    prove total_cost(walk, bound) == total_cost(path, bound)
+  }
+}
+
+spec fn has_taut_path(cost: Int, at: Point, ends: [Int], bound: Bound, yard: Yard) -> Bool {
+  any end in 0..yard.needs.size + yard.hazards.size {
+    ends.has(end) and any path: List<Link> {
+      is_taut(path, at, goal_at(yard, end), yard.obstacles) and total_cost(path, bound) == cost
+    }
+  }
+}
+
+// And it's the cost of one of them.
+proof fn finds_taut_path(
+  cost: Int,
+  at: Point,
+  costs: [Int?],
+  ends: [Int],
+  bound: Bound,
+  chart: Chart,
+) {
+  require every end in ends { 0 <= end < chart.yard.needs.size + chart.yard.hazards.size }
+  require are_costs_to(costs, chart.network, ends, bound),
+    is_cost_of_step(cost, at, costs, bound, chart)
+  claim has_taut_path(cost, at, ends, bound, chart.yard)
+
+  prove every link: Link {
+    if cost_by_step(link, at, costs, bound, chart) == cost {
+      has_taut_path(cost, at, ends, bound, chart.yard)
+    }
+  } by {
+    search.cost_is_least(costs, chart.network, link.to, ends, bound)
+    prove every rest: List<Link> {
+      if rest.size < chart.network.size
+          and leads_to_any(chart.network, link.to, rest, ends)
+          and link.cost(bound) + total_cost(rest, bound) == cost {
+        has_taut_path(cost, at, ends, bound, chart.yard)
+      }
+    } by {
+      (path, end) = ([link] + rest, node_after(link.to, rest, rest.size))
+      prove path[1..] == rest
+      trip_splits(path, at, end, chart)
+      walk_is_taut(trip_from(at, end, chart), path)
+      prove total_cost(path, bound) == cost
+    }
+  }
+}
+
+proof fn gauges_need(cost: Int?, index: Int, costs: [Int?], at: Point, chart: Chart) {
   spec yard = chart.yard
 
-  require 0 <= index < yard.needs.size, are_links_from(links, at, chart)
-  require are_costs_to(costs, chart.network, [index], :high), is_cost_by(cost, links, costs, :high)
+  require 0 <= index < yard.needs.size
+  require are_costs_to(costs, chart.network, [index], :high),
+    is_cost_from(cost, at, costs, :high, chart)
 
   claim every path: List<Link> {
     if is_taut(path, at, :need(yard.needs[index].at), yard.obstacles) {
@@ -68,28 +176,18 @@ proof fn gauges_need(
 
   claim if cost is some(least) { has_path_within(yard, at, yard.needs[index].at, least) }
 
-  trip = trip_from(at, links, index, chart)
-  search.cost_by_is_least(cost, links, costs, chart.network, [index], :high)
-  bounds_taut_paths(cost, trip, [index], :high)
-  prove every walk: List<Link> {
-    if leads_to_any(trip.network, trip.start, walk, [index]) {
-      is_taut(walk, at, trip.goal, trip.obstacles)
-    }
-  } by {
-    walk_is_taut(trip, walk)
-  }
+  bounds_taut_paths(cost, at, costs, [index], index, :high, chart)
+  if cost is some(least) { finds_taut_path(least, at, costs, [index], :high, chart) }
 }
 
-proof fn gauges_hazards(cost: Int?, costs: [Int?], links: List<Link>, at: Point, chart: Chart) {
+proof fn gauges_hazards(cost: Int?, costs: [Int?], at: Point, chart: Chart) {
   spec yard = chart.yard
   spec ends = nodes_of_hazards(yard)
 
-  require are_links_from(links, at, chart)
-  require are_costs_to(costs, chart.network, ends, :low), is_cost_by(cost, links, costs, :low)
+  require are_costs_to(costs, chart.network, ends, :low), is_cost_from(cost, at, costs, :low, chart)
 
   claim is_nearest_hazard(cost, yard, at)
 
-  search.cost_by_is_least(cost, links, costs, chart.network, ends, :low)
   prove every i, hazard in yard.hazards {
     every path: List<Link> {
       if is_taut(path, at, :hazard(hazard.outline), yard.obstacles) {
@@ -97,15 +195,8 @@ proof fn gauges_hazards(cost: Int?, costs: [Int?], links: List<Link>, at: Point,
       }
     }
   } by {
-    bounds_taut_paths(cost, trip_from(at, links, yard.needs.size + i, chart), ends, :low)
+    bounds_taut_paths(cost, at, costs, ends, yard.needs.size + i, :low, chart)
   }
 
-  prove every walk: List<Link> {
-    if leads_to_any(chart.network + [links], chart.network.size, walk, ends) {
-      any hazard in yard.hazards { is_taut(walk, at, :hazard(hazard.outline), yard.obstacles) }
-    }
-  } by {
-    end = node_after(chart.network.size, walk, walk.size)
-    walk_is_taut(trip_from(at, links, end, chart), walk)
-  }
+  if cost is some(least) { finds_taut_path(least, at, costs, ends, :low, chart) }
 }

@@ -84,7 +84,7 @@ spec fn has_no_shortcut(cost: Int?, links: [Link], costs: [Int?], bound: Bound) 
   }
 }
 
-pub spec fn is_cost_by(cost: Int?, links: [Link], costs: [Int?], bound: Bound) -> Bool {
+spec fn is_cost_by(cost: Int?, links: [Link], costs: [Int?], bound: Bound) -> Bool {
   has_no_shortcut(cost, links, costs, bound)
     and if cost is some(total) {
       any link in links {
@@ -109,7 +109,7 @@ spec fn follow_from(
     }
 }
 
-// Whether every cost is real, and can't be improved. `cost_by_is_least` shows that that's enough.
+// Whether every cost is real, and can't be improved. `cost_is_least` shows that that's enough.
 pub spec fn are_costs_to(costs: [Int?], network: [List<Link>], ends: [Int], bound: Bound) -> Bool {
   opaque
   follow_from(costs, costs, network, ends, bound)
@@ -176,24 +176,19 @@ proof fn no_walk_costs_less(
   }
 }
 
-// `cost_by` gives the least cost from a new node that has these links.
-pub proof fn cost_by_is_least(
-  cost: Int?,
-  links: List<Link>,
+pub proof fn cost_is_least(
   costs: [Int?],
   network: [List<Link>],
+  node: Int,
   ends: [Int],
   bound: Bound,
 ) {
-  require are_costs_to(costs, network, ends, bound), is_cost_by(cost, links, costs, bound)
-  require network.size <= Size.max_items()
-  claim is_least_cost(cost, network + [links], network.size, ends, bound)
+  require are_costs_to(costs, network, ends, bound), 0 <= node < network.size
+  claim costs.size == network.size and is_least_cost(costs[node], network, node, ends, bound)
 
-  larger = network + [links]
-  cost_by_is_real(cost, larger, network.size, costs, ends, bound, network.size)
   prove every walk: List<Link> {
-    if leads_to_any(larger, network.size, walk, ends) { is_within(cost, total_cost(walk, bound)) }
+    if leads_to_any(network, node, walk, ends) { is_within(costs[node], total_cost(walk, bound)) }
   } by {
-    no_walk_costs_less(costs + [cost], larger, network.size, walk, ends, bound)
+    no_walk_costs_less(costs, network, node, walk, ends, bound)
   }
 }

@@ -75,7 +75,6 @@ const max_list_size = 1 << 56
 
 // An anchor and a goal, and the nodes `start` and `end` that stand for them.
 spec data Trip {
-  network: List<List<Link>>,
   sites: List<Site>,
   obstacles: List<Obstacle>,
   start: Int,
@@ -85,11 +84,18 @@ spec data Trip {
 }
 
 spec fn Trip.is_mapped(self) -> Bool {
-  is_network(@network, @sites, @obstacles)
-    and has_right_bends(@sites, @obstacles)
+  has_right_bends(@sites, @obstacles)
     and 0 <= @end < @start < @sites.size <= max_list_size
     and @sites[@start] == :anchor(@anchor)
     and @sites[@end].stands_for(@goal, @obstacles)
+}
+
+// Whether the links are steps from site to site that lead from `start` to `end`.
+spec fn Trip.is_made_by(self, links: [Link]) -> Bool {
+  node_after(@start, links, links.size) == @end and every i, link in links {
+    0 <= node_after(@start, links, i) < @sites.size
+      and is_step(link, @sites[node_after(@start, links, i)], @sites, @obstacles)
+  }
 }
 
 proof fn turns_at_bend(bend: Bend, leg: Leg, next: Leg, obstacles: [Obstacle]) {
@@ -108,15 +114,10 @@ proof fn ends_at_goal(site: Site, goal: Goal, leg: Leg, obstacles: [Obstacle]) {
 }
 
 proof fn walk_is_taut(trip: Trip, path: [Link]) {
-  require trip.is_mapped(), is_walk(trip.network, trip.start, path, trip.end)
+  require trip.is_mapped(), trip.is_made_by(path)
   claim is_taut(path, trip.anchor, trip.goal, trip.obstacles)
 
   (sites, obstacles) = (trip.sites, trip.obstacles)
-  prove every i, link in path {
-    0 <= node_after(trip.start, path, i) < sites.size
-      and is_step(link, sites[node_after(trip.start, path, i)], sites, obstacles)
-  }
-
   prove every i in 1..path.size { turns_at_corner(path[i - 1].leg, path[i].leg, obstacles) } by {
     if sites[path[i - 1].to] is :bend(bend) {
       turns_at_bend(bend, path[i - 1].leg, path[i].leg, obstacles)
@@ -132,7 +133,7 @@ spec fn Trip.node_for(self, path: [Link], i: Int) -> Int {
   @sites.find_where(site => site.is_bend_at(path[i + 1].leg.from)) else @end
 }
 
-// The same legs, as links of the network.
+// The same legs, as steps between the sites.
 spec fn Trip.walk_for(self, path: [Link]) -> [Link] {
   opaque
 
@@ -157,7 +158,7 @@ proof fn turn_has_node(trip: Trip, path: [Link], i: Int) {
 
 proof fn taut_is_walk(trip: Trip, path: [Link]) {
   require trip.is_mapped(), is_taut(path, trip.anchor, trip.goal, trip.obstacles)
-  claim is_walk(trip.network, trip.start, trip.walk_for(path), trip.end)
+  claim trip.is_made_by(trip.walk_for(path))
 
   unfold is_taut(path, trip.anchor, trip.goal, trip.obstacles)
   (sites, walk) = (trip.sites, trip.walk_for(path))
@@ -188,8 +189,9 @@ spec fn is_shortest(found: Distance?, network: [List<Link>], start: Int, end: In
     }
 }
 
-proof fn reads_distance(trip: Trip, found: Distance?) {
-  require trip.is_mapped(), is_shortest(found, trip.network, trip.start, trip.end)
+proof fn reads_distance(trip: Trip, network: [List<Link>], found: Distance?) {
+  require trip.is_mapped(), is_network(network, trip.sites, trip.obstacles)
+  require is_shortest(found, network, trip.start, trip.end)
   claim is_distance(found, trip.anchor, trip.goal, trip.obstacles)
 
   prove every path: List<Link> {
@@ -198,11 +200,12 @@ proof fn reads_distance(trip: Trip, found: Distance?) {
     taut_is_walk(trip, path)
 
     // The search has tried that walk, whose legs have the same brackets as the path's.
+    prove is_walk(network, trip.start, trip.walk_for(path), trip.end)
     prove is_at_most(found, trip.walk_for(path))
   }
 
   prove every walk: List<Link> {
-    if is_walk(trip.network, trip.start, walk, trip.end) {
+    if is_walk(network, trip.start, walk, trip.end) {
       is_taut(walk, trip.anchor, trip.goal, trip.obstacles)
     }
   } by {
