@@ -96,15 +96,17 @@ pub fn Gauge.new(chart: Chart) -> Gauge {
   }
 }
 
-// The least cost of a first leg and the way on from its end, given the cost from each node. Most of
-// the time would go on whether legs are clear, so that's only asked of one that would be the best.
-fn Gauge.cost_from(self, at: Point, costs: [Int?], bound: Bound) -> Int? {
+// The least cost of a first leg and the way on from its end, given the cost from each node. Returns
+// the limit if nothing costs less. Most of the time would go on whether legs are clear, so that's
+// only asked of one that would be the best so far.
+fn Gauge.cost_up_to(self, limit: Int?, at: Point, costs: [Int?], bound: Bound) -> Int? {
   require costs.size == @extents.size
-  claim is_cost_from(result, at, costs, bound, @chart)
+  claim result == limit or is_cost_of_step(result, at, costs, bound, @chart)
+  claim every link: Link { is_no_shortcut(link, result, at, costs, bound, @chart) }
 
-  var least: Int? = none, suspect: Size = 0
+  var least = limit, suspect: Size = 0
   for to, cost in costs {
-    invariant least is none or is_cost_of_step(least, at, costs, bound, @chart)
+    invariant least == limit or is_cost_of_step(least, at, costs, bound, @chart)
     invariant every link: Link {
       if link.to < to { is_no_shortcut(link, least, at, costs, bound, @chart) }
     }
@@ -114,7 +116,7 @@ fn Gauge.cost_from(self, at: Point, costs: [Int?], bound: Bound) -> Int? {
 
     legs = legs_between(:anchor(at), @chart.sites[to])
     for index, leg in legs {
-      invariant least is none or is_cost_of_step(least, at, costs, bound, @chart)
+      invariant least == limit or is_cost_of_step(least, at, costs, bound, @chart)
       invariant every link: Link {
         if link.to < to or (link.to == to and legs[..index].has(link.leg)) {
           is_no_shortcut(link, least, at, costs, bound, @chart)
@@ -131,8 +133,32 @@ fn Gauge.cost_from(self, at: Point, costs: [Int?], bound: Bound) -> Int? {
   least
 }
 
+// A lawn's next spot is nearly always a neighbor, which is less than this many thousandths away.
+const guess_margin = 3 * per_unit / 2
+
+// A good guess rules out nearly every leg from the start, and a bad one costs a second search.
+fn Gauge.cost_from(self, at: Point, guess: Int?, costs: [Int?], bound: Bound) -> Int? {
+  require costs.size == @extents.size
+  claim is_cost_from(result, at, costs, bound, @chart)
+
+  if guess is some(near) {
+    limit = near + guess_margin
+    cost = @cost_up_to(limit, at, costs, bound)
+    if cost != limit { return cost }
+  }
+
+  @cost_up_to(none, at, costs, bound)
+}
+
+// The costs that were last found. They change how long the next spot takes, but never its answer.
+pub type Guesses { needs: List<Int?>, hazard: Int? }
+
+pub fn Guesses.new(yard: Yard) -> Guesses {
+  Guesses { needs: List.filled<Int?>(yard.needs.size, none), hazard: none }
+}
+
 // Returns what a survey from this point would find, or none if a need is closed off from it.
-pub fn Gauge.extremes(self, at: Point) -> Extremes? {
+pub fn Gauge.extremes(self, at: Point, edit guesses: Guesses) -> Extremes? {
   spec yard = @chart.yard
   claim match result {
     some(found) =>
@@ -146,12 +172,14 @@ pub fn Gauge.extremes(self, at: Point) -> Extremes? {
       and every need in yard.needs[..index] { has_path_within(yard, at, need.at, farthest) }
     invariant farthest == 0 or not has_needs_within(yard, at, farthest - 1)
 
-    cost = @cost_from(at, costs, :high)
+    cost = @cost_from(at, guesses.needs[index], costs, :high)
+    guesses.needs[index] = cost
     proof gauges_need(cost, index, costs, at, @chart)
     farthest = max(farthest, try cost)
   }
 
-  hazard = @cost_from(at, @to_hazards, :low)
+  hazard = @cost_from(at, guesses.hazard, @to_hazards, :low)
+  guesses.hazard = hazard
   proof gauges_hazards(hazard, @to_hazards, at, @chart)
   Extremes { need: farthest, hazard }
 }

@@ -4,8 +4,8 @@ import ./geometry { Point }
 import ./lawns { Lawn }
 import ./lengths { per_unit }
 import ./survey {
-  Chart, Gauge, Survey, has_hazards_beyond, has_needs_within, is_cut_off, is_nearest_hazard,
-  measure, measure_stake,
+  Chart, Gauge, Guesses, Survey, has_hazards_beyond, has_needs_within, is_cut_off,
+  is_nearest_hazard, measure, measure_stake,
 }
 import ./yard { Place, Yard }
 
@@ -50,13 +50,13 @@ spec fn Standing.comes_before(self, other: Standing) -> Bool {
   if @at.x != other.at.x { @at.x < other.at.x } else { @at.y < other.at.y }
 }
 
-fn standing_at(at: Point, gauge: Gauge) -> Standing? {
+fn standing_at(at: Point, gauge: Gauge, edit guesses: Guesses) -> Standing? {
   claim match result {
     some(standing) => standing.at == at and standing.is_true_to(gauge.chart.yard)
     none => is_cut_off(gauge.chart.yard, at)
   }
 
-  extremes = try gauge.extremes(at)
+  extremes = try gauge.extremes(at, edit guesses)
   length = advice.length_for(extremes.need)
   stretch = (length + gauge.chart.yard.reach) * per_unit
   Standing { at, length, room: extremes.hazard.map(nearest => nearest - stretch) }
@@ -111,12 +111,12 @@ fn search_lawn(lawn: Lawn, gauge: Gauge) -> Finding {
   spec yard = gauge.chart.yard
   claim result.is_true_to(lawn, yard)
 
-  var best: Standing? = none, working = 0
+  var best: Standing? = none, working = 0, guesses = Guesses(gauge.chart.yard)
   for index, at in lawn.spots {
     invariant is_best_of(best, lawn.spots[..index], yard)
     invariant (working > 0) == (best is some(known) and known.works())
 
-    found = standing_at(at, gauge)
+    found = standing_at(at, gauge, edit guesses)
     proof tries_spot(found, best, lawn.spots, index, yard)
     standing = found else continue
     if standing.works() { working += 1 }

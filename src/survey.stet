@@ -6,7 +6,7 @@ import ./geometry { Leg, Point }
 import ./ground { Bend, all_corners, is_bend }
 import ./hazards { Target }
 import ./lawns { Plot }
-import ./lengths { Bracket }
+import ./lengths { Bracket, per_unit }
 import ./obstacles { Obstacle }
 import ./search {
   Bound, Link, Route, are_costs_to, is_walk, is_within, leads_to_any, node_after, total_cost,

@@ -144,12 +144,24 @@ test "the gauge finds just what a whole survey does, even at a corner or in a ha
     open = points.filter(at => (Sketch { solids: sketch.solids, anchors: [at] }).is_accepted())
     chart = Chart(yard.parse(sketch.file()))
     gauge = Gauge(chart)
+    var guesses = Guesses(chart.yard)
     for tied in measure(
       Chart(yard.parse(Sketch { ..sketch, anchors: sketch.anchors + open }.file()))
     ) {
-      expect gauge.extremes(tied.anchor.at) == extremes_in(tied)
+      // The first guesses are from some other point, and the second are from this one.
+      for _ in 0..2 {
+        expect gauge.extremes(tied.anchor.at, edit guesses) == extremes_in(tied)
+      }
     }
   }
+}
+
+test "a guess at or near the limit doesn't change what the gauge finds" {
+  chart = Chart(yard.parse("reach 0\nanchor post 0,0\nneed water 3,4\nhazard gate 9,-2 9,2"))
+  error = each(-1, 0, 1) - guess_margin
+  var guesses = Guesses { needs: [5000 + error], hazard: 9000 + error }
+  expect Gauge(chart).extremes(Point { x: 0, y: 0 }, edit guesses)
+    == Extremes { need: 5000, hazard: 9000 }
 }
 
 test "around a triangle of any size, a gate is no farther than its end" (
