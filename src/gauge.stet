@@ -97,12 +97,21 @@ pub fn Gauge.new(chart: Chart) -> Gauge {
 }
 
 // The least cost of a first leg and the way on from its end, given the cost from each node. Returns
-// the limit if nothing costs less. Most of the time would go on whether legs are clear, so that's
-// only asked of one that would be the best so far.
-fn Gauge.cost_up_to(self, limit: Int?, at: Point, costs: [Int?], bound: Bound) -> Int? {
+// the limit if nothing costs less, and stops at any cost that's no more than `enough`. Most of the
+// time would go on whether legs are clear, so that's only asked of one that would be the best so
+// far.
+fn Gauge.cost_up_to(
+  self,
+  limit: Int?,
+  enough: Int?,
+  at: Point,
+  costs: [Int?],
+  bound: Bound,
+) -> Int? {
   require costs.size == @extents.size
   claim result == limit or is_cost_of_step(result, at, costs, bound, @chart)
-  claim every link: Link { is_no_shortcut(link, result, at, costs, bound, @chart) }
+  claim is_low_enough(result, enough)
+    or every link: Link { is_no_shortcut(link, result, at, costs, bound, @chart) }
 
   var least = limit, suspect: Size = 0
   for to, cost in costs {
@@ -126,7 +135,9 @@ fn Gauge.cost_up_to(self, limit: Int?, at: Point, costs: [Int?], bound: Bound) -
       proof geometry.has_one_measure(leg)
       total = Link { to, leg, length: leg.length() }.cost(bound) + rest
       if least is some(known) and known <= total { continue }
-      if ground.is_clear(leg, @chart.yard.obstacles, edit suspect) { least = total }
+      if not ground.is_clear(leg, @chart.yard.obstacles, edit suspect) { continue }
+      least = total
+      if enough is some(most) and total <= most { return least }
     }
   }
 
@@ -137,17 +148,24 @@ fn Gauge.cost_up_to(self, limit: Int?, at: Point, costs: [Int?], bound: Bound) -
 const guess_margin = 3 * per_unit / 2
 
 // A good guess rules out nearly every leg from the start, and a bad one costs a second search.
-fn Gauge.cost_from(self, at: Point, guess: Int?, costs: [Int?], bound: Bound) -> Int? {
+fn Gauge.cost_from(
+  self,
+  guess: Int?,
+  enough: Int?,
+  at: Point,
+  costs: [Int?],
+  bound: Bound,
+) -> Int? {
   require costs.size == @extents.size
-  claim is_cost_from(result, at, costs, bound, @chart)
+  claim is_cost_from(result, enough, at, costs, bound, @chart)
 
   if guess is some(near) {
     limit = near + guess_margin
-    cost = @cost_up_to(limit, at, costs, bound)
+    cost = @cost_up_to(limit, enough, at, costs, bound)
     if cost != limit { return cost }
   }
 
-  @cost_up_to(none, at, costs, bound)
+  @cost_up_to(none, enough, at, costs, bound)
 }
 
 // The costs that were last found. They change how long the next spot takes, but never its answer.
@@ -172,13 +190,14 @@ pub fn Gauge.extremes(self, at: Point, edit guesses: Guesses) -> Extremes? {
       and every need in yard.needs[..index] { has_path_within(yard, at, need.at, farthest) }
     invariant farthest == 0 or not has_needs_within(yard, at, farthest - 1)
 
-    cost = @cost_from(at, guesses.needs[index], costs, :high)
+    // Only the farthest need counts, so any way that's no longer than that will do.
+    cost = @cost_from(guesses.needs[index], farthest, at, costs, :high)
     guesses.needs[index] = cost
-    proof gauges_need(cost, index, costs, at, @chart)
+    proof gauges_need(cost, farthest, index, costs, at, @chart)
     farthest = max(farthest, try cost)
   }
 
-  hazard = @cost_from(at, guesses.hazard, @to_hazards, :low)
+  hazard = @cost_from(guesses.hazard, none, at, @to_hazards, :low)
   guesses.hazard = hazard
   proof gauges_hazards(hazard, @to_hazards, at, @chart)
   Extremes { need: farthest, hazard }

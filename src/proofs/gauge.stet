@@ -47,10 +47,23 @@ spec fn is_cost_of_step(cost: Int?, at: Point, costs: [Int?], bound: Bound, char
   any link: Link { cost_by_step(link, at, costs, bound, chart) == cost }
 }
 
-// Whether it's the least cost by any first step, and is only none if there's no way.
-spec fn is_cost_from(cost: Int?, at: Point, costs: [Int?], bound: Bound, chart: Chart) -> Bool {
+spec fn is_low_enough(cost: Int?, enough: Int?) -> Bool {
+  enough is some(most) and is_within(cost, most)
+}
+
+// Whether it's the cost by some first step, is the least unless it's low enough, and is only none
+// if there's no way.
+spec fn is_cost_from(
+  cost: Int?,
+  enough: Int?,
+  at: Point,
+  costs: [Int?],
+  bound: Bound,
+  chart: Chart,
+) -> Bool {
   (cost is none or is_cost_of_step(cost, at, costs, bound, chart))
-    and every link: Link { is_no_shortcut(link, cost, at, costs, bound, chart) }
+    and (is_low_enough(cost, enough)
+      or every link: Link { is_no_shortcut(link, cost, at, costs, bound, chart) })
 }
 
 // The trip to a place, from a stake that's added as the last site.
@@ -99,7 +112,7 @@ proof fn bounds_taut_paths(
 ) {
   require 0 <= end < chart.yard.needs.size + chart.yard.hazards.size, ends.has(end)
   require are_costs_to(costs, chart.network, ends, bound),
-    is_cost_from(cost, at, costs, bound, chart)
+    is_cost_from(cost, none, at, costs, bound, chart)
   claim every path: List<Link> {
     if is_taut(path, at, goal_at(chart.yard, end), chart.yard.obstacles) {
       is_within(cost, total_cost(path, bound))
@@ -161,22 +174,25 @@ proof fn finds_taut_path(
   }
 }
 
-proof fn gauges_need(cost: Int?, index: Int, costs: [Int?], at: Point, chart: Chart) {
+proof fn gauges_need(cost: Int?, enough: Int, index: Int, costs: [Int?], at: Point, chart: Chart) {
   spec yard = chart.yard
 
   require 0 <= index < yard.needs.size
   require are_costs_to(costs, chart.network, [index], :high),
-    is_cost_from(cost, at, costs, :high, chart)
+    is_cost_from(cost, enough, at, costs, :high, chart)
 
   claim every path: List<Link> {
     if is_taut(path, at, :need(yard.needs[index].at), yard.obstacles) {
-      is_within(cost, total_cost(path, :high))
+      is_within(cost, max(enough, total_cost(path, :high)))
     }
   }
 
   claim if cost is some(least) { has_path_within(yard, at, yard.needs[index].at, least) }
 
-  bounds_taut_paths(cost, at, costs, [index], index, :high, chart)
+  if not is_within(cost, enough) {
+    bounds_taut_paths(cost, at, costs, [index], index, :high, chart)
+  }
+
   if cost is some(least) { finds_taut_path(least, at, costs, [index], :high, chart) }
 }
 
@@ -184,7 +200,8 @@ proof fn gauges_hazards(cost: Int?, costs: [Int?], at: Point, chart: Chart) {
   spec yard = chart.yard
   spec ends = nodes_of_hazards(yard)
 
-  require are_costs_to(costs, chart.network, ends, :low), is_cost_from(cost, at, costs, :low, chart)
+  require are_costs_to(costs, chart.network, ends, :low),
+    is_cost_from(cost, none, at, costs, :low, chart)
 
   claim is_nearest_hazard(cost, yard, at)
 
