@@ -100,7 +100,8 @@ That's a slanted line, though a box is written the same way:
 
     Check pond: it's taken as a line, not an area. For an area, list every corner.
 
-Time grows with the cube of the number of corners. A few hundred obstacles take a few seconds.
+With anchors alone, time grows with the cube of the number of corners, and a few hundred obstacles
+take a few seconds. A large lawn takes longer, as described below.
 
 ## Getting a length that the shop sells
 
@@ -182,8 +183,26 @@ The recommendation is chosen among the anchors and the picks, with room unrounde
 anchor beats a lawn, and an earlier lawn beats a later one. A stake gets the same warnings as an
 anchor.
 
-Among 20 boxes, a lawn of 200 by 200 takes under a second, and the largest takes about ten seconds
-and 20 MB.
+These times are for one core, and lawns in inches with two needs and a gate. An 80-foot square has
+923,521 points, which is near the limit.
+
+| Lawn | With | Seconds |
+|-|-|-:|
+| 80 by 80 feet | 20 boxes | 1.5 |
+| 80 by 80 feet | 20 boxes, and 100 shrubs as hazards | 2 |
+| 80 by 80 feet | 20 boxes, and a pond of 200 points | 4 |
+| 80 by 80 feet | 20 boxes, and 30 more needs | 7 |
+| 80 by 80 feet | 100 trees | 6 |
+| 80 by 80 feet | 100 trees, a house, the shrubs and the pond | 8 |
+| 80 by 80 feet | 400 trees | 35 |
+| 40 by 35 feet | 180 pickets | 1.5 |
+| 60 by 50 feet | 280 pickets | 6 |
+
+The time is in proportion to the lawns' points, so a unit that's twice as large takes a quarter as
+long. Each point's time grows with the number of needs times the number of obstacles' corners, and
+faster than that where obstacles are crowded enough to block most straight lines. Hazards add
+little, except for the points of those that are nearest. The 100 trees take 25 MB, and the 280
+pickets 65 MB.
 
 ## What's proved, and what's tested
 
