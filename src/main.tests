@@ -272,6 +272,42 @@ test "a pond that's given by two corners is said to be taken as a line" with sce
   })
 }
 
+test "a gate that runs along the seam of a building's pieces is refused" with scenarios {
+  building = each("box house 0,0 30,10", "box house 0,0 30,5\nbox porch 0,5 30,10")
+  input = "reach 2\nanchor post 15,0\nneed water 15,-8\nhazard gate 0,5 30,5\n{building}\n"
+  with_tool(() => {
+    expect run_command("", input: input) == CommandResult {
+      exit_code: 2,
+      stderr: "tether: line 4: gate goes inside an obstacle: draw it only as far as the obstacle's edge\n",
+    }
+  })
+}
+
+test "a hazard may run along a face, past a seam's end and between corners" with scenarios {
+  input = """
+    reach 2
+    box house 0,0 30,5
+    box porch 0,5 30,10
+    box bin 30,10 34,14
+    anchor post 40,2
+    need water 40,-2
+    hazard steps 30,2 30,12
+    """
+  expected = """
+    Anchor post at 40,2
+      Lengths 4 to 7 work: water takes 4, and steps rules out 8 and up.
+      need    water  exactly 4.000   straight
+      hazard  steps  exactly 10.000  straight
+
+    Use anchor post with a tether of length 4.
+    At full stretch, the puppy stops at least 4.000 short of steps.
+
+    """
+  with_tool(() => {
+    expect run_command("", input: input) == CommandResult { stdout: expected }
+  })
+}
+
 test "a lawn gets a stake where the only anchor fails" with scenarios {
   input = """
     reach 2
