@@ -118,6 +118,20 @@ pub fn Model.is_cut_by(self, outline: [Point]) -> Bool {
   })
 }
 
+// Whether an outline's side has solid ground a hair to each side of it. If so, it does just past the
+// side's start, or just past a corner that's on it.
+pub fn Model.walls_in(self, outline: [Point]) -> Bool {
+  edges(outline.map(spot_at)).any(((from, to)) => {
+    (dx, dy) = ((to.x - from.x) / hairs, (to.y - from.y) / hairs)
+    starts = (@walls.map(wall => wall.0) + [from]).filter(at => at != to and lies_on(from, to, at))
+    starts.any(at => {
+      [1, -1].all(hand => {
+        @is_solid(Spot { x: at.x + 1000 * dx - hand * dy, y: at.y + 1000 * dy + hand * dx })
+      })
+    })
+  })
+}
+
 // Only the rope's ends may touch a wall.
 fn Model.is_free(self, from: Spot, to: Spot) -> Bool {
   if from == to { return true }

@@ -207,11 +207,53 @@ test "just those places and hazards are refused that a plain model refuses" {
       expect (Sketch { solids, needs: [at] }).is_accepted() == is_open
 
       hazard = canvas.hazard()
-      is_outside = not plain.is_cut_by(hazard) and hazard.all(corner => plain.openings(corner) > 0)
+      is_outside = not plain.is_cut_by(hazard)
+        and not plain.walls_in(hazard)
+        and hazard.all(corner => plain.openings(corner) > 0)
       expect (Sketch { solids, hazards: [hazard] }).is_accepted()
         == (is_outside and not model.runs_into_itself(hazard))
     }
   }
+}
+
+// Cuts a square of 4 by 4 into boxes and triangles, some of which overlap.
+fn pieces(edit canvas: Canvas, seed: Int) -> List<List<Point>> {
+  var shapes = List<List<(Int, Int)>>(), rng = random.new(seed)
+  across = [1, rng.between(2, 4), 5]
+  for column in 0..2 {
+    up = [1, rng.between(2, 4), 5]
+    for row in 0..2 {
+      (left, bottom, top) = (across[column], up[row], up[row + 1])
+      right = if rng.chance(0.2) { 5 } else { across[column + 1] }
+      corners = [(left, bottom), (right, bottom), (right, top), (left, top)]
+      if rng.chance(0.5) {
+        shapes.push(copy corners[..])
+      } else {
+        shapes.extend([copy corners[..3], corners[2..] + [corners[0]]])
+      }
+    }
+  }
+
+  shapes.map(shape => shape.map(((x, y)) => canvas.place(x, y)))
+}
+
+test "a building refuses the same hazards whether it's drawn whole or in pieces" {
+  set_time_limit(120s)
+  style = each(sketches.Style.crowded, :stretched)
+  var refused = 0, accepted = 0
+  for seed in 0..60 {
+    var canvas = Canvas(u64(seed), style)
+    whole = [(1, 1), (5, 1), (5, 5), (1, 5)].map(((x, y)) => canvas.place(x, y))
+    solids = pieces(edit canvas, seed)
+    for i in 0..300 {
+      hazards = [canvas.scatter(1 + i % 3)]
+      is_accepted = (Sketch { solids: [whole], hazards }).is_accepted()
+      expect ((Sketch { solids, hazards }).is_accepted(), hazards) == (is_accepted, hazards)
+      if is_accepted { accepted += 1 } else { refused += 1 }
+    }
+  }
+
+  expect refused > 5000 and accepted > 5000
 }
 
 test "a yard is read just as it was written" (seed: u64, style: sketches.Style) {
