@@ -20,6 +20,7 @@
 13. Listing sizes never changes where the tether is tied.
 14. If I'm told to have the tether cut though a listed size is long enough, I'm told not to round up
     to it.
+15. A building refuses the same hazards whether it's drawn whole or in pieces.
 
 ## Other rules
 - The tether alone has to reach each required point. The puppy's reach counts toward hazards only.
@@ -56,7 +57,9 @@
 - An anchor or a need is refused if it's inside an obstacle, in a seam between two, or at a point
   where obstacles touch with open ground on two sides.
 - A hazard may touch or surround an obstacle, but is refused if its outline goes inside one, since
-  a mistyped hazard would otherwise look safely out of reach.
+  a mistyped hazard would otherwise look safely out of reach. So is one with any stretch along a
+  seam, with solid ground on both sides. It may run along an open face, past the end of a seam, or
+  through a single point where obstacles touch.
 - A hazard is its outline and all of the ground that the outline winds around. It's refused if two
   sides cross, or if one ends partway along another, unless all of its points are in line. It may
   come back to a point that it has already listed. Its bays aren't filled in.

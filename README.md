@@ -50,6 +50,8 @@ List an area's points in order around its edge. An outline that runs into itself
 pond with bays can be misordered unnoticed, since a wrong order may draw another good outline that
 leaves out some of its water. Bays aren't filled in.
 
+A hazard is refused if its outline goes inside an obstacle, or along the seam between two.
+
 Draw a gate on the puppy's side of its fence, or across a gap in it. The program can't know which
 face you meant. A gate on the far face of a fence with open ends is measured the long way round,
 **with no warning.**
@@ -261,6 +263,8 @@ pick too.
   on very narrow angles. Whole fences are compared with a flood fill.
 - That every convex obstacle is accepted. All outlines of up to six points on a 3 by 3 grid are
   tried.
+- That a hazard is refused if it runs along a seam. That's compared with the model, and 120
+  buildings in pieces are each compared with the whole on 300 hazards.
 - That a convex pond whose points are out of order is either refused or keeps all of its water.
 - That sizes change nothing in the anchors' and lawns' sections.
 - Reading the file. That includes the sizes, making a box or a lawn from its two corners, and

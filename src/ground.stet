@@ -52,6 +52,28 @@ pub fn is_clear(leg: Leg, obstacles: [Obstacle], edit suspect: Size) -> Bool {
   not (touches_left and touches_right)
 }
 
+// Whether some stretch of the segment has a wall on each side of it. One point isn't a stretch.
+pub fn runs_along_seam(a: Point, b: Point, obstacles: [Obstacle]) -> Bool {
+  if a == b { return false }
+
+  // How far along the line each wall that's on it starts and ends. A wall has its solid on its
+  // left, so the two walls of a seam go opposite ways.
+  along = a.toward(b)
+  var walls = List<(Int, Int)>()
+  for obstacle in obstacles {
+    for corner in obstacle.corners {
+      if side(a, b, corner.at) != 0 or side(a, b, corner.after) != 0 { continue }
+      walls.push((along.dot(a.toward(corner.at)), along.dot(a.toward(corner.after))))
+    }
+  }
+
+  walls.any(((left_start, left_end)) => {
+    walls.any(((right_start, right_end)) => {
+      max(max(left_start, right_end), 0) < min(min(left_end, right_start), along.dot(along))
+    })
+  })
+}
+
 // A corner that a taut tether can turn around. `neighbors` has the far end of every side that meets
 // there, from all of the obstacles that share the corner.
 pub data Bend { at: Point, neighbors: List<Point> }

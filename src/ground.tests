@@ -12,6 +12,16 @@ test "a leg runs along a wall of several pieces, but not along the seam between 
   expect not is_clear(leg(1, -1, 1, 5), wall, edit suspect)
 }
 
+test "a segment runs along a seam only where both of its walls do" {
+  sheds = [box(0, 0, 6, 2), box(4, 2, 9, 4), box(9, 0, 12, 2)]
+  (from, to) = each((0, 5), (5, 0), (4, 6), (5, 20), (-9, 20))
+  expect runs_along_seam(point(from, 2), point(to, 2), sheds)
+
+  // The last two boxes touch at a corner, with a wall on each side of the line.
+  (start, end) = each((0, 4), (4, 0), (6, 20), (4, 4))
+  expect not runs_along_seam(point(start, 2), point(end, 2), sheds)
+}
+
 test "there's no way between two corners that touch" {
   pair = [box(0, 0, 2, 2), box(2, 2, 4, 4)]
   var suspect: Size = each(0..3)

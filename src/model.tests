@@ -118,8 +118,8 @@ pub fn Model.is_cut_by(self, outline: [Point]) -> Bool {
   })
 }
 
-// Whether an outline's side has solid ground a hair to each side of it. If so, it does just past the
-// side's start, or just past a corner that's on it.
+// Whether an outline's side has solid ground a hair to each side of it. If so, it does just past
+// the side's start, or just past a corner that's on it.
 pub fn Model.walls_in(self, outline: [Point]) -> Bool {
   edges(outline.map(spot_at)).any(((from, to)) => {
     (dx, dy) = ((to.x - from.x) / hairs, (to.y - from.y) / hairs)

@@ -169,7 +169,9 @@ fn Line.hazard(self, obstacles: [Obstacle]) -> Hazard {
 
   for (a, b) in hazards.sides(outline) {
     is_cut = obstacles.any(obstacle => obstacle.contact(Leg.between(a, b)) is :blocks)
-    if is_cut or ground.footing(a, obstacles) is :buried {
+    if is_cut
+        or ground.runs_along_seam(a, b, obstacles)
+        or ground.footing(a, obstacles) is :buried {
       fail @mistake("{@name()} goes inside an obstacle: draw it only as far as the obstacle's edge")
     }
   }
