@@ -82,6 +82,49 @@ test "each anchor says which lengths work, and what limits them" with scenarios 
   })
 }
 
+test "a path that grazes corners on both sides is still straight" with scenarios {
+  input = "reach 0\nanchor a 0,0\nneed b 9,0\nbox shed 1,0 3,2\nbox bin 5,-2 7,0\n"
+  expected = """
+    Anchor a at 0,0
+      Lengths from 9 up work: b takes 9, and no hazard is listed.
+      need  b  exactly 9.000  straight
+
+    Use anchor a with a tether of length 9.
+    No hazard is listed, so this tether wasn't checked against any.
+
+    """
+  with_tool(() => {
+    expect run_command("", input: input) == CommandResult { stdout: expected }
+  })
+}
+
+test "only the corners where a path changes direction are listed" with scenarios {
+  input = """
+    reach 1
+    anchor post 0,0
+    box shed 1,0 3,2
+    box bin 5,-2 7,0
+    box tub 8,0 10,3
+    need water 13,4
+    need shade 7,-1
+    hazard gate 20,-3 20,3
+    """
+  expected = """
+    Anchor post at 0,0
+      Lengths 14 to 18 work: water takes 14, and gate rules out 19 and up.
+      need    water  13.929 to 13.931  by way of 3,0 then 8,3
+      need    shade  exactly 8.000     by way of 7,0
+      hazard  gate   exactly 20.000    straight
+
+    Use anchor post with a tether of length 14.
+    At full stretch, the puppy stops at least 5.000 short of gate.
+
+    """
+  with_tool(() => {
+    expect run_command("", input: input) == CommandResult { stdout: expected }
+  })
+}
+
 test "when no tether works, it says so and exits with 1" with scenarios {
   expected = """
     Anchor post at 0,0
