@@ -4,6 +4,7 @@ import ./helpers { point }
 import ./second_opinion { Opinion, Row, closed_off }
 import ./sketches { Sketch, Style }
 import ./geometry
+import ./search
 
 const garden: [u8] = embed "../examples/garden.yard"
 const lawn_example: [u8] = embed "../examples/lawn.yard"
@@ -813,12 +814,26 @@ test "a reader that goes away ends the tool with 141" with scenarios {
   })
 }
 
+// The joints of a path that aren't on the straight way from the joint before to the end of their
+// own leg. That end may be off the grid, so the way there is scaled up.
+fn turns_of(path: [search.Link]) -> List<Text> {
+  var turns = List<Text>()
+  for i in 1..path.size {
+    (before, leg) = (path[i - 1].leg.from, path[i].leg)
+    (in_x, in_y) = (i128(leg.from.x - before.x), i128(leg.from.y - before.y))
+    (out_x, out_y) = (i128(leg.heading.x) * leg.run, i128(leg.heading.y) * leg.run)
+    is_on_the_way = in_x * out_y == in_y * out_x and in_x * out_x >= 0 and in_y * out_y >= 0
+    if not is_on_the_way { turns.push("{leg.from.x},{leg.from.y}") }
+  }
+
+  turns
+}
+
 fn row_for(kind: Str, reading: survey.Reading) -> Row {
   name = reading.name
   far = reading.distance
     else return Row { kind, name, low: closed_off, high: closed_off, turns: [] }
-  turns = far.path[1..].map(link => "{link.leg.from.x},{link.leg.from.y}")
-  Row { kind, name, low: far.length.low, high: far.length.high, turns }
+  Row { kind, name, low: far.length.low, high: far.length.high, turns: turns_of(far.path) }
 }
 
 // Checks that the tables show what was measured, and that all of the advice follows from them.
