@@ -49,6 +49,7 @@
   says so last of all, in the file's order, whether or not the hazard is closed off.
 - When no tether works, none of those closing lines is printed.
 - A tether is a whole number of units long, and at least 1.
+- There's no margin: a tether works however little it stops short of a hazard.
 - Just touching a hazard counts as reaching it. A need at exactly the tether's length is reached.
 - The puppy's reach goes around obstacles as the tether does, and not through or over them.
 - The puppy has no width, so any gap that's drawn is wide enough. Hazards don't block a path.

@@ -88,6 +88,9 @@ tether. The puppy's reach counts toward hazards only. The recommendation is the 
 works, at the anchor where that leaves the most room before a hazard. A `sizes` line may then round
 that length up, as described below.
 
+`by way of` lists the points where a path changes direction, and not the corners that it only
+brushes past.
+
 A recommendation ends with a warning if the yard has no hazard line:
 
     No hazard is listed, so this tether wasn't checked against any.

@@ -9,9 +9,22 @@ import ./survey { Reading, Survey }
 import ./taut { is_taut }
 import ./yard { Hazard, Reach, ShopSize, Yard }
 
+// Where the path changes direction. A joint between legs needn't, since a straight stretch that
+// grazes corners on both sides is found as several legs, and a leg of no length has no direction.
+fn turning_points(path: [Link]) -> List<Point> {
+  legs = path.map(link => link.leg).filter(leg => leg.run > 0)
+  var points = List<Point>()
+  for i in 1..legs.size {
+    (before, after) = (legs[i - 1].heading, legs[i].heading)
+    if before.cross(after) != 0 or before.dot(after) < 0 { points.push(legs[i].from) }
+  }
+
+  points
+}
+
 fn row(kind: Str, reading: Reading) -> List<Text> {
   far = reading.distance else return ["  {kind}", reading.name, "closed off"]
-  turns = far.path[1..].map(link => link.leg.from.describe())
+  turns = turning_points(far.path).map(point => point.describe())
   way = if turns.is_empty() { "straight" } else { "by way of {turns.join(" then ")}" }
   ["  {kind}", reading.name, far.length.describe(), way]
 }
