@@ -21,9 +21,7 @@ pub fn around(points: [Point]) -> Plot {
   claim encloses(result, points)
 
   var extent = Plot.between(points[0], points[0])
-  for index, point in points {
-    invariant encloses(extent, points[..index])
-
+  for point in points {
     extent = Plot {
       least: Point { x: min(extent.least.x, point.x), y: min(extent.least.y, point.y) },
       most: Point { x: max(extent.most.x, point.x), y: max(extent.most.y, point.y) },

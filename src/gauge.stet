@@ -56,12 +56,6 @@ pub spec fn is_farthest_need(distance: Int, yard: Yard, start: Point) -> Bool {
 fn Site.extent(self) -> Plot {
   claim every leg: Leg {
     if @receives(leg) { ends_in(leg, result) }
-  } by {
-    prove every at: Point {
-      if leg.runs_to(at) and result.includes(at) { ends_in(leg, result) }
-    } by {
-      extents.ends_at_point(leg, at, result)
-    }
   }
 
   match self {
@@ -115,7 +109,6 @@ fn Gauge.cost_up_to(
 
   var least = limit, suspect: Size = 0
   for to, cost in costs {
-    invariant least == limit or is_cost_of_step(least, at, costs, bound, @chart)
     invariant every link: Link {
       if link.to < to { is_no_shortcut(link, least, at, costs, bound, @chart) }
     }

@@ -30,29 +30,15 @@ proof fn crosses_gaps(leg: Leg, length: Bracket, extent: Plot, distance: Int) {
     distance <= length.low
   }
 
-  unfold ends_in(leg, extent)
   (square, gaps) = (leg.heading.square(), across * across + up * up)
-  prove square > 0
   crosses_gap(leg.from.x, extent.least.x, extent.most.x, leg.heading.x * leg.run, square)
   crosses_gap(leg.from.y, extent.least.y, extent.most.y, leg.heading.y * leg.run, square)
-  prove gaps * square * square <= leg.run * leg.run * square
-  prove gaps * square <= leg.run * leg.run
   if distance * distance <= gaps * per_unit * per_unit {
     root_is_above(distance, length.low, gaps, leg.run, square)
   }
 }
 
-pub proof fn ends_at_point(leg: Leg, point: Point, extent: Plot) {
-  require leg.runs_to(point), extent.includes(point)
-  claim ends_in(leg, extent)
-
-  prove leg.end().scale > 0
-  prove leg.end().x == point.x * leg.end().scale and leg.end().y == point.y * leg.end().scale
-}
-
 pub proof fn ends_on_segment(leg: Leg, a: Point, b: Point, extent: Plot) {
   require leg.end().is_on(a, b), extent.includes(a), extent.includes(b)
   claim ends_in(leg, extent)
-
-  prove leg.end().scale > 0
 }

@@ -87,17 +87,6 @@ proof fn trip_splits(links: [Link], at: Point, end: Int, chart: Chart) {
     == (links.size > 0
       and is_step(links[0], :anchor(at), chart.sites, chart.yard.obstacles)
       and is_walk(chart.network, links[0].to, links[1..], end))
-
-  trip = trip_from(at, end, chart)
-  if links.size > 0 {
-    prove every i in 0..links.size {
-      node_after(links[0].to, links[1..], i) == node_after(trip.start, links, i + 1)
-    }
-
-    prove if trip.is_made_by(links) {
-      every link in links { link.to < chart.sites.size }
-    }
-  }
 }
 
 // The least cost is a limit on the taut paths to each end.
@@ -123,10 +112,8 @@ proof fn bounds_taut_paths(
     walk = trip.walk_for(path)
     trip_splits(walk, at, end, chart)
     search.cost_is_least(costs, chart.network, walk[0].to, ends, bound)
-    prove leads_to_any(chart.network, walk[0].to, walk[1..], ends)
     prove is_no_shortcut(walk[0], cost, at, costs, bound, chart)
     prove total_cost(walk, bound) == walk[0].cost(bound) + total_cost(walk[1..], bound)
-    prove total_cost(walk, bound) == total_cost(path, bound)
   }
 }
 
@@ -166,10 +153,8 @@ proof fn finds_taut_path(
       }
     } by {
       (path, end) = ([link] + rest, node_after(link.to, rest, rest.size))
-      prove path[1..] == rest
       trip_splits(path, at, end, chart)
       walk_is_taut(trip_from(at, end, chart), path)
-      prove total_cost(path, bound) == cost
     }
   }
 }

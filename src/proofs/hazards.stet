@@ -32,7 +32,6 @@ pub proof fn approach_reaches(leg: Leg, outline: [Point], corners: [Point]) {
   require is_approach(leg, outline, corners)
   claim is_reached_by(outline, leg)
 
-  unfold is_approach(leg, outline, corners)
   prove every ends in sides_of(outline) {
     if is_square_on(leg, ends.0, ends.1) { leg.end().is_on(ends.0, ends.1) }
   } by {
@@ -84,7 +83,6 @@ proof fn crossings_add_up(outline: [Point], point: Point, count: Int) {
 
 proof fn rises_if_east(a: Point, b: Point, point: Point) {
   claim if point.x < min(a.x, b.x) { rises_past(a, b, point) == (a.y <= point.y < b.y) }
-  claim if point.x > max(a.x, b.x) { not rises_past(a, b, point) }
 }
 
 // An outline winds around no point outside its rectangle.
@@ -96,13 +94,9 @@ proof fn includes_only_within(outline: [Point], point: Point, extent: Plot) {
 
   if point.x < extent.least.x {
     crossings_add_up(outline, point, outline.size)
-    prove sides_of(outline)[..outline.size] == sides_of(outline)
   } else {
     prove every ends in sides_of(outline) {
       not rises_past(ends.0, ends.1, point) and not rises_past(ends.1, ends.0, point)
-    } by {
-      rises_if_east(ends.0, ends.1, point)
-      rises_if_east(ends.1, ends.0, point)
     }
   }
 }
@@ -114,8 +108,6 @@ proof fn approach_ends_in(target: Target, leg: Leg, extent: Plot) {
   if not extent.includes(leg.from) { includes_only_within(target.outline, leg.from, extent) }
   prove every point: Point {
     if leg.runs_to(point) and extent.includes(point) { ends_in(leg, extent) }
-  } by {
-    extents.ends_at_point(leg, point, extent)
   }
 
   prove every ends in sides_of(target.outline) {

@@ -201,7 +201,6 @@ proof fn reads_distance(trip: Trip, network: [List<Link>], found: Distance?) {
 
     // The search has tried that walk, whose legs have the same brackets as the path's.
     prove is_walk(network, trip.start, trip.walk_for(path), trip.end)
-    prove is_at_most(found, trip.walk_for(path))
   }
 
   prove every walk: List<Link> {
