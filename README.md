@@ -203,11 +203,11 @@ These times are for one core, and lawns in inches with two needs and a gate. An 
 | 40 by 35 feet | 180 pickets | 1.5 |
 | 60 by 50 feet | 280 pickets | 6 |
 
-The time is in proportion to the lawns' points, so a unit that's twice as large takes a quarter as
+Most of the time goes on the lawns' points, so a unit that's twice as large takes about a quarter as
 long. Each point's time grows with the number of needs times the number of obstacles' corners, and
-faster than that where obstacles are crowded enough to block most straight lines. Hazards add
-little, except for the points of those that are nearest. The 100 trees take 25 MB, and the 280
-pickets 65 MB.
+faster than that where obstacles are crowded enough to block most straight lines. A hazard adds
+about as much as a corner does, and the nearest ones add for each of their points. The 100 trees
+take 25 MB, and the 280 pickets 65 MB.
 
 ## What's proved, and what's tested
 
