@@ -776,6 +776,181 @@ test "a bad sizes line is refused by its number" with scenarios {
   })
 }
 
+test "a hairline gap between a fence and a slanted wall is a way through" with scenarios {
+  input = """
+    reach 0
+    polygon wall 0,0 10,0 13,10 3,10
+    box fence 12,4 30,5
+    anchor post 15,2
+    need water 15,7
+    """
+  expected = """
+    Anchor post at 15,2
+      Lengths from 9 up work: water takes 9, and no hazard is listed.
+      need  water  8.210 to 8.212  by way of 12,4 then 12,5
+
+    Use anchor post with a tether of length 9.
+    No hazard is listed, so this tether wasn't checked against any.
+
+    """
+  with_tool(() => {
+    scenarios.write_file("side.yard", input)
+    expect run_command("side.yard") == CommandResult { stdout: expected }
+  })
+}
+
+test "a lawn with one need gets a stake beside it, and a tether of 1" with scenarios {
+  input = """
+    reach 2
+    lawn grass 0,0 20,10
+    need water 4,2
+    hazard gate 20,3 20,7
+    """
+  expected = """
+    Lawn grass, best spot 3,2
+      Spots that work: 116 of 231.
+      Lengths 1 to 15 work: water takes 1, and gate rules out 16 and up.
+      need    water  exactly 1.000     straight
+      hazard  gate   17.029 to 17.030  straight
+
+    Put a stake in grass at 3,2, with a tether of length 1.
+    At full stretch, the puppy stops at least 14.029 short of gate.
+
+    """
+  with_tool(() => {
+    expect run_command("", input: input) == CommandResult { stdout: expected }
+  })
+}
+
+test "a size fits though it leaves the puppy only a hair short of a hazard" with scenarios {
+  input = """
+    reach 2
+    anchor post 0,0
+    need water 3,4
+    hazard drain 32,1
+    sizes 30
+    """
+  expected = """
+    Anchor post at 0,0
+      Lengths 5 to 30 work: water takes 5, and drain rules out 31 and up.
+      need    water  exactly 5.000     straight
+      hazard  drain  32.015 to 32.016  straight
+
+    Use anchor post with a tether of length 30.
+    At full stretch, the puppy stops at least 0.015 short of drain.
+
+    """
+  with_tool(() => {
+    expect run_command("", input: input) == CommandResult { stdout: expected }
+  })
+}
+
+test "no tether is offered if the only length is too close to call" with scenarios {
+  input = """
+    reach 2
+    anchor post 0,0
+    need water 998,0
+    hazard gate 1,1000
+    """
+  expected = """
+    Anchor post at 0,0
+      No length works: water takes 998, but gate rules out 998 and up.
+      need    water  exactly 998.000       straight
+      hazard  gate   1000.000 to 1000.001  straight
+
+    No tether works at any anchor.
+
+    """
+  with_tool(() => {
+    expect run_command("", input: input) == CommandResult { exit_code: 1, stdout: expected }
+  })
+}
+
+test "a dash reads standard input, whose lines may end in CR LF" with scenarios {
+  input = """
+    reach 0
+    box shed -9,-9 0,0
+    box bin 0,0 1,1
+    anchor post -1,1
+    need water 1,-1
+    hazard drain 4,1
+    """
+  expected = """
+    Anchor post at -1,1
+      Only length 4 works: water takes 4, and drain rules out 5 and up.
+      need    water  exactly 4.000  by way of 1,1
+      hazard  drain  exactly 5.000  straight
+
+    Use anchor post with a tether of length 4.
+    At full stretch, the puppy stops at least 1.000 short of drain.
+
+    """
+  with_tool(() => {
+    expect run_command("-", input: "{input}\n".replace("\n", "\r\n"))
+      == CommandResult { stdout: expected }
+  })
+}
+
+test "of two anchors that tie, the earlier is used" with scenarios {
+  input = """
+    reach 1
+    anchor west -3,0
+    anchor east 3,0
+    need water 0,0
+    hazard road -9,9 9,9
+    """
+  expected = """
+    Anchor west at -3,0
+      Lengths 3 to 7 work: water takes 3, and road rules out 8 and up.
+      need    water  exactly 3.000  straight
+      hazard  road   exactly 9.000  straight
+
+    Anchor east at 3,0
+      Lengths 3 to 7 work: water takes 3, and road rules out 8 and up.
+      need    water  exactly 3.000  straight
+      hazard  road   exactly 9.000  straight
+
+    Use anchor west with a tether of length 3.
+    At full stretch, the puppy stops at least 5.000 short of road.
+
+    """
+  with_tool(() => {
+    expect run_command("", input: input) == CommandResult { stdout: expected }
+  })
+}
+
+test "a pond that's traced one way and then back is hollow" with scenarios {
+  input = """
+    reach 1
+    anchor post 10,10
+    need water 10,12
+    hazard pond 0,0 20,0 20,20 0,20 0,0 0,20 20,20 20,0
+    """
+  expected = """
+    Anchor post at 10,10
+      Lengths 2 to 8 work: water takes 2, and pond rules out 9 and up.
+      need    water  exactly 2.000   straight
+      hazard  pond   exactly 10.000  straight
+
+    Use anchor post with a tether of length 2.
+    At full stretch, the puppy stops at least 7.000 short of pond.
+
+    """
+  with_tool(() => {
+    expect run_command("", input: input) == CommandResult { stdout: expected }
+  })
+}
+
+test "a bad obstacle is reported before a bad place, even one on an earlier line" with scenarios {
+  input = "reach 2\nanchor post 1.5,0\nneed water 3,4\nbox fence 5,0 5,9\n"
+  with_tool(() => {
+    expect run_command("", input: input) == CommandResult {
+      exit_code: 2,
+      stderr: "tether: line 4: a box needs both width and depth, even if it's a thin fence\n",
+    }
+  })
+}
+
 test "input that can't be used exits with 2, and recommends nothing" with scenarios {
   with_tool(() => {
     expect run_with("hazard gate")
