@@ -158,42 +158,29 @@ fn Tether.is_better_than(self, other: Tether) -> Bool {
   }
 }
 
-// Returns none if that length would let the puppy touch a hazard.
-fn Tether.rounded_up(self, length: ShopSize) -> Tether? {
-  spare = @clearance else return Tether { length, clearance: none }
-  distance = spare.distance - (length - @length) * per_unit
-  if distance <= 0 { return none }
-  Tether { length, clearance: Clearance { hazard: spare.hazard, distance } }
-}
+// The shortest tether that works at one of the places that are compared, and that place's position
+// among them.
+data Contender { index: Size, tether: Tether }
 
-// The tether must be cut if sizes are listed, but none of them fits. `risky_size` is then the
-// shortest that's long enough, if any is.
-pub data Choice {
-  anchor: Size,
-  tether: Tether,
-  must_be_cut: Bool = false,
-  risky_size: ShopSize? = none,
-}
-
-// Whether a tether of `length` at the anchor `index` would leave more room before every hazard, or
+// Whether a tether of `length` at the place `index` would leave more room before every hazard, or
 // as much room while being shorter, or else listed earlier.
-spec fn Choice.is_beaten_by(self, index: Int, survey: Survey, reach: Int, length: Int) -> Bool {
-  wins_tie = length < @tether.length or (length == @tether.length and index < @anchor)
+spec fn Contender.is_beaten_by(self, index: Int, survey: Survey, reach: Int, length: Int) -> Bool {
+  wins_tie = length < @tether.length or (length == @tether.length and index < @index)
   spare = @tether.clearance else return wins_tie and are_closed_off(survey.hazards)
   matched = (length + reach) * per_unit + spare.distance
   are_beyond(survey.hazards, if wins_tie { matched } else { matched + 1 })
 }
 
-// Each anchor is judged by its shortest tether. Of those that are equally good, it picks the first.
-fn choose(surveys: [Survey], reach: Reach) -> Choice? {
-  claim if result is some(choice) {
-    choice.anchor < surveys.size and choice.tether.suits(surveys[choice.anchor], reach)
+// Each place is judged by its shortest tether. Of those that are equally good, it picks the first.
+fn choose(surveys: [Survey], reach: Reach) -> Contender? {
+  claim if result is some(winner) {
+    winner.index < surveys.size and winner.tether.suits(surveys[winner.index], reach)
   }
 
-  claim if result is some(choice) {
+  claim if result is some(winner) {
     every index, survey in surveys {
       every length: Int {
-        not (works(survey, reach, length) and choice.is_beaten_by(index, survey, reach, length))
+        not (works(survey, reach, length) and winner.is_beaten_by(index, survey, reach, length))
       }
     }
   }
@@ -204,63 +191,95 @@ fn choose(surveys: [Survey], reach: Reach) -> Choice? {
     }
   }
 
-  var best: Choice? = none
-  for anchor, survey in surveys {
+  var best: Contender? = none
+  for index, survey in surveys {
     invariant if best is some(known) {
-      known.anchor < anchor and known.tether.suits(surveys[known.anchor], reach)
+      known.index < index and known.tether.suits(surveys[known.index], reach)
     }
 
-    invariant every index in 0..anchor { holds_off(best, index, surveys[index], reach) }
+    invariant every earlier in 0..index { holds_off(best, earlier, surveys[earlier], reach) }
 
     tether = tether_for(survey, reach) else continue
     if best is some(known) and not tether.is_better_than(known.tether) { continue }
-    best = Choice { anchor, tether }
+    best = Contender { index, tether }
   }
 
   best
 }
 
-// Whether the length is the shortest listed size that works. If there's none, it's the shortest
-// length that works, and has to be cut if any sizes are listed.
-spec fn Choice.is_sized_by(self, sizes: [ShopSize], survey: Survey, reach: Int) -> Bool {
-  if every size in sizes { not works(survey, reach, size) } {
-    return @tether.suits(survey, reach) and @must_be_cut == (sizes.size > 0)
-  }
+// What became of the listed sizes. In the last two cases, the tether has to be cut to length.
+pub type Sizing =
+  | none_listed
+  | sold
+  | all_too_short
+  | risky(size: ShopSize, hazard: Size)  // the shortest that's long enough, and what it gets to
 
-  not @must_be_cut and any size in sizes { size == @tether.length } and every size in sizes {
-    if works(survey, reach, size) { @tether.length <= size }
+// Where to tie the tether, and which one to use.
+pub data Choice { survey: Survey, tether: Tether, sizing: Sizing }
+
+// Whether the length is the shortest listed size that works. If there's none, it's the shortest
+// length that works, and `sizing` gives the reason.
+spec fn Choice.is_sized_by(self, sizes: [ShopSize], reach: Int) -> Bool {
+  is_unrounded = @tether.suits(@survey, reach)
+    and every size in sizes { not works(@survey, reach, size) }
+  match @sizing {
+    :none_listed => is_unrounded and sizes.size == 0
+    :sold => (any size in sizes { size == @tether.length }) and every size in sizes {
+      if works(@survey, reach, size) { @tether.length <= size }
+    }
+    :all_too_short => is_unrounded
+      and sizes.size > 0
+      and every size in sizes { size < @tether.length }
+    :risky(next, hazard) => is_unrounded
+      and is_next_size_up(next, @tether.length, sizes)
+      and @tether.clearance?.hazard == hazard
   }
+}
+
+spec fn is_next_size_up(next: ShopSize, length: Int, sizes: [ShopSize]) -> Bool {
+  sizes.has(next) and next >= length and every size in sizes { size < length or size >= next }
+}
+
+// Rounds the tether up to the next size, unless the puppy could then touch a hazard.
+fn Tether.rounded_up(self, sizes: [ShopSize]) -> (Tether, Sizing) {
+  if sizes.is_empty() { return (self, :none_listed) }
+  size = sizes.filter(each => each >= @length).min() else return (self, :all_too_short)
+  spare = @clearance else return (Tether { length: size, clearance: none }, :sold)
+
+  distance = spare.distance - (size - @length) * per_unit
+  if distance <= 0 { return (self, :risky(size, spare.hazard)) }
+  (Tether { length: size, clearance: Clearance { ..spare, distance } }, :sold)
 }
 
 // The place is chosen first, so the sizes can only change the length.
 pub fn recommend(surveys: [Survey], reach: Reach, sizes: [ShopSize]) -> Choice? {
-  claim result?.anchor == choose(surveys, reach)?.anchor
+  claim match choose(surveys, reach) {
+    some(winner) => result is some(choice) and choice.survey == surveys[winner.index]
+    none => result is none
+  }
+
   claim if result is some(choice) {
-    choice.anchor < surveys.size
-      and choice.tether.fits(surveys[choice.anchor], reach)
-      and choice.is_sized_by(sizes, surveys[choice.anchor], reach)
+    surveys.has(choice.survey)
+      and choice.tether.fits(choice.survey, reach)
+      and choice.is_sized_by(sizes, reach)
   }
 
-  best = try choose(surveys, reach)
-  size = sizes.filter(each => each >= best.tether.length).min()
-    else return Choice { ..best, must_be_cut: not sizes.is_empty() }
-
-  match best.tether.rounded_up(size) {
-    some(tether) => Choice { anchor: best.anchor, tether }
-    none => Choice { ..best, must_be_cut: true, risky_size: size }
-  }
+  winner = try choose(surveys, reach)
+  (tether, sizing) = winner.tether.rounded_up(sizes)
+  Choice { survey: surveys[winner.index], tether, sizing }
 }
 
 pub proof fn length_is_sold_or_cut(surveys: [Survey], reach: Reach, sizes: [ShopSize]) {
   require not sizes.is_empty()
   claim if recommend(surveys, reach, sizes) is some(choice) {
-    choice.must_be_cut or any size in sizes { size == choice.tether.length }
+    choice.sizing is :all_too_short | :risky(_, _)
+      or any size in sizes { size == choice.tether.length }
   }
 }
 
 // This includes whether there's a tether at all.
 pub proof fn sizes_never_move_tether(surveys: [Survey], reach: Reach, sizes: [ShopSize]) {
-  claim recommend(surveys, reach, sizes)?.anchor == recommend(surveys, reach, [])?.anchor
+  claim recommend(surveys, reach, sizes)?.survey == recommend(surveys, reach, [])?.survey
 }
 
 // Whether the puppy can walk to every need on the tether alone.

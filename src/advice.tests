@@ -41,30 +41,37 @@ test "the puppy's reach counts toward hazards, and not toward needs" {
 }
 
 test "the most clearance wins, then the shortest tether, then the first anchor" {
-  expect choose([anchor(2000, 5000), anchor(9000, 13_000)], 1)?.anchor == 1
-  expect choose([anchor(9000, 12_000), anchor(2000, 5000)], 1)?.anchor == 1
-  expect choose([anchor(2000, 5000), anchor(2000, 5000)], 1)?.anchor == 0
-  expect choose([anchor(2000, 90_000), anchor(9000, none), anchor(1000, 90_000)], 1)?.anchor == 1
-  expect choose([anchor(9000, none), anchor(2000, none), anchor(2000, none)], 1)?.anchor == 1
+  expect choose([anchor(2000, 5000), anchor(9000, 13_000)], 1)?.index == 1
+  expect choose([anchor(9000, 12_000), anchor(2000, 5000)], 1)?.index == 1
+  expect choose([anchor(2000, 5000), anchor(2000, 5000)], 1)?.index == 0
+  expect choose([anchor(2000, 90_000), anchor(9000, none), anchor(1000, 90_000)], 1)?.index == 1
+  expect choose([anchor(9000, none), anchor(2000, none), anchor(2000, none)], 1)?.index == 1
   expect choose([anchor(5000, 5000), anchor(9000, 1000)], 0) is none
 }
 
 // Lengths 5 to 7 work, and at 8 the puppy would just touch the hazard.
 fn length_with(sizes: [ShopSize]) -> Text {
   choice = recommend([anchor(5000, 10_000)], 2, sizes) else panic("some lengths work")
-  "{if choice.must_be_cut { "cut to " } else { "" }}{choice.tether.length}"
+  length = choice.tether.length
+  match choice.sizing {
+    :none_listed => "{length}"
+    :sold => "buy {length}"
+    :all_too_short => "cut to {length}"
+    :risky(size, _) => "cut to {length}, not {size}"
+  }
 }
 
 test "the length is rounded up to the shortest size that's at least as long" {
   expect length_with([]) == "5"
-  expect length_with([7, 4, 6, 30, 6]) == "6"
-  expect length_with([6, 5]) == "5"
+  expect length_with([7, 4, 6, 30, 6]) == "buy 6"
+  expect length_with([6, 5]) == "buy 5"
   expect length_with([4, 1]) == "cut to 5"
 }
 
 test "a size doesn't fit if the puppy could touch a hazard on it" {
-  expect length_with([8, 7]) == "7"
-  expect length_with([4, each(8, 9, 1_000_000)]) == "cut to 5"
+  expect length_with([8, 7]) == "buy 7"
+  too_long: ShopSize = each(8, 9, 1_000_000)
+  expect length_with([4, too_long]) == "cut to 5, not {too_long}"
   expect recommend([anchor(5000, 10_001)], 2, [8])?.tether
     == Tether { length: 8, clearance: Clearance { hazard: 0, distance: 1 } }
   expect recommend([anchor(5000, none)], 2, [1_000_000])?.tether
@@ -72,5 +79,6 @@ test "a size doesn't fit if the puppy could touch a hazard on it" {
 }
 
 test "the anchor stays, though a size would leave more room at another, or only fit there" {
-  expect recommend([anchor(9000, 13_000), anchor(2000, 11_000)], 1, [each(9, 10)])?.anchor == 1
+  surveys = [anchor(9000, 13_000), anchor(2000, 11_000)]
+  expect recommend(surveys, 1, [each(9, 10)])?.survey == surveys[1]
 }

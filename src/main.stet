@@ -59,10 +59,11 @@ fn main() -> u8 {
   plan = yard.parse(text) catch mistake { return complain(2, mistake.describe()) }
 
   chart = Chart(plan)
+  anchors = survey.measure(chart)
   findings = stakes.find(chart)
-  surveys = stakes.candidates(survey.measure(chart), findings)
-  choice = advice.recommend(surveys, chart.yard.reach, chart.yard.sizes)
-  io.with_stdout(add => add(report.write(surveys, findings, chart.yard, choice))) catch e {
+  candidates = stakes.candidates(anchors, findings)
+  choice = advice.recommend(candidates, chart.yard.reach, chart.yard.sizes)
+  io.with_stdout(add => add(report.write(anchors, findings, chart.yard, choice))) catch e {
     return complain(3, "the output is incomplete: {e}")
   }
 

@@ -83,12 +83,7 @@ fn closed_off_line(hazard: Str, survey: Survey) -> Text {
   "Check where {hazard} is drawn: it's closed off from {anchor}, so it doesn't limit this tether.\n"
 }
 
-// A line for each way that a tether at this anchor may sound safer than it is.
-fn warnings(survey: Survey) -> List<Text> {
-  if survey.hazards.is_empty() {
-    return ["No hazard is listed, so this tether wasn't checked against any.\n"]
-  }
-
+fn closed_off_warnings(survey: Survey) -> List<Text> {
   survey.hazards
     .filter(hazard => hazard.distance is none)
     .map(hazard => closed_off_line(hazard.name, survey))
@@ -101,59 +96,59 @@ fn slant_warnings(hazards: [Hazard]) -> List<Text> {
   })
 }
 
+// A line for each way that a tether at this place may sound safer than it is.
+fn warnings(survey: Survey, yard: Yard) -> List<Text> {
+  if yard.hazards.is_empty() {
+    return ["No hazard is listed, so this tether wasn't checked against any.\n"]
+  }
+
+  closed_off_warnings(survey) + slant_warnings(yard.hazards)
+}
+
 const cut_line = "No listed size fits here, so have the tether cut to length.\n"
 
 fn risk_line(size: ShopSize, hazard: Str) -> Text {
   "Don't round up to {size}: the puppy could get to {hazard}.\n"
 }
 
-fn recommendation(survey: Survey, choice: Choice) -> Text {
+fn sizing_lines(choice: Choice) -> Text {
+  match choice.sizing {
+    :none_listed | :sold => ""
+    :all_too_short => cut_line
+    :risky(size, hazard) => cut_line + risk_line(size, choice.survey.hazards[hazard].name)
+  }
+}
+
+fn recommendation(choice: Choice) -> Text {
+  survey = choice.survey
   tie = match survey.mount {
     :anchor => "Use anchor {survey.anchor.name}"
     :stake => "Put a stake in {survey.anchor.name} at {survey.anchor.at.describe()},"
   }
 
-  var use = "{tie} with a tether of length {choice.tether.length}.\n"
-  if choice.must_be_cut { use.add(cut_line) }
-
+  use = "{tie} with a tether of length {choice.tether.length}.\n{sizing_lines(choice)}"
   clearance = choice.tether.clearance else return use
   hazard = survey.hazards[clearance.hazard].name
-  if choice.risky_size is some(size) { use.add(risk_line(size, hazard)) }
-
   spare = lengths.in_units(clearance.distance)
   "{use}At full stretch, the puppy stops at least {spare} short of {hazard}.\n"
 }
 
-fn conclusion(surveys: [Survey], findings: [Finding], hazards: [Hazard], choice: Choice?) -> Text {
-  places = if findings.is_empty() { "at any anchor" } else { "at any anchor or on any lawn" }
+fn conclusion(choice: Choice?, yard: Yard) -> Text {
+  places = if yard.lawns.is_empty() { "at any anchor" } else { "at any anchor or on any lawn" }
   chosen = choice else return "No tether works {places}.\n"
-  survey = surveys[chosen.anchor]
-  recommendation(survey, chosen) + warnings(survey).join("") + slant_warnings(hazards).join("")
+  recommendation(chosen) + warnings(chosen.survey, yard).join("")
 }
 
-// `surveys` are what the choice was made among, so they include the lawns' picks.
-pub fn write(surveys: [Survey], findings: [Finding], yard: Yard, choice: Choice?) -> Text {
-  claim if choice is some(chosen) {
-    result.ends_with(
-      warnings(surveys[chosen.anchor]).join("") + slant_warnings(yard.hazards).join("")
-    )
+pub fn write(anchors: [Survey], findings: [Finding], yard: Yard, choice: Choice?) -> Text {
+  claim if choice is some(chosen) { result.ends_with(warnings(chosen.survey, yard).join("")) }
+  claim if choice is some(chosen) and chosen.sizing is :all_too_short { result.contains(cut_line) }
+  claim if choice is some(chosen) and chosen.sizing is :risky(size, hazard) {
+    result.contains(cut_line + risk_line(size, chosen.survey.hazards[hazard].name))
   }
 
-  claim if choice is some(chosen) and chosen.must_be_cut { result.contains(cut_line) }
-  claim if choice is some(chosen)
-      and chosen.must_be_cut
-      and chosen.risky_size is some(size)
-      and chosen.tether.clearance is some(spare) {
-    result.contains(cut_line + risk_line(size, surveys[chosen.anchor].hazards[spare.hazard].name))
-  }
-
-  var sections = List<Text>()
-  for survey in surveys {
-    if survey.mount is :anchor { sections.push(anchor_section(survey, yard.reach)) }
-  }
-
-  for finding in findings { sections.push(lawn_section(finding, yard.reach)) }
-  sections.join("") + conclusion(surveys, findings, yard.hazards, choice)
+  sections = anchors.map(survey => anchor_section(survey, yard.reach))
+    + findings.map(finding => lawn_section(finding, yard.reach))
+  sections.join("") + conclusion(choice, yard)
 }
 
 spec fn is_closed_off(hazard: Hazard, anchor: Point, yard: Yard) -> Bool {
@@ -171,39 +166,23 @@ pub proof fn reassurance_is_earned(yard: Yard, survey: Survey) {
   }
 }
 
-// Where hazards are listed, the warnings name every one that's closed off, and nothing else.
+// Where hazards are listed, the warnings name every one that's closed off. Those on slanted lines
+// are the only others.
 pub proof fn closed_off_hazards_are_named(yard: Yard, survey: Survey) {
   require survey.is_true_to(yard) and not yard.hazards.is_empty()
   claim every hazard in yard.hazards {
     if is_closed_off(hazard, survey.anchor.at, yard) {
-      warnings(survey).has(closed_off_line(hazard.name, survey))
+      warnings(survey, yard).has(closed_off_line(hazard.name, survey))
     }
   }
 
-  claim every line in warnings(survey) {
-    any hazard in yard.hazards {
+  claim every line in warnings(survey, yard) {
+    slant_warnings(yard.hazards).has(line) or any hazard in yard.hazards {
       is_closed_off(hazard, survey.anchor.at, yard) and line == closed_off_line(hazard.name, survey)
     }
   }
 }
 
-// If I'm told to have the tether cut though a size is long enough, I'm told straight afterward not
-// to round up to the shortest such size, and which hazard it gets to.
-pub proof fn long_size_is_warned_against(
-  surveys: [Survey],
-  findings: [Finding],
-  yard: Yard,
-  choice: Choice,
-  size: ShopSize,
-) {
-  require advice.recommend(surveys, yard.reach, yard.sizes) == choice, choice.must_be_cut
-  require yard.sizes.has(size), size >= choice.tether.length
-  require every other in yard.sizes { other < choice.tether.length or other >= size }
-
-  claim if write(surveys, findings, yard, choice) returns text {
-    choice.tether.clearance is some(spare)
-      and text.contains(
-        cut_line + risk_line(size, surveys[choice.anchor].hazards[spare.hazard].name)
-      )
-  }
+pub proof fn slanted_lines_come_last(yard: Yard, survey: Survey) {
+  claim warnings(survey, yard).join("").ends_with(slant_warnings(yard.hazards).join(""))
 }

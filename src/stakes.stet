@@ -167,7 +167,7 @@ pub proof fn recommendation_is_safe(chart: Chart, surveys: [Survey]) {
 
   claim every survey in surveys { is_on_offer(survey, yard) and survey.is_true_to(yard) }
   claim if recommend(surveys, yard.reach, yard.sizes) returns some(choice) {
-    choice.tether.is_safe_at(surveys[choice.anchor].anchor.at, yard)
+    choice.tether.is_safe_at(choice.survey.anchor.at, yard)
   }
 
   prove every survey in surveys, tether: Tether {
