@@ -66,8 +66,8 @@ pub fn minimum(needs: [Reading]) -> Minimum {
 }
 
 // The longest tether that avoids every hazard, and the hazard that's nearest. `length` is below 1
-// if none does. `room` is that hazard's distance less the puppy's reach, in thousandths.
-pub data Maximum { length: Int, hazard: Size, room: Int }
+// if none does. `distance` is the bottom of that hazard's bracket.
+pub data Maximum { length: Int, hazard: Size, distance: Int }
 
 spec fn are_closed_off(hazards: [Reading]) -> Bool {
   every hazard in hazards { hazard.distance is none }
@@ -95,23 +95,33 @@ pub fn maximum(hazards: [Reading], reach: Reach) -> Maximum? {
   }
 
   claim match result {
-    some(most) => is_nearest(hazards, most.hazard, most.room + reach * per_unit)
+    some(most) => is_nearest(hazards, most.hazard, most.distance)
     none => are_closed_off(hazards)
   }
 
   var nearest: Maximum? = none
   for index, hazard in hazards {
     far = hazard.distance else continue
-    room = far.length.low - reach * per_unit
-    if nearest is some(known) and known.room <= room { continue }
-    nearest = Maximum { length: (room - 1).floor_div(per_unit), hazard: index, room }
+    distance = far.length.low
+    if nearest is some(known) and known.distance <= distance { continue }
+    nearest = Maximum {
+      length: (distance - 1).floor_div(per_unit) - reach,
+      hazard: index,
+      distance,
+    }
   }
 
   nearest
 }
 
-// How far the puppy is sure to stop short of a hazard, in thousandths.
-pub data Clearance { hazard: Size, distance: Int }
+// Room is how far the puppy stops short of a hazard at full stretch. It's in thousandths, as the
+// hazard's distance is.
+pub fn room_before(distance: Int, length: Int, reach: Reach) -> Int {
+  distance - (length + reach) * per_unit
+}
+
+// The nearest hazard, and the room that a tether is sure to leave before it.
+pub data Clearance { hazard: Size, room: Int }
 
 // `clearance` is none if no hazard can be reached on any tether.
 pub data Tether { length: Int, clearance: Clearance? }
@@ -120,8 +130,8 @@ pub data Tether { length: Int, clearance: Clearance? }
 // nearest hazard.
 pub spec fn Tether.fits(self, survey: Survey, reach: Int) -> Bool {
   works(survey, reach, @length) and match @clearance {
-    some(spare) =>
-      is_nearest(survey.hazards, spare.hazard, (@length + reach) * per_unit + spare.distance)
+    some(clearance) =>
+      is_nearest(survey.hazards, clearance.hazard, (@length + reach) * per_unit + clearance.room)
     none => are_closed_off(survey.hazards)
   }
 }
@@ -142,16 +152,14 @@ pub fn tether_for(survey: Survey, reach: Reach) -> Tether? {
   length = try minimum(survey.needs).length
   most = maximum(survey.hazards, reach) else return Tether { length, clearance: none }
   if length > most.length { return none }
-  Tether {
-    length,
-    clearance: Clearance { hazard: most.hazard, distance: most.room - length * per_unit },
-  }
+  room = room_before(most.distance, length, reach)
+  Tether { length, clearance: Clearance { hazard: most.hazard, room } }
 }
 
-// More clearance is better, and then a shorter length.
+// More room is better, and then a shorter length.
 fn Tether.is_better_than(self, other: Tether) -> Bool {
   match (@clearance, other.clearance) {
-    (some(mine), some(theirs)) => (mine.distance, other.length) > (theirs.distance, @length)
+    (some(mine), some(theirs)) => (mine.room, other.length) > (theirs.room, @length)
     (none, some(_)) => true
     (some(_), none) => false
     (none, none) => @length < other.length
@@ -166,8 +174,8 @@ data Contender { index: Size, tether: Tether }
 // as much room while being shorter, or else listed earlier.
 spec fn Contender.is_beaten_by(self, index: Int, survey: Survey, reach: Int, length: Int) -> Bool {
   wins_tie = length < @tether.length or (length == @tether.length and index < @index)
-  spare = @tether.clearance else return wins_tie and are_closed_off(survey.hazards)
-  matched = (length + reach) * per_unit + spare.distance
+  clearance = @tether.clearance else return wins_tie and are_closed_off(survey.hazards)
+  matched = (length + reach) * per_unit + clearance.room
   are_beyond(survey.hazards, if wins_tie { matched } else { matched + 1 })
 }
 
@@ -244,11 +252,11 @@ spec fn is_next_size_up(next: ShopSize, length: Int, sizes: [ShopSize]) -> Bool 
 fn Tether.rounded_up(self, sizes: [ShopSize]) -> (Tether, Sizing) {
   if sizes.is_empty() { return (self, :none_listed) }
   size = sizes.filter(each => each >= @length).min() else return (self, :all_too_short)
-  spare = @clearance else return (Tether { length: size, clearance: none }, :sold)
+  clearance = @clearance else return (Tether { length: size, clearance: none }, :sold)
 
-  distance = spare.distance - (size - @length) * per_unit
-  if distance <= 0 { return (self, :risky(size, spare.hazard)) }
-  (Tether { length: size, clearance: Clearance { ..spare, distance } }, :sold)
+  room = clearance.room - (size - @length) * per_unit
+  if room <= 0 { return (self, :risky(size, clearance.hazard)) }
+  (Tether { length: size, clearance: Clearance { ..clearance, room } }, :sold)
 }
 
 // The place is chosen first, so the sizes can only change the length.
@@ -292,21 +300,21 @@ spec fn gets_to_needs(yard: Yard, anchor: Point, length: Int) -> Bool {
   }
 }
 
-// Whether every taut path to a hazard is longer, by at least `margin` thousandths, than the tether
+// Whether every taut path to a hazard is longer, by at least `room` thousandths, than the tether
 // and the puppy's reach together.
-spec fn stops_short(yard: Yard, anchor: Point, length: Int, margin: Int) -> Bool {
+spec fn stops_short(yard: Yard, anchor: Point, length: Int, room: Int) -> Bool {
   every hazard in yard.hazards {
     every path: List<Link> {
       if is_taut(path, anchor, :hazard(hazard.outline), yard.obstacles) {
-        (length + yard.reach) * per_unit + margin <= total_cost(path, :low)
+        (length + yard.reach) * per_unit + room <= total_cost(path, :low)
       }
     }
   }
 }
 
 pub spec fn Tether.is_safe_at(self, anchor: Point, yard: Yard) -> Bool {
-  margin = @clearance?.distance else 1
-  gets_to_needs(yard, anchor, @length) and margin > 0 and stops_short(yard, anchor, @length, margin)
+  room = @clearance?.room else 1
+  gets_to_needs(yard, anchor, @length) and room > 0 and stops_short(yard, anchor, @length, room)
 }
 
 pub proof fn fitting_is_safe(tether: Tether, survey: Survey, yard: Yard) {

@@ -36,11 +36,11 @@ test "a hazard that the puppy may just touch rules a length out" {
 
 test "the puppy's reach counts toward hazards, and not toward needs" {
   expect tether_for(anchor(5000, 7500), 2)
-    == Tether { length: 5, clearance: Clearance { hazard: 0, distance: 500 } }
+    == Tether { length: 5, clearance: Clearance { hazard: 0, room: 500 } }
   expect tether_for(anchor(5000, 7000), 2) is none
 }
 
-test "the most clearance wins, then the shortest tether, then the first anchor" {
+test "the most room wins, then the shortest tether, then the first anchor" {
   expect choose([anchor(2000, 5000), anchor(9000, 13_000)], 1)?.index == 1
   expect choose([anchor(9000, 12_000), anchor(2000, 5000)], 1)?.index == 1
   expect choose([anchor(2000, 5000), anchor(2000, 5000)], 1)?.index == 0
@@ -73,7 +73,7 @@ test "a size doesn't fit if the puppy could touch a hazard on it" {
   too_long: ShopSize = each(8, 9, 1_000_000)
   expect length_with([4, too_long]) == "cut to 5, not {too_long}"
   expect recommend([anchor(5000, 10_001)], 2, [8])?.tether
-    == Tether { length: 8, clearance: Clearance { hazard: 0, distance: 1 } }
+    == Tether { length: 8, clearance: Clearance { hazard: 0, room: 1 } }
   expect recommend([anchor(5000, none)], 2, [1_000_000])?.tether
     == Tether { length: 1_000_000, clearance: none }
 }

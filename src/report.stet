@@ -129,8 +129,8 @@ fn recommendation(choice: Choice) -> Text {
   use = "{tie} with a tether of length {choice.tether.length}.\n{sizing_lines(choice)}"
   clearance = choice.tether.clearance else return use
   hazard = survey.hazards[clearance.hazard].name
-  spare = lengths.in_units(clearance.distance)
-  "{use}At full stretch, the puppy stops at least {spare} short of {hazard}.\n"
+  room = lengths.in_units(clearance.room)
+  "{use}At full stretch, the puppy stops at least {room} short of {hazard}.\n"
 }
 
 fn conclusion(choice: Choice?, yard: Yard) -> Text {

@@ -58,8 +58,8 @@ fn standing_at(at: Point, gauge: Gauge, edit guesses: Guesses) -> Standing? {
 
   extremes = try gauge.extremes(at, edit guesses)
   length = advice.length_for(extremes.need)
-  stretch = (length + gauge.chart.yard.reach) * per_unit
-  Standing { at, length, room: extremes.hazard.map(nearest => nearest - stretch) }
+  room = extremes.hazard.map(nearest => advice.room_before(nearest, length, gauge.chart.yard.reach))
+  Standing { at, length, room }
 }
 
 fn Standing.works(self) -> Bool {
