@@ -1,4 +1,4 @@
-// Which tether lengths work at each anchor, and which tether to use. A need is judged by the top
+// Which tether lengths work at each place, and which tether to use. A need is judged by the top
 // of its bracket and a hazard by the bottom, so whatever isn't settled counts against the tether.
 import ./geometry { Point }
 import ./lengths { per_unit }
@@ -126,8 +126,8 @@ pub data Clearance { hazard: Size, room: Int }
 // `clearance` is none if no hazard can be reached on any tether.
 pub data Tether { length: Int, clearance: Clearance? }
 
-// Whether the tether works at its anchor, and its clearance is just what it leaves before the
-// nearest hazard.
+// Whether the tether works at the survey's place, and its clearance is just what it leaves before
+// the nearest hazard.
 pub spec fn Tether.fits(self, survey: Survey, reach: Int) -> Bool {
   works(survey, reach, @length) and match @clearance {
     some(clearance) =>
@@ -291,10 +291,10 @@ pub proof fn sizes_never_move_tether(surveys: [Survey], reach: Reach, sizes: [Sh
 }
 
 // Whether the puppy can walk to every need on the tether alone.
-spec fn gets_to_needs(yard: Yard, anchor: Point, length: Int) -> Bool {
+spec fn gets_to_needs(yard: Yard, start: Point, length: Int) -> Bool {
   every need in yard.needs {
     any path: List<Link> {
-      is_walkable(path, anchor, :need(need.at), yard.obstacles)
+      is_walkable(path, start, :need(need.at), yard.obstacles)
         and total_cost(path, :high) <= length * per_unit
     }
   }
@@ -302,22 +302,22 @@ spec fn gets_to_needs(yard: Yard, anchor: Point, length: Int) -> Bool {
 
 // Whether every taut path to a hazard is longer, by at least `room` thousandths, than the tether
 // and the puppy's reach together.
-spec fn stops_short(yard: Yard, anchor: Point, length: Int, room: Int) -> Bool {
+spec fn stops_short(yard: Yard, start: Point, length: Int, room: Int) -> Bool {
   every hazard in yard.hazards {
     every path: List<Link> {
-      if is_taut(path, anchor, :hazard(hazard.outline), yard.obstacles) {
+      if is_taut(path, start, :hazard(hazard.outline), yard.obstacles) {
         (length + yard.reach) * per_unit + room <= total_cost(path, :low)
       }
     }
   }
 }
 
-pub spec fn Tether.is_safe_at(self, anchor: Point, yard: Yard) -> Bool {
+pub spec fn Tether.is_safe_at(self, start: Point, yard: Yard) -> Bool {
   room = @clearance?.room else 1
-  gets_to_needs(yard, anchor, @length) and room > 0 and stops_short(yard, anchor, @length, room)
+  gets_to_needs(yard, start, @length) and room > 0 and stops_short(yard, start, @length, room)
 }
 
 pub proof fn fitting_is_safe(tether: Tether, survey: Survey, yard: Yard) {
   require survey.is_true_to(yard), tether.fits(survey, yard.reach)
-  claim tether.is_safe_at(survey.anchor.at, yard)
+  claim tether.is_safe_at(survey.at, yard)
 }

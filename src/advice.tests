@@ -1,7 +1,6 @@
 import ./helpers { point }
 import ./lengths { Bracket }
 import ./survey { Distance }
-import ./yard { Place }
 
 const closed_off = Reading { name: "place", distance: none }
 
@@ -11,8 +10,8 @@ fn at(low: Int, high: Int) -> Reading {
 
 fn anchor(need: Int, hazard: Int?) -> Survey {
   Survey {
-    mount: :anchor,
-    anchor: Place { name: "post", at: point(0, 0) },
+    mount: :anchor("post"),
+    at: point(0, 0),
     needs: [at(need, need)],
     hazards: [if hazard is some(far) { at(far, far) } else { closed_off }],
   }

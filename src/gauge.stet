@@ -60,7 +60,7 @@ fn Site.extent(self) -> Plot {
 
   match self {
     :bend(bend) => Plot.between(bend.at, bend.at)
-    :need(at) | :anchor(at) => Plot.between(at, at)
+    :need(at) | :mount(at) => Plot.between(at, at)
     :hazard(target) => target.extent()
   }
 }
@@ -116,7 +116,7 @@ fn Gauge.cost_up_to(
     rest = cost else continue
     if least is some(known) and extents.is_beyond(@extents[to], at, known - rest) { continue }
 
-    legs = legs_between(:anchor(at), @chart.sites[to])
+    legs = legs_between(:mount(at), @chart.sites[to])
     for index, leg in legs {
       invariant least == limit or is_cost_of_step(least, at, costs, bound, @chart)
       invariant every link: Link {

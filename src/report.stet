@@ -5,7 +5,7 @@ import ./geometry { Point }
 import ./lengths
 import ./search { Link }
 import ./stakes { Finding }
-import ./survey { Reading, Survey }
+import ./survey { Mount, Reading, Survey }
 import ./taut { is_taut }
 import ./yard { Hazard, Reach, ShopSize, Yard }
 
@@ -61,8 +61,15 @@ fn details(survey: Survey, reach: Reach) -> Text {
   "  {verdict(survey, reach)}\n{unicode.format_table(rows, [])}"
 }
 
+fn name_of(mount: Mount) -> Str {
+  match mount {
+    :anchor(name) => name
+    :stake(_) => "the stake"
+  }
+}
+
 fn anchor_section(survey: Survey, reach: Reach) -> Text {
-  "Anchor {survey.anchor.name} at {survey.anchor.at.describe()}\n{details(survey, reach)}\n"
+  "Anchor {name_of(survey.mount)} at {survey.at.describe()}\n{details(survey, reach)}\n"
 }
 
 fn lawn_section(finding: Finding, reach: Reach) -> Text {
@@ -71,16 +78,12 @@ fn lawn_section(finding: Finding, reach: Reach) -> Text {
     finding.pick else return "Lawn {finding.lawn}, where no spot can get to every need\n{count}\n"
 
   label = if finding.working > 0 { "best spot" } else { "nearest miss" }
-  "Lawn {finding.lawn}, {label} {pick.anchor.at.describe()}\n{count}{details(pick, reach)}\n"
+  "Lawn {finding.lawn}, {label} {pick.at.describe()}\n{count}{details(pick, reach)}\n"
 }
 
 fn closed_off_line(hazard: Str, survey: Survey) -> Text {
-  anchor: Str = match survey.mount {
-    :anchor => survey.anchor.name
-    :stake => "the stake"
-  }
-
-  "Check where {hazard} is drawn: it's closed off from {anchor}, so it doesn't limit this tether.\n"
+  mount = name_of(survey.mount)
+  "Check where {hazard} is drawn: it's closed off from {mount}, so it doesn't limit this tether.\n"
 }
 
 fn closed_off_warnings(survey: Survey) -> List<Text> {
@@ -122,8 +125,8 @@ fn sizing_lines(choice: Choice) -> Text {
 fn recommendation(choice: Choice) -> Text {
   survey = choice.survey
   tie = match survey.mount {
-    :anchor => "Use anchor {survey.anchor.name}"
-    :stake => "Put a stake in {survey.anchor.name} at {survey.anchor.at.describe()},"
+    :anchor(name) => "Use anchor {name}"
+    :stake(lawn) => "Put a stake in {lawn} at {survey.at.describe()},"
   }
 
   use = "{tie} with a tether of length {choice.tether.length}.\n{sizing_lines(choice)}"
@@ -151,9 +154,9 @@ pub fn write(anchors: [Survey], findings: [Finding], yard: Yard, choice: Choice?
   sections.join("") + conclusion(choice, yard)
 }
 
-spec fn is_closed_off(hazard: Hazard, anchor: Point, yard: Yard) -> Bool {
+spec fn is_closed_off(hazard: Hazard, start: Point, yard: Yard) -> Bool {
   every path: List<Link> {
-    not is_taut(path, anchor, :hazard(hazard.outline), yard.obstacles)
+    not is_taut(path, start, :hazard(hazard.outline), yard.obstacles)
   }
 }
 
@@ -162,7 +165,7 @@ pub proof fn reassurance_is_earned(yard: Yard, survey: Survey) {
   require survey.is_true_to(yard)
   claim if verdict(survey, yard.reach).ends_with("any hazard.") {
     not yard.hazards.is_empty()
-      and every hazard in yard.hazards { is_closed_off(hazard, survey.anchor.at, yard) }
+      and every hazard in yard.hazards { is_closed_off(hazard, survey.at, yard) }
   }
 }
 
@@ -171,14 +174,14 @@ pub proof fn reassurance_is_earned(yard: Yard, survey: Survey) {
 pub proof fn closed_off_hazards_are_named(yard: Yard, survey: Survey) {
   require survey.is_true_to(yard) and not yard.hazards.is_empty()
   claim every hazard in yard.hazards {
-    if is_closed_off(hazard, survey.anchor.at, yard) {
+    if is_closed_off(hazard, survey.at, yard) {
       warnings(survey, yard).has(closed_off_line(hazard.name, survey))
     }
   }
 
   claim every line in warnings(survey, yard) {
     slant_warnings(yard.hazards).has(line) or any hazard in yard.hazards {
-      is_closed_off(hazard, survey.anchor.at, yard) and line == closed_off_line(hazard.name, survey)
+      is_closed_off(hazard, survey.at, yard) and line == closed_off_line(hazard.name, survey)
     }
   }
 }

@@ -7,7 +7,7 @@ import ./survey {
   Chart, Gauge, Guesses, Survey, has_hazards_beyond, has_needs_within, is_cut_off,
   is_nearest_hazard, measure, measure_stake,
 }
-import ./yard { Place, Yard }
+import ./yard { Yard }
 
 part proofs/stakes
 
@@ -98,11 +98,10 @@ spec fn Finding.is_true_to(self, lawn: Lawn, yard: Yard) -> Bool {
     and @spots == lawn.spots.size
     and @working == lawn.spots.count(at => has_tether(at, yard))
     and match @pick {
-      some(pick) => pick.mount is :stake
-        and pick.anchor.name == lawn.name
+      some(pick) => pick.mount == :stake(lawn.name)
         and pick.is_true_to(yard)
-        and is_pick(pick.anchor.at, lawn, yard)
-        and has_tether(pick.anchor.at, yard) == (@working > 0)
+        and is_pick(pick.at, lawn, yard)
+        and has_tether(pick.at, yard) == (@working > 0)
       none => @working == 0 and every at in lawn.spots { is_cut_off(yard, at) }
     }
 }
@@ -129,7 +128,7 @@ fn search_lawn(lawn: Lawn, gauge: Gauge) -> Finding {
     lawn: lawn.name,
     spots: lawn.spots.size,
     working,
-    pick: best.map(spot => measure_stake(gauge.chart, Place { name: lawn.name, at: spot.at })),
+    pick: best.map(spot => measure_stake(gauge.chart, lawn.name, spot.at)),
   }
 }
 
@@ -152,10 +151,8 @@ pub fn candidates(take anchors: List<Survey>, findings: [Finding]) -> List<Surve
 // Whether the survey is from one of the yard's anchors, or from a spot of the lawn that it names.
 spec fn is_on_offer(survey: Survey, yard: Yard) -> Bool {
   match survey.mount {
-    :anchor => yard.anchors.has(survey.anchor)
-    :stake => any lawn in yard.lawns {
-      lawn.name == survey.anchor.name and lawn.spots.has(survey.anchor.at)
-    }
+    :anchor(name) => any anchor in yard.anchors { anchor.name == name and anchor.at == survey.at }
+    :stake(name) => any lawn in yard.lawns { lawn.name == name and lawn.spots.has(survey.at) }
   }
 }
 
@@ -167,11 +164,11 @@ pub proof fn recommendation_is_safe(chart: Chart, surveys: [Survey]) {
 
   claim every survey in surveys { is_on_offer(survey, yard) and survey.is_true_to(yard) }
   claim if recommend(surveys, yard.reach, yard.sizes) returns some(choice) {
-    choice.tether.is_safe_at(choice.survey.anchor.at, yard)
+    choice.tether.is_safe_at(choice.survey.at, yard)
   }
 
   prove every survey in surveys, tether: Tether {
-    if tether.fits(survey, yard.reach) { tether.is_safe_at(survey.anchor.at, yard) }
+    if tether.fits(survey, yard.reach) { tether.is_safe_at(survey.at, yard) }
   } by {
     advice.fitting_is_safe(tether, survey, yard)
   }

@@ -28,7 +28,7 @@ test "spots go by whole room, then length, then exact room, then X, then Y" {
 fn found(lines: Str) -> List<Text> {
   text = "reach 1\nanchor post 99,99\nneed water 0,0\n{lines.replace("; ", "\n")}"
   find(Chart(yard.parse(text))).map(finding => {
-    pick = finding.pick?.anchor.at.describe() else "nowhere"
+    pick = finding.pick?.at.describe() else "nowhere"
     "{finding.lawn} at {pick}, {finding.working} of {finding.spots}"
   })
 }

@@ -1,5 +1,5 @@
-// Measures the shortest taut path from each anchor to each place. Such a path is straight except
-// where it turns around a corner, so it's a route through the network of clear legs between
+// Measures the shortest taut path from an anchor or a stake to each place. Such a path is straight
+// except where it turns around a corner, so it's a route through the network of clear legs between
 // corners.
 import ./extents { ends_in }
 import ./geometry { Leg, Point }
@@ -12,20 +12,20 @@ import ./search {
   Bound, Link, Route, are_costs_to, is_walk, is_within, leads_to_any, node_after, total_cost,
 }
 import ./taut { Goal, is_last_leg, is_open, is_taut, is_walkable, turns_at_corner }
-import ./yard { Place, Yard }
+import ./yard { Yard }
 
 part gauge, proofs/survey, proofs/gauge
 
 // No path is shorter than `length.low`, and `path` is no longer than `length.high`.
 pub data Distance { length: Bracket, path: List<Link> }
 
-// `distance` is none if obstacles close the place off from the anchor.
+// `distance` is none if obstacles close the place off from the mount.
 pub data Reading { name: Text, distance: Distance? }
 
-// What the tether is tied to. A stake's place has the name of its lawn.
-pub type Mount = anchor | stake
+// What the tether is tied to.
+pub type Mount = anchor(name: Text) | stake(lawn: Text)
 
-pub data Survey { mount: Mount, anchor: Place, needs: List<Reading>, hazards: List<Reading> }
+pub data Survey { mount: Mount, at: Point, needs: List<Reading>, hazards: List<Reading> }
 
 // Whether the path could really be walked to the goal, and is no longer than `length.high`.
 pub spec fn Distance.leads_to(self, start: Point, goal: Goal, obstacles: [Obstacle]) -> Bool {
@@ -62,16 +62,16 @@ pub spec fn Survey.is_true_to(self, yard: Yard) -> Bool {
     and @hazards.size == yard.hazards.size
     and every i, need in yard.needs {
       @needs[i].name == need.name
-        and is_distance(@needs[i].distance, @anchor.at, :need(need.at), yard.obstacles)
+        and is_distance(@needs[i].distance, @at, :need(need.at), yard.obstacles)
     }
     and every i, hazard in yard.hazards {
       @hazards[i].name == hazard.name
-        and is_distance(@hazards[i].distance, @anchor.at, :hazard(hazard.outline), yard.obstacles)
+        and is_distance(@hazards[i].distance, @at, :hazard(hazard.outline), yard.obstacles)
     }
 }
 
-// A node of the network. A tether starts at an anchor, and can only turn at a bend.
-type Site = bend(Bend) | need(Point) | hazard(Target) | anchor(Point)
+// A node of the network. A tether starts at a mount, and can only turn at a bend.
+type Site = bend(Bend) | need(Point) | hazard(Target) | mount(Point)
 
 // The legs that a shortest path could take between two sites, if nothing is in the way.
 fn legs_between(from: Site, to: Site) -> List<Leg> {
@@ -79,7 +79,7 @@ fn legs_between(from: Site, to: Site) -> List<Leg> {
 
   start = match from {
     :bend(bend) => bend.at
-    :anchor(at) => at
+    :mount(at) => at
     :need(_) | :hazard(_) => return []
   }
 
@@ -90,7 +90,7 @@ fn legs_between(from: Site, to: Site) -> List<Leg> {
     }
     :need(at) => [Leg.between(start, at)]
     :hazard(target) => target.approaches(start)
-    :anchor(_) => []
+    :mount(_) => []
   }
 
   if from is :bend(bend) { legs.filter(leg => bend.is_grazed_by(leg)) } else { legs }
@@ -148,7 +148,7 @@ fn sites_of(yard: Yard) -> List<Site> {
   corners = ground.corners_of(yard.obstacles)
   yard.needs.map(need => Site.need(need.at))
     + yard.hazards.map(hazard => Site.hazard(Target(hazard.outline, corners)))
-    + yard.anchors.map(anchor => Site.anchor(anchor.at))
+    + yard.anchors.map(anchor => Site.mount(anchor.at))
     + ground.bends(yard.obstacles).map(bend => Site.bend(bend))
 }
 
@@ -164,30 +164,30 @@ pub fn Chart.new(take yard: Yard) -> Chart {
   Chart { yard, sites, network }
 }
 
-// `start` is the anchor's node.
+// `start` is the mount's node.
 fn survey_from(
   mount: Mount,
-  anchor: Place,
+  at: Point,
   start: Size,
   yard: Yard,
   sites: [Site],
   network: [List<Link>],
 ) -> Survey {
-  proved require start < sites.size and sites[start] == :anchor(anchor.at)
+  proved require start < sites.size and sites[start] == :mount(at)
   proved require is_laid_out(sites, yard) and is_network(network, sites, yard.obstacles)
-  claim result.mount == mount and result.anchor == anchor and result.is_true_to(yard)
+  claim result.mount == mount and result.at == at and result.is_true_to(yard)
 
   first_hazard = yard.needs.size
   distances = distances_from(start, network)
   prove every end in 0..first_hazard + yard.hazards.size {
-    is_distance(distances[end], anchor.at, goal_at(yard, end), yard.obstacles)
+    is_distance(distances[end], at, goal_at(yard, end), yard.obstacles)
   } by {
     trip = Trip {
       sites,
       obstacles: yard.obstacles,
       start,
       end,
-      anchor: anchor.at,
+      origin: at,
       goal: goal_at(yard, end),
     }
 
@@ -196,7 +196,7 @@ fn survey_from(
 
   Survey {
     mount,
-    anchor,
+    at,
     needs: List.filled_by(yard.needs.size, i => Reading {
       name: yard.needs[i].name,
       distance: distances[i],
@@ -212,23 +212,24 @@ fn survey_from(
 pub fn measure(chart: Chart) -> List<Survey> {
   claim result.size == chart.yard.anchors.size
   claim every i, survey in result {
-    survey.mount is :anchor
-      and survey.anchor == chart.yard.anchors[i]
+    survey.mount == :anchor(chart.yard.anchors[i].name)
+      and survey.at == chart.yard.anchors[i].at
       and survey.is_true_to(chart.yard)
   }
 
   yard = chart.yard
   first = yard.needs.size + yard.hazards.size
   List.filled_by(yard.anchors.size, i => {
-    survey_from(:anchor, yard.anchors[i], first + i, yard, chart.sites, chart.network)
+    anchor = yard.anchors[i]
+    survey_from(:anchor(anchor.name), anchor.at, first + i, yard, chart.sites, chart.network)
   })
 }
 
-// No link leads to an anchor, so a stake can be added as one without changing any other links.
-pub fn measure_stake(chart: Chart, stake: Place) -> Survey {
-  claim result.mount is :stake and result.anchor == stake and result.is_true_to(chart.yard)
+// No link leads to a mount, so a stake can be added without changing any other links.
+pub fn measure_stake(chart: Chart, lawn: Str, at: Point) -> Survey {
+  claim result.mount == :stake(lawn) and result.at == at and result.is_true_to(chart.yard)
 
-  site = Site.anchor(stake.at)
+  site = Site.mount(at)
   network = chart.network + [links_from(site, chart.sites, chart.yard.obstacles)]
-  survey_from(:stake, stake, chart.sites.size, chart.yard, chart.sites + [site], network)
+  survey_from(:stake(lawn), at, chart.sites.size, chart.yard, chart.sites + [site], network)
 }

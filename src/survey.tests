@@ -120,7 +120,7 @@ test "a stake gets the brackets and paths that an anchor there does" (seed: u64,
   sketch = sketches.draw(seed, style, 6)
   elsewhere = Chart(yard.parse(Sketch { ..sketch, anchors: [sketch.needs[0]] }.file()))
   for tied in measure(Chart(yard.parse(sketch.file()))) {
-    staked = measure_stake(elsewhere, tied.anchor)
+    staked = measure_stake(elsewhere, "grass", tied.at)
     expect staked.needs.map(summary) == tied.needs.map(summary)
     expect staked.hazards.map(summary) == tied.hazards.map(summary)
   }
@@ -150,7 +150,7 @@ test "the gauge finds just what a whole survey does, even at a corner or in a ha
     ) {
       // The first guesses are from some other point, and the second are from this one.
       for _ in 0..2 {
-        expect gauge.extremes(tied.anchor.at, edit guesses) == extremes_in(tied)
+        expect gauge.extremes(tied.at, edit guesses) == extremes_in(tied)
       }
     }
   }

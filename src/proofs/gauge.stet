@@ -24,7 +24,7 @@ spec fn are_extents(plots: [Plot], sites: [Site]) -> Bool {
 // The cost of taking this link from a stake and going on, if that can be done.
 spec fn cost_by_step(link: Link, at: Point, costs: [Int?], bound: Bound, chart: Chart) -> Int? {
   if link.to >= costs.size { return none }
-  if not is_step(link, :anchor(at), chart.sites, chart.yard.obstacles) { return none }
+  if not is_step(link, :mount(at), chart.sites, chart.yard.obstacles) { return none }
   link.cost(bound) + try costs[link.to]
 }
 
@@ -71,11 +71,11 @@ spec fn trip_from(at: Point, end: Int, chart: Chart) -> Trip {
   require 0 <= end < chart.yard.needs.size + chart.yard.hazards.size
 
   Trip {
-    sites: chart.sites + [Site.anchor(at)],
+    sites: chart.sites + [Site.mount(at)],
     obstacles: chart.yard.obstacles,
     start: chart.sites.size,
     end,
-    anchor: at,
+    origin: at,
     goal: goal_at(chart.yard, end),
   }
 }
@@ -85,7 +85,7 @@ proof fn trip_splits(links: [Link], at: Point, end: Int, chart: Chart) {
   require 0 <= end < chart.yard.needs.size + chart.yard.hazards.size
   claim trip_from(at, end, chart).is_made_by(links)
     == (links.size > 0
-      and is_step(links[0], :anchor(at), chart.sites, chart.yard.obstacles)
+      and is_step(links[0], :mount(at), chart.sites, chart.yard.obstacles)
       and is_walk(chart.network, links[0].to, links[1..], end))
 }
 

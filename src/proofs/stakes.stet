@@ -47,8 +47,8 @@ proof fn pick_works(finding: Finding, lawn: Lawn, spot: Point, yard: Yard) {
   unfold finding.is_true_to(lawn, yard)
   if finding.pick is some(pick) {
     prove every length: Int {
-      if is_long_enough(length, pick.anchor.at, yard)
-          and has_hazards_beyond(yard, pick.anchor.at, (length + yard.reach) * per_unit + 1) {
+      if is_long_enough(length, pick.at, yard)
+          and has_hazards_beyond(yard, pick.at, (length + yard.reach) * per_unit + 1) {
         advice.works(pick, yard.reach, length)
       }
     }

@@ -3,7 +3,7 @@ part of survey
 spec fn Site.sends(self, leg: Leg) -> Bool {
   match self {
     :bend(bend) => leg.from == bend.at and bend.is_to_one_side(leg)
-    :anchor(at) => leg.from == at
+    :mount(at) => leg.from == at
     :need(_) | :hazard(_) => false
   }
 }
@@ -13,7 +13,7 @@ spec fn Site.receives(self, leg: Leg) -> Bool {
     :bend(bend) => leg.from != bend.at and leg.runs_to(bend.at) and bend.is_to_one_side(leg)
     :need(at) => leg.runs_to(at)
     :hazard(target) => target.admits(leg)
-    :anchor(_) => false
+    :mount(_) => false
   }
 }
 
@@ -66,27 +66,27 @@ spec fn is_laid_out(sites: [Site], yard: Yard) -> Bool {
     and every node in 0..first_anchor {
       sites[node].stands_for(goal_at(yard, node), yard.obstacles)
     }
-    and every i, anchor in yard.anchors { sites[first_anchor + i] == :anchor(anchor.at) }
+    and every i, anchor in yard.anchors { sites[first_anchor + i] == :mount(anchor.at) }
     and has_right_bends(sites, yard.obstacles)
 }
 
 // A proof's lists have no limit, but a link's `to` has to fit in the program.
 const max_list_size = 1 << 56
 
-// An anchor and a goal, and the nodes `start` and `end` that stand for them.
+// An origin and a goal, and the nodes `start` and `end` that stand for them.
 spec data Trip {
   sites: List<Site>,
   obstacles: List<Obstacle>,
   start: Int,
   end: Int,
-  anchor: Point,
+  origin: Point,
   goal: Goal,
 }
 
 spec fn Trip.is_mapped(self) -> Bool {
   has_right_bends(@sites, @obstacles)
     and 0 <= @end < @start < @sites.size <= max_list_size
-    and @sites[@start] == :anchor(@anchor)
+    and @sites[@start] == :mount(@origin)
     and @sites[@end].stands_for(@goal, @obstacles)
 }
 
@@ -115,7 +115,7 @@ proof fn ends_at_goal(site: Site, goal: Goal, leg: Leg, obstacles: [Obstacle]) {
 
 proof fn walk_is_taut(trip: Trip, path: [Link]) {
   require trip.is_mapped(), trip.is_made_by(path)
-  claim is_taut(path, trip.anchor, trip.goal, trip.obstacles)
+  claim is_taut(path, trip.origin, trip.goal, trip.obstacles)
 
   (sites, obstacles) = (trip.sites, trip.obstacles)
   prove every i in 1..path.size { turns_at_corner(path[i - 1].leg, path[i].leg, obstacles) } by {
@@ -157,10 +157,10 @@ proof fn turn_has_node(trip: Trip, path: [Link], i: Int) {
 }
 
 proof fn taut_is_walk(trip: Trip, path: [Link]) {
-  require trip.is_mapped(), is_taut(path, trip.anchor, trip.goal, trip.obstacles)
+  require trip.is_mapped(), is_taut(path, trip.origin, trip.goal, trip.obstacles)
   claim trip.is_made_by(trip.walk_for(path))
 
-  unfold is_taut(path, trip.anchor, trip.goal, trip.obstacles)
+  unfold is_taut(path, trip.origin, trip.goal, trip.obstacles)
   (sites, walk) = (trip.sites, trip.walk_for(path))
   ends_at_goal(sites[trip.end], trip.goal, path[path.size - 1].leg, trip.obstacles)
   prove every i, link in walk {
@@ -192,10 +192,10 @@ spec fn is_shortest(found: Distance?, network: [List<Link>], start: Int, end: In
 proof fn reads_distance(trip: Trip, network: [List<Link>], found: Distance?) {
   require trip.is_mapped(), is_network(network, trip.sites, trip.obstacles)
   require is_shortest(found, network, trip.start, trip.end)
-  claim is_distance(found, trip.anchor, trip.goal, trip.obstacles)
+  claim is_distance(found, trip.origin, trip.goal, trip.obstacles)
 
   prove every path: List<Link> {
-    if is_taut(path, trip.anchor, trip.goal, trip.obstacles) { is_at_most(found, path) }
+    if is_taut(path, trip.origin, trip.goal, trip.obstacles) { is_at_most(found, path) }
   } by {
     taut_is_walk(trip, path)
 
@@ -205,13 +205,13 @@ proof fn reads_distance(trip: Trip, network: [List<Link>], found: Distance?) {
 
   prove every walk: List<Link> {
     if is_walk(network, trip.start, walk, trip.end) {
-      is_taut(walk, trip.anchor, trip.goal, trip.obstacles)
+      is_taut(walk, trip.origin, trip.goal, trip.obstacles)
     }
   } by {
     walk_is_taut(trip, walk)
   }
 
   if found is some(far) {
-    taut.taut_is_walkable(far.path, trip.anchor, trip.goal, trip.obstacles)
+    taut.taut_is_walkable(far.path, trip.origin, trip.goal, trip.obstacles)
   }
 }
