@@ -1,28 +1,27 @@
 // The rectangle around a place, which tells at a glance that the place is too far off to matter.
-import ./geometry { Coordinate, Leg, Point }
-import ./lawns { Plot }
+import ./geometry { Coordinate, Leg, Point, Rectangle }
 import ./lengths { Bracket, per_unit }
 
 part proofs/extents
 
-pub spec fn encloses(extent: Plot, points: [Point]) -> Bool {
+pub spec fn encloses(extent: Rectangle, points: [Point]) -> Bool {
   every point in points { extent.includes(point) }
 }
 
-pub spec fn ends_in(leg: Leg, extent: Plot) -> Bool {
+pub spec fn ends_in(leg: Leg, extent: Rectangle) -> Bool {
   opaque
   end = leg.end()
   extent.least.x * end.scale <= end.x <= extent.most.x * end.scale
     and extent.least.y * end.scale <= end.y <= extent.most.y * end.scale
 }
 
-pub fn around(points: [Point]) -> Plot {
+pub fn around(points: [Point]) -> Rectangle {
   require points.size > 0
   claim encloses(result, points)
 
-  var extent = Plot.between(points[0], points[0])
+  var extent = Rectangle.between(points[0], points[0])
   for point in points {
-    extent = Plot {
+    extent = Rectangle {
       least: Point { x: min(extent.least.x, point.x), y: min(extent.least.y, point.y) },
       most: Point { x: max(extent.most.x, point.x), y: max(extent.most.y, point.y) },
     }
@@ -37,7 +36,7 @@ fn gap(number: Coordinate, least: Coordinate, most: Coordinate) -> Int {
 }
 
 // Whether all of the rectangle is at least `distance` thousandths from the point.
-pub fn is_beyond(extent: Plot, from: Point, distance: Int) -> Bool {
+pub fn is_beyond(extent: Rectangle, from: Point, distance: Int) -> Bool {
   claim every leg: Leg, length: Bracket {
     if result and leg.from == from and ends_in(leg, extent) and leg.is_measured_by(length) {
       distance <= length.low

@@ -1,12 +1,13 @@
 import ./helpers { point }
 
 test "the rectangle is no larger than its points need" {
-  expect around([point(3, 1), point(-2, 4), point(0, 9)]) == Plot.between(point(-2, 1), point(3, 9))
-  expect around([point(3, 1)]) == Plot.between(point(3, 1), point(3, 1))
+  expect around([point(3, 1), point(-2, 4), point(0, 9)])
+    == Rectangle.between(point(-2, 1), point(3, 9))
+  expect around([point(3, 1)]) == Rectangle.between(point(3, 1), point(3, 1))
 }
 
 test "a rectangle is just as far as its nearest point" {
-  bed = Plot.between(point(0, 0), point(10, 20))
+  bed = Rectangle.between(point(0, 0), point(10, 20))
   (from, distance) = each(
     (point(5, 5), 0),
     (point(5, -2), 2000),

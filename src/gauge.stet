@@ -53,14 +53,14 @@ pub spec fn is_farthest_need(distance: Int, yard: Yard, start: Point) -> Bool {
     and (distance == 0 or (distance > 0 and not has_needs_within(yard, start, distance - 1)))
 }
 
-fn Site.extent(self) -> Plot {
+fn Site.extent(self) -> Rectangle {
   claim every leg: Leg {
     if @receives(leg) { ends_in(leg, result) }
   }
 
   match self {
-    :bend(bend) => Plot.between(bend.at, bend.at)
-    :need(at) | :mount(at) => Plot.between(at, at)
+    :bend(bend) => Rectangle.between(bend.at, bend.at)
+    :need(at) | :mount(at) => Rectangle.between(at, at)
     :hazard(target) => target.extent()
   }
 }
@@ -70,7 +70,7 @@ pub type Gauge {
   pub readonly chart: read Chart,
   to_needs: List<List<Int?>>,
   to_hazards: List<Int?>,
-  extents: List<Plot>,
+  extents: List<Rectangle>,
 }
   claim are_extents(@extents, @chart.sites)
   claim @to_needs.size == @chart.yard.needs.size

@@ -147,3 +147,20 @@ pub fn Leg.is_right_of(self, a: Point, b: Point) -> Bool {
   end = i128(start) * @heading.dot(@heading) + i128(a.toward(b).cross(@heading)) * @run
   end <= 0 and (start < 0 or end < 0 or @run == 0)
 }
+
+// A rectangle, with its edges. It may be a strip with no width, or a single point.
+pub data Rectangle { least: Point, most: Point } where least.x <= most.x and least.y <= most.y
+
+pub spec fn Rectangle.includes(self, point: Point) -> Bool {
+  @least.x <= point.x <= @most.x and @least.y <= point.y <= @most.y
+}
+
+// `a` and `b` are any two opposite corners.
+pub fn Rectangle.between(a: Point, b: Point) -> Rectangle {
+  Rectangle {
+    least: Point { x: min(a.x, b.x), y: min(a.y, b.y) },
+    most: Point { x: max(a.x, b.x), y: max(a.y, b.y) },
+  }
+}
+
+pub fn Rectangle.point_count(self) -> Int { (@most.x - @least.x + 1) * (@most.y - @least.y + 1) }

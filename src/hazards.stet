@@ -1,7 +1,6 @@
 // The shape of a hazard, and the places where a tether could first meet it.
 import ./extents { encloses, ends_in }
-import ./geometry { Leg, Point, Spot, Vector, is_between, side }
-import ./lawns { Plot }
+import ./geometry { Leg, Point, Rectangle, Spot, Vector, is_between, side }
 
 part proofs/hazards
 
@@ -154,7 +153,7 @@ pub fn Target.approaches(self, from: Point) -> List<Leg> {
   legs_to_stops(from, @stops) + legs_to_sides(from, @outline)
 }
 
-pub fn Target.extent(self) -> Plot {
+pub fn Target.extent(self) -> Rectangle {
   claim every leg: Leg {
     if @admits(leg) { ends_in(leg, result) }
   } by {

@@ -2,10 +2,9 @@
 // except where it turns around a corner, so it's a route through the network of clear legs between
 // corners.
 import ./extents { ends_in }
-import ./geometry { Leg, Point }
+import ./geometry { Leg, Point, Rectangle }
 import ./ground { Bend, all_corners, is_bend }
 import ./hazards { Target }
-import ./lawns { Plot }
 import ./lengths { Bracket, per_unit }
 import ./obstacles { Obstacle }
 import ./search {

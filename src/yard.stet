@@ -1,8 +1,8 @@
 // A yard, and the text file that describes one.
-import ./geometry { Coordinate, Leg, Point, max_coordinate }
+import ./geometry { Coordinate, Leg, Point, Rectangle, max_coordinate }
 import ./ground
 import ./hazards { Outline }
-import ./lawns { Lawn, Plot, are_spots }
+import ./lawns { Lawn, are_spots }
 import ./obstacles { Obstacle }
 
 // How far the puppy can stretch past the end of its tether.
@@ -126,16 +126,16 @@ fn Line.place(self, obstacles: [Obstacle]) -> Place {
   Place { name: @name(), at }
 }
 
-fn Line.plot(self) -> Plot {
+fn Line.plot(self) -> Rectangle {
   [a, b] = @points() else fail @misshapen()
-  Plot.between(a, b)
+  Rectangle.between(a, b)
 }
 
 fn Line.lawn(self, obstacles: [Obstacle]) -> Lawn {
   claim if succeeds { are_spots(result.spots, result.plot, obstacles) }
 
   plot = @plot()
-  spots = plot.spots(obstacles)
+  spots = lawns.spots_in(plot, obstacles)
   if spots.is_empty() {
     fail @mistake("{@name()} has no spot for a stake: obstacles take up all of its points")
   }

@@ -20,7 +20,7 @@ proof fn root_is_above(distance: Int, low: Int, gaps: Int, run: Int, square: Int
   prove gaps * per_unit * per_unit < (low + 1) * (low + 1)
 }
 
-proof fn crosses_gaps(leg: Leg, length: Bracket, extent: Plot, distance: Int) {
+proof fn crosses_gaps(leg: Leg, length: Bracket, extent: Rectangle, distance: Int) {
   spec across = gap(leg.from.x, extent.least.x, extent.most.x)
   spec up = gap(leg.from.y, extent.least.y, extent.most.y)
 
@@ -38,7 +38,7 @@ proof fn crosses_gaps(leg: Leg, length: Bracket, extent: Plot, distance: Int) {
   }
 }
 
-pub proof fn ends_on_segment(leg: Leg, a: Point, b: Point, extent: Plot) {
+pub proof fn ends_on_segment(leg: Leg, a: Point, b: Point, extent: Rectangle) {
   require leg.end().is_on(a, b), extent.includes(a), extent.includes(b)
   claim ends_in(leg, extent)
 }

@@ -13,10 +13,10 @@ spec fn nodes_of_hazards(yard: Yard) -> [Int] {
   nodes
 }
 
-spec fn are_extents(plots: [Plot], sites: [Site]) -> Bool {
-  plots.size == sites.size and every node, site in sites {
+spec fn are_extents(rectangles: [Rectangle], sites: [Site]) -> Bool {
+  rectangles.size == sites.size and every node, site in sites {
     every leg: Leg {
-      if site.receives(leg) { ends_in(leg, plots[node]) }
+      if site.receives(leg) { ends_in(leg, rectangles[node]) }
     }
   }
 }

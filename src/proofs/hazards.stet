@@ -86,7 +86,7 @@ proof fn rises_if_east(a: Point, b: Point, point: Point) {
 }
 
 // An outline winds around no point outside its rectangle.
-proof fn includes_only_within(outline: [Point], point: Point, extent: Plot) {
+proof fn includes_only_within(outline: [Point], point: Point, extent: Rectangle) {
   require outline.size > 0, encloses(extent, outline), not extent.includes(point)
   claim not includes(outline, point)
 
@@ -101,7 +101,7 @@ proof fn includes_only_within(outline: [Point], point: Point, extent: Plot) {
   }
 }
 
-proof fn approach_ends_in(target: Target, leg: Leg, extent: Plot) {
+proof fn approach_ends_in(target: Target, leg: Leg, extent: Rectangle) {
   require target.admits(leg), encloses(extent, target.outline), encloses(extent, target.stops)
   claim ends_in(leg, extent)
 
