@@ -26,7 +26,7 @@ pub fn side(a: Point, b: Point, point: Point) -> Int { a.toward(b).cross(a.towar
 
 // Whether `point` is on the segment from `a` to `b`, which includes its ends.
 pub fn is_between(a: Point, b: Point, point: Point) -> Bool {
-  claim result == point.spot().is_on(a, b) by { between_is_on(a, b, point) }
+  claim result == point.position().is_on(a, b) by { between_is_on(a, b, point) }
 
   side(a, b, point) == 0 and point.toward(a).dot(point.toward(b)) <= 0
 }
@@ -37,12 +37,12 @@ pub data Leg { from: Point, heading: Vector, run: Int }
   where run >= 0 and (heading.x != 0 or heading.y != 0)
 
 // For claims: the point `x / scale, y / scale`, which needn't be on the grid.
-pub spec data Spot { x: Int, y: Int, scale: Int }
+pub spec data Position { x: Int, y: Int, scale: Int }
 pub spec data Fraction { top: Int, bottom: Int }
 
 // The point that's `t` headings from the leg's start.
-pub spec fn Leg.spot(self, t: Fraction) -> Spot {
-  Spot {
+pub spec fn Leg.position(self, t: Fraction) -> Position {
+  Position {
     x: @from.x * t.bottom + @heading.x * t.top,
     y: @from.y * t.bottom + @heading.y * t.top,
     scale: t.bottom,
@@ -61,21 +61,23 @@ pub spec fn Leg.passes(self, t: Fraction) -> Bool {
   t.bottom > 0 and t.top > 0 and t.top * @heading.square() < @run * t.bottom
 }
 
-pub spec fn Leg.end(self) -> Spot { @spot(Fraction { top: @run, bottom: @heading.square() }) }
+pub spec fn Leg.end(self) -> Position {
+  @position(Fraction { top: @run, bottom: @heading.square() })
+}
 
 pub spec fn Vector.square(self) -> Int { @x * @x + @y * @y }
 
-pub spec fn Point.spot(self) -> Spot { Spot { x: @x, y: @y, scale: 1 } }
+pub spec fn Point.position(self) -> Position { Position { x: @x, y: @y, scale: 1 } }
 
-// Like `side`, for a spot.
-pub spec fn Spot.side(self, a: Point, b: Point) -> Int {
+// Like `side`, for a position.
+pub spec fn Position.side(self, a: Point, b: Point) -> Int {
   (b.x - a.x) * (@y - a.y * @scale) - (b.y - a.y) * (@x - a.x * @scale)
 }
 
-pub spec fn Spot.is_left_of(self, a: Point, b: Point) -> Bool { @side(a, b) > 0 }
+pub spec fn Position.is_left_of(self, a: Point, b: Point) -> Bool { @side(a, b) > 0 }
 
-// Whether the spot is on the segment from `a` to `b`, which includes its ends.
-pub spec fn Spot.is_on(self, a: Point, b: Point) -> Bool {
+// Whether the position is on the segment from `a` to `b`, which includes its ends.
+pub spec fn Position.is_on(self, a: Point, b: Point) -> Bool {
   @side(a, b) == 0
     and min(a.x, b.x) * @scale <= @x <= max(a.x, b.x) * @scale
     and min(a.y, b.y) * @scale <= @y <= max(a.y, b.y) * @scale
@@ -137,7 +139,7 @@ pub spec fn Leg.keeps_right_of(self, a: Point, b: Point) -> Bool {
 pub fn Leg.is_right_of(self, a: Point, b: Point) -> Bool {
   claim result == @keeps_right_of(a, b)
   claim every t: Fraction {
-    if result and @spans(t) { not @spot(t).is_left_of(a, b) }
+    if result and @spans(t) { not @position(t).is_left_of(a, b) }
   } by {
     stays_right(self, a, b, t)
   }

@@ -1,6 +1,6 @@
 // Where a tether can lie among all of the obstacles. Obstacles that touch or overlap act as one
 // solid, with no way between them.
-import ./geometry { Leg, Point, Spot, Vector, side }
+import ./geometry { Leg, Point, Position, Vector, side }
 import ./obstacles { Corner, Obstacle, corner_shows_side, has_area, holds_its_corner }
 
 part proofs/ground
@@ -12,11 +12,11 @@ pub spec fn lies_clear(leg: Leg, obstacles: [Obstacle]) -> Bool {
       or (every obstacle in obstacles { obstacle.is_right_of(leg) or not obstacle.is_met_by(leg) }))
 }
 
-// Whether the obstacles that meet at a spot reach out to both sides of the leg's line. They do in a
-// seam, and between two corners that touch.
-pub spec fn is_squeezed(leg: Leg, spot: Spot, obstacles: [Obstacle]) -> Bool {
-  (any obstacle in obstacles { obstacle.holds(spot) and not obstacle.is_left_of(leg) })
-    and (any obstacle in obstacles { obstacle.holds(spot) and not obstacle.is_right_of(leg) })
+// Whether the obstacles that meet at a position reach out to both sides of the leg's line. They do
+// in a seam, and between two corners that touch.
+pub spec fn is_squeezed(leg: Leg, position: Position, obstacles: [Obstacle]) -> Bool {
+  (any obstacle in obstacles { obstacle.holds(position) and not obstacle.is_left_of(leg) })
+    and (any obstacle in obstacles { obstacle.holds(position) and not obstacle.is_right_of(leg) })
 }
 
 // A leg may touch obstacles on its left or on its right, but not on both, since that could be a
@@ -89,7 +89,7 @@ pub fn Bend.is_grazed_by(self, leg: Leg) -> Bool {
 // Whether the point is a corner, and isn't inside another obstacle or against its side.
 pub spec fn is_bend(point: Point, obstacles: [Obstacle]) -> Bool {
   (any obstacle in obstacles { obstacle.has_corner(point) }) and every obstacle in obstacles {
-    obstacle.has_corner(point) or not obstacle.holds(point.spot())
+    obstacle.has_corner(point) or not obstacle.holds(point.position())
   }
 }
 
@@ -97,7 +97,7 @@ pub spec fn is_bend(point: Point, obstacles: [Obstacle]) -> Bool {
 pub spec fn Bend.is_true_to(self, obstacles: [Obstacle]) -> Bool {
   is_bend(@at, obstacles) and every leg: Leg {
     if leg.side(@at) == 0 {
-      @is_to_one_side(leg) == not is_squeezed(leg, @at.spot(), obstacles)
+      @is_to_one_side(leg) == not is_squeezed(leg, @at.position(), obstacles)
     }
   }
 }

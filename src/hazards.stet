@@ -1,10 +1,11 @@
 // The shape of a hazard, and the places where a tether could first meet it.
 import ./extents { encloses, ends_in }
-import ./geometry { Leg, Point, Rectangle, Spot, Vector, is_between, side }
+import ./geometry { Leg, Point, Rectangle, Position, Vector, is_between, side }
 
 part proofs/hazards
 
-// One point is a spot, two are a line such as a gate, and more enclose an area such as a pond.
+// It's one point such as a drain, two for a line such as a gate, or more around an area such as a
+// pond.
 pub type Outline = List<Point> where it.size > 0
 
 pub spec fn sides_of(outline: [Point]) -> [(Point, Point)] {
@@ -18,12 +19,12 @@ pub fn sides(outline: Outline) -> List<(Point, Point)> {
   List.filled_by(outline.size, i => (outline[i], outline[(i + 1) % outline.size]))
 }
 
-spec fn lies_on(outline: [Point], spot: Spot) -> Bool {
-  any ends in sides_of(outline) { spot.is_on(ends.0, ends.1) }
+spec fn lies_on(outline: [Point], position: Position) -> Bool {
+  any ends in sides_of(outline) { position.is_on(ends.0, ends.1) }
 }
 
 pub fn is_on(outline: Outline, point: Point) -> Bool {
-  claim result == lies_on(outline, point.spot())
+  claim result == lies_on(outline, point.position())
 
   sides(outline).any(((a, b)) => is_between(a, b, point))
 }
@@ -49,12 +50,12 @@ pub fn is_tangled(outline: Outline) -> Bool {
 
 // Whether a side goes up across the ray that leads east from the point.
 spec fn rises_past(a: Point, b: Point, point: Point) -> Bool {
-  a.y <= point.y < b.y and point.spot().is_left_of(a, b)
+  a.y <= point.y < b.y and point.position().is_left_of(a, b)
 }
 
 // A point is part of a hazard if it's on the outline, or the outline winds around it.
 spec fn includes(outline: [Point], point: Point) -> Bool {
-  lies_on(outline, point.spot())
+  lies_on(outline, point.position())
     or sides_of(outline).count(((a, b)) => rises_past(a, b, point))
       != sides_of(outline).count(((a, b)) => rises_past(b, a, point))
 }
@@ -122,7 +123,7 @@ fn square_on(from: Point, a: Point, b: Point) -> Leg? {
 pub type Target { outline: Outline, stops: List<Point> }
 
 spec fn is_stop(point: Point, outline: [Point], corners: [Point]) -> Bool {
-  outline.has(point) or (corners.has(point) and lies_on(outline, point.spot()))
+  outline.has(point) or (corners.has(point) and lies_on(outline, point.position()))
 }
 
 pub spec fn Target.is_for(self, outline: [Point], corners: [Point]) -> Bool {

@@ -5,7 +5,7 @@ fn nearest(outline: Outline, from: Point) -> Text {
   (found.min_by(length => length.low) else panic("no approach")).describe()
 }
 
-test "a spot is measured to its point" {
+test "a hazard of one point is measured to that point" {
   expect nearest([point(3, 4)], point(0, 0)) == "exactly 5.000"
   expect nearest([point(3, 4)], point(3, 4)) == "exactly 0.000"
 }

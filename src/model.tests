@@ -7,46 +7,49 @@ import ./geometry { Point }
 // unit.
 const hairs = 600_000_000_000
 
-pub data Spot { x: Int, y: Int }
+// A point, in hairs.
+pub data Speck { x: Int, y: Int }
 
-fn spot_at(point: Point) -> Spot { Spot { x: point.x * hairs, y: point.y * hairs } }
+fn speck_at(point: Point) -> Speck { Speck { x: point.x * hairs, y: point.y * hairs } }
 
-fn area(a: Spot, b: Spot, c: Spot) -> i128 {
+fn area(a: Speck, b: Speck, c: Speck) -> i128 {
   i128(b.x - a.x) * (c.y - a.y) - i128(b.y - a.y) * (c.x - a.x)
 }
 
-fn turn(a: Spot, b: Spot, c: Spot) -> Int {
+fn turn(a: Speck, b: Speck, c: Speck) -> Int {
   signed = area(a, b, c)
   if signed > 0 { 1 } else if signed < 0 { -1 } else { 0 }
 }
 
-fn lies_on(a: Spot, b: Spot, c: Spot) -> Bool {
+fn lies_on(a: Speck, b: Speck, c: Speck) -> Bool {
   turn(a, b, c) == 0
     and min(a.x, b.x) <= c.x <= max(a.x, b.x)
     and min(a.y, b.y) <= c.y <= max(a.y, b.y)
 }
 
-fn edges(shape: [Spot]) -> List<(Spot, Spot)> {
+fn edges(shape: [Speck]) -> List<(Speck, Speck)> {
   List.filled_by(shape.size, i => (shape[i], shape[(i + 1) % shape.size]))
 }
 
-fn is_inside(solid: [Spot], spot: Spot) -> Bool {
+fn is_inside(solid: [Speck], speck: Speck) -> Bool {
   sides = edges(solid)
-  sides.all(((a, b)) => turn(a, b, spot) > 0) or sides.all(((a, b)) => turn(a, b, spot) < 0)
+  sides.all(((a, b)) => turn(a, b, speck) > 0) or sides.all(((a, b)) => turn(a, b, speck) < 0)
 }
 
-// Whether the spot is inside a solid or on its outline.
-fn includes(solid: [Spot], spot: Spot) -> Bool {
-  is_inside(solid, spot) or edges(solid).any(((a, b)) => lies_on(a, b, spot))
+// Whether the speck is inside a solid or on its outline.
+fn includes(solid: [Speck], speck: Speck) -> Bool {
+  is_inside(solid, speck) or edges(solid).any(((a, b)) => lies_on(a, b, speck))
 }
 
-// Whether a shape of any kind goes around the spot, by adding up the angles that its sides take up.
-fn surrounds(shape: [Spot], spot: Spot) -> Bool {
+// Whether a shape of any kind goes around the speck, by adding up the angles that its sides take
+// up.
+fn surrounds(shape: [Speck], speck: Speck) -> Bool {
   var angle = 0.0
   for (a, b) in edges(shape) {
-    if lies_on(a, b, spot) { return true }
-    (ax, ay, bx, by) = (F64(a.x - spot.x), F64(a.y - spot.y), F64(b.x - spot.x), F64(b.y - spot.y))
-    angle += F64(turn(spot, a, b)) * (ax * by - ay * bx).abs().atan2(ax * bx + ay * by)
+    if lies_on(a, b, speck) { return true }
+    (ax, ay, bx, by) =
+      (F64(a.x - speck.x), F64(a.y - speck.y), F64(b.x - speck.x), F64(b.y - speck.y))
+    angle += F64(turn(speck, a, b)) * (ax * by - ay * bx).abs().atan2(ax * bx + ay * by)
   }
 
   angle.abs() > 1.0
@@ -54,7 +57,7 @@ fn surrounds(shape: [Spot], spot: Spot) -> Bool {
 
 // Whether a shape that isn't flat has two sides that meet anywhere but at an end of both.
 pub fn runs_into_itself(outline: [Point]) -> Bool {
-  shape = outline.map(spot_at)
+  shape = outline.map(speck_at)
   sides = edges(shape)
   sides.any(((a, b)) => shape.any(c => turn(a, b, c) != 0)) and sides.any(((a, b)) => {
     Set.of(shape.filter(c => lies_on(a, b, c))).size > 2
@@ -64,36 +67,36 @@ pub fn runs_into_itself(outline: [Point]) -> Bool {
   })
 }
 
-// The spot that's `step / hairs` of the way from one point of the grid to another.
-fn along(a: Spot, b: Spot, step: Int) -> Spot {
-  Spot { x: a.x + (b.x - a.x) / hairs * step, y: a.y + (b.y - a.y) / hairs * step }
+// The speck that's `step / hairs` of the way from one point of the grid to another.
+fn along(a: Speck, b: Speck, step: Int) -> Speck {
+  Speck { x: a.x + (b.x - a.x) / hairs * step, y: a.y + (b.y - a.y) / hairs * step }
 }
 
-// The few steps along a side that are nearest to a spot.
-fn nearest_on(a: Spot, b: Spot, spot: Spot) -> List<Spot> {
+// The few steps along a side that are nearest to a speck.
+fn nearest_on(a: Speck, b: Speck, speck: Speck) -> List<Speck> {
   if a == b { return [a] }
   (dx, dy) = (i128((b.x - a.x) / hairs), i128((b.y - a.y) / hairs))
-  step = Int((dx * (spot.x - a.x) + dy * (spot.y - a.y)) / (dx * dx + dy * dy))
+  step = Int((dx * (speck.x - a.x) + dy * (speck.y - a.y)) / (dx * dx + dy * dy))
   [step - 1, step, step + 1].map(near => along(a, b, near.clamp(0, hairs)))
 }
 
-pub type Model { solids: List<List<Spot>>, walls: List<(Spot, Spot)> }
+pub type Model { solids: List<List<Speck>>, walls: List<(Speck, Speck)> }
 
 pub fn Model.new(outlines: [List<Point>]) -> Model {
-  solids = outlines.map(outline => outline.map(spot_at))
+  solids = outlines.map(outline => outline.map(speck_at))
   Model { solids, walls: solids.flat_map(solid => edges(solid)) }
 }
 
-fn Model.is_solid(self, spot: Spot) -> Bool { @solids.any(solid => includes(solid, spot)) }
+fn Model.is_solid(self, speck: Speck) -> Bool { @solids.any(solid => includes(solid, speck)) }
 
 // How many separate stretches of open ground meet at a point, by walking a tiny circle around it.
 // The steps are only fine enough for a crowded yard.
 pub fn Model.openings(self, point: Point) -> Int {
-  center = spot_at(point)
+  center = speck_at(point)
   if not @is_solid(center) { return 1 }
   is_solid = List.filled_by(400, step => {
     angle = tau * F64(step) / 400.0
-    @is_solid(Spot {
+    @is_solid(Speck {
       x: center.x + (1e6 * angle.cos()).to_int_clamped(-hairs, hairs),
       y: center.y + (1e6 * angle.sin()).to_int_clamped(-hairs, hairs),
     })
@@ -102,18 +105,18 @@ pub fn Model.openings(self, point: Point) -> Int {
   List.filled_by(400, step => step).count(step => is_solid[step] and not is_solid[(step + 1) % 400])
 }
 
-// Whether an outline's side has a spot inside a solid. If so, there's one beside the side's start,
+// Whether an outline's side has a speck inside a solid. If so, there's one beside the side's start,
 // or beside where it crosses a wall.
 pub fn Model.is_cut_by(self, outline: [Point]) -> Bool {
-  edges(outline.map(spot_at)).any(((from, to)) => {
+  edges(outline.map(speck_at)).any(((from, to)) => {
     crossings = @walls.filter_map(((a, b)) => {
       if turn(a, b, from) * turn(a, b, to) >= 0 { return none }
       Int(area(a, b, from) / ((area(a, b, from) - area(a, b, to)) / hairs))
     })
 
     (crossings + [0]).any(step => {
-      spot = along(from, to, step + 1)
-      @solids.any(solid => is_inside(solid, spot))
+      speck = along(from, to, step + 1)
+      @solids.any(solid => is_inside(solid, speck))
     })
   })
 }
@@ -121,19 +124,19 @@ pub fn Model.is_cut_by(self, outline: [Point]) -> Bool {
 // Whether an outline's side has solid ground a hair to each side of it. If so, it does just past
 // the side's start, or just past a corner that's on it.
 pub fn Model.walls_in(self, outline: [Point]) -> Bool {
-  edges(outline.map(spot_at)).any(((from, to)) => {
+  edges(outline.map(speck_at)).any(((from, to)) => {
     (dx, dy) = ((to.x - from.x) / hairs, (to.y - from.y) / hairs)
     starts = (@walls.map(wall => wall.0) + [from]).filter(at => at != to and lies_on(from, to, at))
     starts.any(at => {
       [1, -1].all(hand => {
-        @is_solid(Spot { x: at.x + 1000 * dx - hand * dy, y: at.y + 1000 * dy + hand * dx })
+        @is_solid(Speck { x: at.x + 1000 * dx - hand * dy, y: at.y + 1000 * dy + hand * dx })
       })
     })
   })
 }
 
 // Only the rope's ends may touch a wall.
-fn Model.is_free(self, from: Spot, to: Spot) -> Bool {
+fn Model.is_free(self, from: Speck, to: Speck) -> Bool {
   if from == to { return true }
   for (a, b) in @walls {
     if turn(a, b, from) * turn(a, b, to) < 0 and turn(from, to, a) * turn(from, to, b) <= 0 {
@@ -146,30 +149,30 @@ fn Model.is_free(self, from: Spot, to: Spot) -> Bool {
   not @solids.any(solid => includes(solid, from) and includes(solid, to))
 }
 
-fn span(a: Spot, b: Spot) -> F64 {
+fn span(a: Speck, b: Speck) -> F64 {
   (F64(a.x - b.x).powi(2) + F64(a.y - b.y).powi(2)).sqrt() / F64(hairs)
 }
 
-fn Model.around(self, spot: Spot) -> List<Spot> {
-  var near = List<Spot>()
+fn Model.around(self, speck: Speck) -> List<Speck> {
+  var near = List<Speck>()
   for dx in -1..=1 {
-    for dy in -1..=1 { near.push(Spot { x: spot.x + dx, y: spot.y + dy }) }
+    for dy in -1..=1 { near.push(Speck { x: speck.x + dx, y: speck.y + dy }) }
   }
 
   near.filter(other => not @is_solid(other))
 }
 
-// The length of rope from an anchor to each spot where it may turn.
-pub fn Model.spread(self, anchor: Point) -> Map<Spot, F64> {
-  start = spot_at(anchor)
-  turns = (@walls.map(wall => wall.0) + [start]).flat_map(spot => @around(spot))
+// The length of rope from an anchor to each speck where it may turn.
+pub fn Model.spread(self, anchor: Point) -> Map<Speck, F64> {
+  start = speck_at(anchor)
+  turns = (@walls.map(wall => wall.0) + [start]).flat_map(speck => @around(speck))
   var reached = Map.of_pairs([(start, 0.0)]), waiting = Set.of(turns)
-  var latest = start, best = Map<Spot, F64>()
+  var latest = start, best = Map<Speck, F64>()
   loop {
-    for spot in waiting {
-      length = reached[latest] + span(latest, spot)
-      if length < (best.get(spot) else F64.infinity()) and @is_free(latest, spot) {
-        best[spot] = length
+    for speck in waiting {
+      length = reached[latest] + span(latest, speck)
+      if length < (best.get(speck) else F64.infinity()) and @is_free(latest, speck) {
+        best[speck] = length
       }
     }
 
@@ -182,9 +185,9 @@ pub fn Model.spread(self, anchor: Point) -> Map<Spot, F64> {
 }
 
 // The shortest rope to a point, a line or an area, given what `spread` returned. It aims at sixty
-// spots on each side, at the corners that touch it, and at whatever is nearest to its last turn.
-pub fn Model.rope(self, reached: Map<Spot, F64>, outline: [Point]) -> F64? {
-  shape = outline.map(spot_at)
+// specks on each side, at the corners that touch it, and at whatever is nearest to its last turn.
+pub fn Model.rope(self, reached: Map<Speck, F64>, outline: [Point]) -> F64? {
+  shape = outline.map(speck_at)
   sides = edges(shape)
   marks = Set.of(sides.flat_map(((a, b)) => {
     List.filled_by(60, i => along(a, b, hairs / 60 * i))
@@ -192,13 +195,15 @@ pub fn Model.rope(self, reached: Map<Spot, F64>, outline: [Point]) -> F64? {
   })).keys()
 
   var best: F64? = none
-  for spot, so_far in reached {
+  for speck, so_far in reached {
     if so_far >= (best else F64.infinity()) { continue }
-    if surrounds(shape, spot) { best = so_far }
-    for goal in sides.flat_map(((a, b)) => nearest_on(a, b, spot)) + marks {
-      length = so_far + span(spot, goal)
+    if surrounds(shape, speck) { best = so_far }
+    for goal in sides.flat_map(((a, b)) => nearest_on(a, b, speck)) + marks {
+      length = so_far + span(speck, goal)
       if length >= (best else F64.infinity()) { continue }
-      if @is_free(spot, goal) or (so_far == 0.0 and @is_free_if_bowed(spot, goal)) { best = length }
+      if @is_free(speck, goal) or (so_far == 0.0 and @is_free_if_bowed(speck, goal)) {
+        best = length
+      }
     }
   }
 
@@ -206,7 +211,7 @@ pub fn Model.rope(self, reached: Map<Spot, F64>, outline: [Point]) -> F64? {
 }
 
 // A rope that's tied to a wall, and runs along it, has to bow out from it.
-fn Model.is_free_if_bowed(self, from: Spot, to: Spot) -> Bool {
-  middle = Spot { x: (from.x + to.x) / 2, y: (from.y + to.y) / 2 }
+fn Model.is_free_if_bowed(self, from: Speck, to: Speck) -> Bool {
+  middle = Speck { x: (from.x + to.x) / 2, y: (from.y + to.y) / 2 }
   @around(middle).any(bow => @is_free(from, bow) and @is_free(bow, to))
 }

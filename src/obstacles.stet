@@ -1,5 +1,5 @@
 // One solid, convex obstacle, and how a leg meets it.
-import ./geometry { Fraction, Leg, Point, Spot, is_between, side }
+import ./geometry { Fraction, Leg, Point, Position, is_between, side }
 
 part proofs/obstacles, proofs/contact, proofs/crossing
 
@@ -117,55 +117,58 @@ pub proof fn leaves_no_gap(
   a: Point,
   b: Point,
   c: Point,
-  spot: Spot,
+  position: Position,
 ) {
   require obstacle.wraps(outline)
-  require outline.has(a), outline.has(b), outline.has(c), is_in_triangle(spot, a, b, c)
-  claim obstacle.encloses(spot)
+  require outline.has(a), outline.has(b), outline.has(c), is_in_triangle(position, a, b, c)
+  claim obstacle.encloses(position)
 
-  prove every corner in obstacle.corners { spot.is_left_of(corner.at, corner.after) } by {
-    triangle_is_left(corner.at, corner.after, a, b, c, spot)
+  prove every corner in obstacle.corners { position.is_left_of(corner.at, corner.after) } by {
+    triangle_is_left(corner.at, corner.after, a, b, c, position)
   }
 
-  inside_every_side(obstacle, spot)
+  inside_every_side(obstacle, position)
 }
 
-spec fn is_in_triangle(spot: Spot, a: Point, b: Point, c: Point) -> Bool {
-  spot.scale > 0 and spot.is_left_of(a, b) and spot.is_left_of(b, c) and spot.is_left_of(c, a)
+spec fn is_in_triangle(position: Position, a: Point, b: Point, c: Point) -> Bool {
+  position.scale > 0
+    and position.is_left_of(a, b)
+    and position.is_left_of(b, c)
+    and position.is_left_of(c, a)
 }
 
 pub spec fn Obstacle.has_corner(self, point: Point) -> Bool {
   any corner in @corners { corner.at == point }
 }
 
-// Whether the spot is inside the obstacle or on its outline.
-pub spec fn Obstacle.holds(self, spot: Spot) -> Bool {
-  every corner in @corners { spot.side(corner.at, corner.after) >= 0 }
+// Whether the position is inside the obstacle or on its outline.
+pub spec fn Obstacle.holds(self, position: Position) -> Bool {
+  every corner in @corners { position.side(corner.at, corner.after) >= 0 }
 }
 
 pub fn Obstacle.covers(self, point: Point) -> Bool {
-  claim result == @holds(point.spot())
+  claim result == @holds(point.position())
 
   @corners.all(corner => side(corner.at, corner.after, point) >= 0)
 }
 
-spec fn Corner.encloses(self, spot: Spot) -> Bool {
-  spot.is_left_of(@before, @at) and spot.is_left_of(@at, @after)
+spec fn Corner.encloses(self, position: Position) -> Bool {
+  position.is_left_of(@before, @at) and position.is_left_of(@at, @after)
 }
 
-// Whether the spot is strictly inside the obstacle.
-spec fn Obstacle.encloses(self, spot: Spot) -> Bool {
-  every corner in @corners { corner.encloses(spot) }
+// Whether the position is strictly inside the obstacle.
+spec fn Obstacle.encloses(self, position: Position) -> Bool {
+  every corner in @corners { corner.encloses(position) }
 }
 
 // Whether any point of the leg, on the grid or off it, is strictly inside the obstacle.
 pub spec fn Obstacle.is_entered_by(self, leg: Leg) -> Bool {
-  any t: Fraction { leg.spans(t) and @encloses(leg.spot(t)) }
+  any t: Fraction { leg.spans(t) and @encloses(leg.position(t)) }
 }
 
 // Whether the leg meets the obstacle anywhere other than at the leg's own ends.
 pub spec fn Obstacle.is_met_by(self, leg: Leg) -> Bool {
-  any t: Fraction { leg.passes(t) and @holds(leg.spot(t)) }
+  any t: Fraction { leg.passes(t) and @holds(leg.position(t)) }
 }
 
 // Whether all of the obstacle is to the left of the leg's line, or on it.

@@ -68,7 +68,7 @@ fn Canvas.solid(edit self) -> List<Point> {
   @stamp([(0, 0), (width, 0), (width, depth), (0, depth)])
 }
 
-// A pond with bays, or else a spot, a line or an outline that may even cross itself.
+// A pond with bays, or else a point, a line or an outline that may even cross itself.
 pub fn Canvas.hazard(edit self) -> List<Point> {
   count = @rng.between(1, 10)
   if count <= 5 { return @scatter(count) }

@@ -26,14 +26,14 @@ pub spec fn is_walkable(path: [Link], start: Point, goal: Goal, obstacles: [Obst
 
 spec fn stays_outside(leg: Leg, obstacles: [Obstacle]) -> Bool {
   every obstacle in obstacles { not obstacle.is_entered_by(leg) } and every t: Fraction {
-    not (leg.passes(t) and is_squeezed(leg, leg.spot(t), obstacles))
+    not (leg.passes(t) and is_squeezed(leg, leg.position(t), obstacles))
   }
 }
 
 spec fn carries_on(leg: Leg, next: Leg, obstacles: [Obstacle]) -> Bool {
   leg.ends_at(next.from)
-    and not is_squeezed(leg, next.from.spot(), obstacles)
-    and not is_squeezed(next, next.from.spot(), obstacles)
+    and not is_squeezed(leg, next.from.position(), obstacles)
+    and not is_squeezed(next, next.from.position(), obstacles)
 }
 
 // Whether the path lies as a tether that's pulled tight could: its legs are clear, and it only
@@ -56,8 +56,8 @@ pub spec fn turns_at_corner(leg: Leg, next: Leg, obstacles: [Obstacle]) -> Bool 
   is_bend(next.from, obstacles)
     and leg.from != next.from
     and leg.runs_to(next.from)
-    and not is_squeezed(leg, next.from.spot(), obstacles)
-    and not is_squeezed(next, next.from.spot(), obstacles)
+    and not is_squeezed(leg, next.from.position(), obstacles)
+    and not is_squeezed(next, next.from.position(), obstacles)
 }
 
 pub spec fn is_last_leg(leg: Leg, goal: Goal, obstacles: [Obstacle]) -> Bool {

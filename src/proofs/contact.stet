@@ -42,14 +42,15 @@ proof fn line_misses_corner(leg: Leg, corner: Corner, t: Fraction) {
   require t.bottom > 0
   require 0 <= leg.side(corner.at) <= min(leg.side(corner.before), leg.side(corner.after))
     or max(leg.side(corner.before), leg.side(corner.after)) <= leg.side(corner.at) <= 0
-  claim not corner.encloses(leg.spot(t))
+  claim not corner.encloses(leg.position(t))
 
   (hx, hy) = (leg.heading.x, leg.heading.y)
   (ux, uy) = (corner.after.x - corner.at.x, corner.after.y - corner.at.y)
   (wx, wy) = (corner.before.x - corner.at.x, corner.before.y - corner.at.y)
-  (qx, qy) = (leg.spot(t).x - corner.at.x * t.bottom, leg.spot(t).y - corner.at.y * t.bottom)
+  (qx, qy) =
+    (leg.position(t).x - corner.at.x * t.bottom, leg.position(t).y - corner.at.y * t.bottom)
   prove cross(hx, hy, qx, qy) == -t.bottom * leg.side(corner.at)
-  if corner.encloses(leg.spot(t)) {
+  if corner.encloses(leg.position(t)) {
     if 0 <= leg.side(corner.at) <= min(leg.side(corner.before), leg.side(corner.after)) {
       between_is_left(hx, hy, ux, uy, wx, wy, qx, qy)
     } else {
@@ -58,10 +59,10 @@ proof fn line_misses_corner(leg: Leg, corner: Corner, t: Fraction) {
   }
 }
 
-// Like `leg.side`, for a spot.
-spec fn offset(leg: Leg, spot: Spot) -> Int {
-  leg.heading.x * (spot.y - leg.from.y * spot.scale)
-    - leg.heading.y * (spot.x - leg.from.x * spot.scale)
+// Like `leg.side`, for a position.
+spec fn offset(leg: Leg, position: Position) -> Int {
+  leg.heading.x * (position.y - leg.from.y * position.scale)
+    - leg.heading.y * (position.x - leg.from.x * position.scale)
 }
 
 // Whether the corner is to the left of the leg's line or on it, and opens away from it.
@@ -74,24 +75,29 @@ spec fn Corner.opens_right(self, leg: Leg) -> Bool {
 }
 
 // No part of the obstacle is nearer to the line than such a corner is.
-proof fn corner_is_nearest(obstacle: Obstacle, leg: Leg, corner: Corner, spot: Spot) {
-  require obstacle.corners.has(corner), obstacle.holds(spot)
-  claim if corner.opens_left(leg) { offset(leg, spot) >= leg.side(corner.at) * spot.scale }
-  claim if corner.opens_right(leg) { offset(leg, spot) <= leg.side(corner.at) * spot.scale }
+proof fn corner_is_nearest(obstacle: Obstacle, leg: Leg, corner: Corner, position: Position) {
+  require obstacle.corners.has(corner), obstacle.holds(position)
+  claim if corner.opens_left(leg) {
+    offset(leg, position) >= leg.side(corner.at) * position.scale
+  }
 
-  prove spot.side(corner.before, corner.at) >= 0 and spot.side(corner.at, corner.after) >= 0
+  claim if corner.opens_right(leg) {
+    offset(leg, position) <= leg.side(corner.at) * position.scale
+  }
+
+  prove position.side(corner.before, corner.at) >= 0 and position.side(corner.at, corner.after) >= 0
 
   (hx, hy) = (leg.heading.x, leg.heading.y)
   (ux, uy) = (corner.after.x - corner.at.x, corner.after.y - corner.at.y)
   (wx, wy) = (corner.before.x - corner.at.x, corner.before.y - corner.at.y)
-  (qx, qy) = (spot.x - corner.at.x * spot.scale, spot.y - corner.at.y * spot.scale)
+  (qx, qy) = (position.x - corner.at.x * position.scale, position.y - corner.at.y * position.scale)
   if corner.opens_left(leg) { between_is_not_right(hx, hy, ux, uy, wx, wy, qx, qy) }
   if corner.opens_right(leg) { between_is_not_right(-hx, -hy, ux, uy, wx, wy, qx, qy) }
 }
 
 pub proof fn holds_its_corner(obstacle: Obstacle, corner: Corner) {
   require obstacle.corners.has(corner)
-  claim obstacle.holds(corner.at.spot())
+  claim obstacle.holds(corner.at.position())
 }
 
 proof fn line_misses(obstacle: Obstacle, leg: Leg, corner: Corner) {
@@ -102,22 +108,22 @@ proof fn line_misses(obstacle: Obstacle, leg: Leg, corner: Corner) {
   claim if corner.opens_right(leg) { obstacle.is_right_of(leg) }
 
   prove every t: Fraction {
-    if leg.spans(t) { not corner.encloses(leg.spot(t)) }
+    if leg.spans(t) { not corner.encloses(leg.position(t)) }
   } by {
     line_misses_corner(leg, corner, t)
   }
 
   prove every t: Fraction {
-    if leg.passes(t) and obstacle.holds(leg.spot(t)) { leg.side(corner.at) == 0 }
+    if leg.passes(t) and obstacle.holds(leg.position(t)) { leg.side(corner.at) == 0 }
   } by {
-    corner_is_nearest(obstacle, leg, corner, leg.spot(t))
+    corner_is_nearest(obstacle, leg, corner, leg.position(t))
   }
 
   prove every other in obstacle.corners {
     (not corner.opens_left(leg) or leg.side(other.at) >= 0)
       and (not corner.opens_right(leg) or leg.side(other.at) <= 0)
   } by {
-    corner_is_nearest(obstacle, leg, corner, other.at.spot())
+    corner_is_nearest(obstacle, leg, corner, other.at.position())
   }
 }
 
@@ -144,8 +150,8 @@ proof fn sides_keep_out(obstacle: Obstacle, leg: Leg) {
 
   if obstacle.corners.first_where(each => leg.keeps_right_of(each.at, each.after)) is some(corner) {
     prove every t: Fraction {
-      not (leg.spans(t) and obstacle.encloses(leg.spot(t)))
-        and not (leg.passes(t) and obstacle.holds(leg.spot(t)))
+      not (leg.spans(t) and obstacle.encloses(leg.position(t)))
+        and not (leg.passes(t) and obstacle.holds(leg.position(t)))
     } by {
       geometry.stays_right(leg, corner.at, corner.after, t)
     }

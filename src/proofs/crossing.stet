@@ -9,8 +9,8 @@ spec fn Obstacle.rests_on_line(self, leg: Leg) -> Bool {
   not @is_entered_by(leg) and any corner in @corners { leg.side(corner.at) == 0 }
 }
 
-spec fn Obstacle.has_inside(self, spot: Spot) -> Bool {
-  every corner in @corners { spot.side(corner.at, corner.after) > 0 }
+spec fn Obstacle.has_inside(self, position: Position) -> Bool {
+  every corner in @corners { position.side(corner.at, corner.after) > 0 }
 }
 
 // If an obstacle is on one side of a line, its nearest corner opens away from it.
@@ -29,8 +29,8 @@ proof fn is_on_both_sides(obstacle: Obstacle, leg: Leg) {
 }
 
 // The middle of the triangle that a corner makes with its neighbors.
-spec fn Corner.middle(self) -> Spot {
-  Spot { x: @before.x + @at.x + @after.x, y: @before.y + @at.y + @after.y, scale: 3 }
+spec fn Corner.middle(self) -> Position {
+  Position { x: @before.x + @at.x + @after.x, y: @before.y + @at.y + @after.y, scale: 3 }
 }
 
 proof fn middle_is_inside(obstacle: Obstacle, corner: Corner) {
@@ -58,48 +58,48 @@ proof fn middle_is_left(corner: Corner, wall: Corner) {
   not_all_in_line(wall.at, wall.after, corner.before, corner.at, corner.after)
 }
 
-// The spot between two others, in the proportion of their weights.
-spec fn blend(spot: Spot, weight: Int, point: Point, point_weight: Int) -> Spot {
-  Spot {
-    x: spot.x * weight + point.x * point_weight,
-    y: spot.y * weight + point.y * point_weight,
-    scale: spot.scale * weight + point_weight,
+// The position between two others, in the proportion of their weights.
+spec fn blend(position: Position, weight: Int, point: Point, point_weight: Int) -> Position {
+  Position {
+    x: position.x * weight + point.x * point_weight,
+    y: position.y * weight + point.y * point_weight,
+    scale: position.scale * weight + point_weight,
   }
 }
 
 proof fn blend_is_left(
-  spot: Spot,
+  position: Position,
   weight: Int,
   point: Point,
   point_weight: Int,
   a: Point,
   b: Point,
 ) {
-  require weight > 0, point_weight >= 0, spot.side(a, b) > 0, side(a, b, point) >= 0
-  claim blend(spot, weight, point, point_weight).side(a, b) > 0
+  require weight > 0, point_weight >= 0, position.side(a, b) > 0, side(a, b, point) >= 0
+  claim blend(position, weight, point, point_weight).side(a, b) > 0
 
-  prove blend(spot, weight, point, point_weight).side(a, b)
-    == spot.side(a, b) * weight + side(a, b, point) * point_weight
+  prove blend(position, weight, point, point_weight).side(a, b)
+    == position.side(a, b) * weight + side(a, b, point) * point_weight
 }
 
-// How many headings along the leg's line a spot on that line is.
-spec fn position(leg: Leg, spot: Spot) -> Fraction {
+// How many headings along the leg's line a position on that line is.
+spec fn fraction_at(leg: Leg, position: Position) -> Fraction {
   Fraction {
-    top: leg.heading.x * (spot.x - leg.from.x * spot.scale)
-      + leg.heading.y * (spot.y - leg.from.y * spot.scale),
-    bottom: leg.heading.square() * spot.scale,
+    top: leg.heading.x * (position.x - leg.from.x * position.scale)
+      + leg.heading.y * (position.y - leg.from.y * position.scale),
+    bottom: leg.heading.square() * position.scale,
   }
 }
 
-proof fn position_is_right(leg: Leg, spot: Spot, a: Point, b: Point) {
-  require offset(leg, spot) == 0, spot.scale > 0
-  claim position(leg, spot).bottom > 0
-  claim if spot.side(a, b) > 0 { leg.spot(position(leg, spot)).side(a, b) > 0 }
-  claim if spot.side(a, b) >= 0 { leg.spot(position(leg, spot)).side(a, b) >= 0 }
+proof fn fraction_is_right(leg: Leg, position: Position, a: Point, b: Point) {
+  require offset(leg, position) == 0, position.scale > 0
+  claim fraction_at(leg, position).bottom > 0
+  claim if position.side(a, b) > 0 { leg.position(fraction_at(leg, position)).side(a, b) > 0 }
+  claim if position.side(a, b) >= 0 { leg.position(fraction_at(leg, position)).side(a, b) >= 0 }
 
   along = (b.x - a.x) * leg.heading.x + (b.y - a.y) * leg.heading.y
-  prove leg.spot(position(leg, spot)).side(a, b) + offset(leg, spot) * along
-    == spot.side(a, b) * leg.heading.square()
+  prove leg.position(fraction_at(leg, position)).side(a, b) + offset(leg, position) * along
+    == position.side(a, b) * leg.heading.square()
 }
 
 proof fn keeps_sign(scaled: Int, value: Int, factor: Int, zero: Int, other: Int) {
@@ -109,16 +109,16 @@ proof fn keeps_sign(scaled: Int, value: Int, factor: Int, zero: Int, other: Int)
 
 // The leg's line goes inside at `t`. If the leg stops short of that, its nearer end is inside too.
 proof fn enters_near(obstacle: Obstacle, leg: Leg, t: Fraction) {
-  require t.bottom > 0, obstacle.has_inside(leg.spot(t)), not obstacle.has_side_against(leg)
+  require t.bottom > 0, obstacle.has_inside(leg.position(t)), not obstacle.has_side_against(leg)
   claim obstacle.is_entered_by(leg)
 
   prove every wall in obstacle.corners {
-    leg.spot(nearest(leg, t)).side(wall.at, wall.after) > 0
+    leg.position(nearest(leg, t)).side(wall.at, wall.after) > 0
   } by {
     nearest_is_left(leg, t, wall.at, wall.after)
   }
 
-  inside_every_side(obstacle, leg.spot(nearest(leg, t)))
+  inside_every_side(obstacle, leg.position(nearest(leg, t)))
 }
 
 spec fn nearest(leg: Leg, t: Fraction) -> Fraction {
@@ -131,8 +131,8 @@ spec fn nearest(leg: Leg, t: Fraction) -> Fraction {
 }
 
 proof fn nearest_is_left(leg: Leg, t: Fraction, a: Point, b: Point) {
-  require t.bottom > 0, leg.spot(t).side(a, b) > 0, not leg.keeps_right_of(a, b)
-  claim leg.spot(nearest(leg, t)).side(a, b) > 0
+  require t.bottom > 0, leg.position(t).side(a, b) > 0, not leg.keeps_right_of(a, b)
+  claim leg.position(nearest(leg, t)).side(a, b) > 0
 
   geometry.side_at_end(leg, a, b)
   sign_at_nearer_end(side(a, b, leg.from), leg.slope(a, b), leg.run, leg.heading.square(), t)
@@ -166,24 +166,25 @@ proof fn goes_in(obstacle: Obstacle, leg: Leg) {
   }
 }
 
-spec fn is_across(leg: Leg, spot: Spot, point: Point) -> Bool {
-  if offset(leg, spot) >= 0 { leg.side(point) < 0 } else { leg.side(point) > 0 }
+spec fn is_across(leg: Leg, position: Position, point: Point) -> Bool {
+  if offset(leg, position) >= 0 { leg.side(point) < 0 } else { leg.side(point) > 0 }
 }
 
-// The line passes between a spot that's inside and a corner, so it goes inside there.
-proof fn goes_between(obstacle: Obstacle, leg: Leg, spot: Spot, across: Corner) {
-  require obstacle.has_inside(spot), spot.scale > 0, obstacle.corners.has(across)
-  require is_across(leg, spot, across.at), not obstacle.has_side_against(leg)
+// The line passes between a position that's inside and a corner, so it goes inside there.
+proof fn goes_between(obstacle: Obstacle, leg: Leg, position: Position, across: Corner) {
+  require obstacle.has_inside(position), position.scale > 0, obstacle.corners.has(across)
+  require is_across(leg, position, across.at), not obstacle.has_side_against(leg)
   claim obstacle.is_entered_by(leg)
 
-  (weight, corner_weight) = (leg.side(across.at).abs(), offset(leg, spot).abs())
-  crossing = blend(spot, weight, across.at, corner_weight)
-  prove offset(leg, crossing) == offset(leg, spot) * weight + leg.side(across.at) * corner_weight
+  (weight, corner_weight) = (leg.side(across.at).abs(), offset(leg, position).abs())
+  crossing = blend(position, weight, across.at, corner_weight)
+  prove offset(leg, crossing)
+    == offset(leg, position) * weight + leg.side(across.at) * corner_weight
   prove offset(leg, crossing) == 0 and crossing.scale > 0
-  t = position(leg, crossing)
-  prove every wall in obstacle.corners { leg.spot(t).side(wall.at, wall.after) > 0 } by {
-    blend_is_left(spot, weight, across.at, corner_weight, wall.at, wall.after)
-    position_is_right(leg, crossing, wall.at, wall.after)
+  t = fraction_at(leg, crossing)
+  prove every wall in obstacle.corners { leg.position(t).side(wall.at, wall.after) > 0 } by {
+    blend_is_left(position, weight, across.at, corner_weight, wall.at, wall.after)
+    fraction_is_right(leg, crossing, wall.at, wall.after)
   }
 
   enters_near(obstacle, leg, t)
@@ -200,8 +201,8 @@ spec fn just_within(leg: Leg, t: Fraction) -> Fraction {
 }
 
 proof fn just_within_is_held(leg: Leg, t: Fraction, a: Point, b: Point) {
-  require t.bottom > 0, leg.spot(t).side(a, b) >= 0, not leg.keeps_right_of(a, b)
-  claim leg.spot(just_within(leg, t)).side(a, b) >= 0
+  require t.bottom > 0, leg.position(t).side(a, b) >= 0, not leg.keeps_right_of(a, b)
+  claim leg.position(just_within(leg, t)).side(a, b) >= 0
 
   geometry.side_is_linear(leg, a, b, t)
   geometry.side_is_linear(leg, a, b, just_within(leg, t))
@@ -241,7 +242,7 @@ proof fn brushes(obstacle: Obstacle, leg: Leg) {
   if obstacle.has_side_against(leg) { return }
   if leg.run == 0 {
     start = Fraction { top: 0, bottom: 1 }
-    prove every wall in obstacle.corners { leg.spot(start).side(wall.at, wall.after) > 0 } by {
+    prove every wall in obstacle.corners { leg.position(start).side(wall.at, wall.after) > 0 } by {
       point_is_left(leg, wall.at, wall.after)
     }
 
@@ -250,13 +251,13 @@ proof fn brushes(obstacle: Obstacle, leg: Leg) {
   }
 
   if obstacle.corners.first_where(each => leg.side(each.at) == 0) is some(corner) {
-    t = position(leg, corner.at.spot())
-    position_is_right(leg, corner.at.spot(), corner.at, corner.after)
+    t = fraction_at(leg, corner.at.position())
+    fraction_is_right(leg, corner.at.position(), corner.at, corner.after)
     holds_its_corner(obstacle, corner)
     prove every wall in obstacle.corners {
-      leg.spot(just_within(leg, t)).side(wall.at, wall.after) >= 0
+      leg.position(just_within(leg, t)).side(wall.at, wall.after) >= 0
     } by {
-      position_is_right(leg, corner.at.spot(), wall.at, wall.after)
+      fraction_is_right(leg, corner.at.position(), wall.at, wall.after)
       just_within_is_held(leg, t, wall.at, wall.after)
     }
   }

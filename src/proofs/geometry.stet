@@ -21,7 +21,7 @@ pub spec fn Leg.slope(self, a: Point, b: Point) -> Int {
 }
 
 pub proof fn side_is_linear(leg: Leg, a: Point, b: Point, t: Fraction) {
-  claim leg.spot(t).side(a, b) == side(a, b, leg.from) * t.bottom + leg.slope(a, b) * t.top
+  claim leg.position(t).side(a, b) == side(a, b, leg.from) * t.bottom + leg.slope(a, b) * t.top
 }
 
 pub proof fn side_at_end(leg: Leg, a: Point, b: Point) {
@@ -32,8 +32,8 @@ pub proof fn side_at_end(leg: Leg, a: Point, b: Point) {
 
 pub proof fn stays_right(leg: Leg, a: Point, b: Point, t: Fraction) {
   require leg.keeps_right_of(a, b)
-  claim if leg.spans(t) { leg.spot(t).side(a, b) <= 0 }
-  claim if leg.passes(t) { leg.spot(t).side(a, b) < 0 }
+  claim if leg.spans(t) { leg.position(t).side(a, b) <= 0 }
+  claim if leg.passes(t) { leg.position(t).side(a, b) < 0 }
 
   side_at_end(leg, a, b)
   (start, slope) = (side(a, b, leg.from), leg.slope(a, b))
@@ -54,7 +54,7 @@ proof fn opposite_in_line(ux: Int, uy: Int, wx: Int, wy: Int) {
 }
 
 proof fn between_is_on(a: Point, b: Point, point: Point) {
-  claim point.spot().is_on(a, b)
+  claim point.position().is_on(a, b)
     == (side(a, b, point) == 0 and point.toward(a).dot(point.toward(b)) <= 0)
 
   if side(a, b, point) == 0 {

@@ -38,8 +38,8 @@ pub proof fn approach_reaches(leg: Leg, outline: [Point], corners: [Point]) {
     square_on_lands(leg, ends.0, ends.1)
   }
 
-  prove every i, point in outline { lies_on(outline, point.spot()) } by {
-    prove point.spot().is_on(sides_of(outline)[i].0, sides_of(outline)[i].1)
+  prove every i, point in outline { lies_on(outline, point.position()) } by {
+    prove point.position().is_on(sides_of(outline)[i].0, sides_of(outline)[i].1)
   }
 }
 

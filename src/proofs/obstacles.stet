@@ -1,21 +1,28 @@
 part of obstacles
 
 // The side that arrives at each corner is the one that leaves the corner before it.
-proof fn inside_every_side(obstacle: Obstacle, spot: Spot) {
-  require every corner in obstacle.corners { spot.is_left_of(corner.at, corner.after) }
-  claim obstacle.encloses(spot)
+proof fn inside_every_side(obstacle: Obstacle, position: Position) {
+  require every corner in obstacle.corners { position.is_left_of(corner.at, corner.after) }
+  claim obstacle.encloses(position)
 }
 
 // If no corner of a triangle is to the right of a line, all of its inside is to the left.
-proof fn triangle_is_left(from: Point, to: Point, a: Point, b: Point, c: Point, spot: Spot) {
+proof fn triangle_is_left(
+  from: Point,
+  to: Point,
+  a: Point,
+  b: Point,
+  c: Point,
+  position: Position,
+) {
   require from != to, side(from, to, a) >= 0, side(from, to, b) >= 0, side(from, to, c) >= 0
-  require is_in_triangle(spot, a, b, c)
-  claim spot.is_left_of(from, to)
+  require is_in_triangle(position, a, b, c)
+  claim position.is_left_of(from, to)
 
-  (for_a, for_b, for_c) = (spot.side(b, c), spot.side(c, a), spot.side(a, b))
+  (for_a, for_b, for_c) = (position.side(b, c), position.side(c, a), position.side(a, b))
   (at_a, at_b, at_c) = (side(from, to, a), side(from, to, b), side(from, to, c))
   not_all_in_line(from, to, a, b, c)
-  prove side(a, b, c) * spot.side(from, to) == for_a * at_a + for_b * at_b + for_c * at_c
+  prove side(a, b, c) * position.side(from, to) == for_a * at_a + for_b * at_b + for_c * at_c
 }
 
 proof fn not_all_in_line(from: Point, to: Point, a: Point, b: Point, c: Point) {
