@@ -22,22 +22,22 @@ fn run_with(lines: Str) -> CommandResult {
   run_command("", input: "reach 2\nanchor post 0,0\nneed water 3,4\n{lines}")
 }
 
-// Runs a yard with water inside a closed fence, whose east side is from x = 30 to 31.
+// Its east side is from x = 30 to 31.
+const closed_fence = """
+  box fence -1,-1 31,0
+  box fence -1,20 31,21
+  box fence -1,0 0,20
+  box fence 30,0 31,20
+  """
+
+// Runs a yard with water inside the closed fence, and any other lines.
 fn run_fenced(lines: [Str]) -> CommandResult {
-  fenced = """
-    reach 2
-    box fence -1,-1 31,0
-    box fence -1,20 31,21
-    box fence -1,0 0,20
-    box fence 30,0 31,20
-    need water 20,2
-    """
-  run_command("", input: "{fenced}\n{lines.join("\n")}\n")
+  run_command("", input: "reach 2\n{closed_fence}\nneed water 20,2\n{lines.join("\n")}\n")
 }
 
 fn verdict_with(lines: Str) -> Text { run_with(lines).stdout.lines()[1].trim() }
 
-test "the garden in the README" with scenarios {
+test "the garden's tether is tied at the porch" with scenarios {
   expected = """
     Anchor porch at 8,10
       Lengths 19 to 25 work: shade takes 19, and pond rules out 26 and up.
@@ -353,17 +353,7 @@ test "a hazard may run along a face, past a seam's end and between corners" with
 }
 
 test "a lawn gets a stake where the only anchor fails" with scenarios {
-  input = """
-    reach 2
-    box house 0,0 30,10
-    box shed 14,18 20,24
-    anchor post 27,20
-    lawn grass 0,10 40,35
-    need water 4,12
-    need shade 17,25
-    hazard gate 40,12 40,16
-    hazard pond 28,28 34,26 37,31 31,34
-    """
+  input = lawn_example.utf8_lossy()
   expected = """
     Anchor post at 27,20
       No length works: water takes 25, but pond rules out 6 and up.
@@ -391,6 +381,13 @@ test "a lawn gets a stake where the only anchor fails" with scenarios {
 
 fn indented(text: Str) -> Text {
   text.lines().map(line => if line.is_empty() { "\n" } else { "    {line}\n" }).join("")
+}
+
+test "the README's garden runs as shown" with scenarios {
+  with_tool(() => {
+    expect readme.contains("This is examples/garden.yard:\n\n{indented(garden.utf8_lossy())}\n")
+    expect readme.contains("\n\n{indented(run_command("garden.yard").stdout)}\nEach distance")
+  })
 }
 
 test "the README's lawn runs as shown" with scenarios {
@@ -474,10 +471,7 @@ test "an anchor beats a lawn on a full tie, though it's listed later" with scena
 test "when no spot works, each lawn shows its nearest miss, if it has one" with scenarios {
   input = """
     reach 2
-    box fence -1,-1 31,0
-    box fence -1,20 31,21
-    box fence -1,0 0,20
-    box fence 30,0 31,20
+    {closed_fence}
     lawn verge 33,0 35,4
     lawn grass 22,8 28,12
     need water 20,10
@@ -506,10 +500,7 @@ test "when no spot works, each lawn shows its nearest miss, if it has one" with 
 test "a hazard that's closed off from the stake is named after the advice" with scenarios {
   input = """
     reach 2
-    box fence -1,-1 31,0
-    box fence -1,20 31,21
-    box fence -1,0 0,20
-    box fence 30,0 31,20
+    {closed_fence}
     lawn side 26,9 33,11
     lawn back 10,9 12,11
     need water 20,10
@@ -648,10 +639,7 @@ test "a size on which the puppy would just touch a hazard is warned against" wit
 test "a stake's advice can have every kind of warning, in order" with scenarios {
   input = """
     reach 2
-    box fence -1,-1 31,0
-    box fence -1,20 31,21
-    box fence -1,0 0,20
-    box fence 30,0 31,20
+    {closed_fence}
     lawn side 26,9 28,11
     need water 20,10
     hazard ditch 40,0 44,20
