@@ -175,6 +175,13 @@ pub fn draw_penned(seed: u64, places: Int) -> Sketch {
   sketch
 }
 
+// So many yards of each of those three kinds. The plain ones come in every style.
+pub fn draw_many(plain: Size = 0, safer: Size = 0, penned: Size = 0) -> List<Sketch> {
+  List.filled_by(plain, seed => draw(u64(seed), Style.all[seed % Style.all.size], 1 + seed % 3))
+    + List.filled_by(safer, seed => draw_safer(u64(seed), 1 + seed % 3))
+    + List.filled_by(penned, seed => draw_penned(u64(seed), 1 + seed % 3))
+}
+
 // Adds up to three small lawns, each with a corner at a place that's known to be open, and may take
 // the anchors away.
 pub fn Sketch.with_lawns(self, seed: u64) -> Sketch {

@@ -137,9 +137,7 @@ fn extremes_in(survey: Survey) -> Extremes? {
 
 test "the gauge finds just what a whole survey does, even at a corner or in a hazard" {
   set_time_limit(120s)
-  drawn = List.filled_by(400, seed => sketches.draw(u64(seed), Style.all[seed % 4], 1 + seed % 3))
-    + List.filled_by(100, seed => sketches.draw_penned(u64(seed), 1 + seed % 3))
-  for sketch in drawn {
+  for sketch in sketches.draw_many(plain: 400, penned: 100) {
     points = (sketch.solids + sketch.hazards).flat_map(outline => outline) + sketch.needs
     open = points.filter(at => (Sketch { solids: sketch.solids, anchors: [at] }).is_accepted())
     chart = Chart(yard.parse(sketch.file()))
