@@ -1,9 +1,8 @@
 // These tests run the real main on a simulated machine.
 import server/scenarios { CommandResult, run_command, start_command }
 
-const garden: [u8] = embed "../examples/garden.yard"
-const lawn_example: [u8] = embed "../examples/lawn.yard"
-const readme: [u8] = embed "../README.md"
+pub const garden: [u8] = embed "../examples/garden.yard"
+pub const lawn_example: [u8] = embed "../examples/lawn.yard"
 
 pub fn with_tool(scene: fn()) {
   scenarios.run(main, autostart: false, () => {
@@ -13,7 +12,7 @@ pub fn with_tool(scene: fn()) {
 }
 
 // Runs a yard with a post at 0,0 and water 5 away, and any other lines.
-fn run_with(lines: Str) -> CommandResult {
+pub fn run_with(lines: Str) -> CommandResult {
   run_command("", input: "reach 2\nanchor post 0,0\nneed water 3,4\n{lines}")
 }
 
@@ -26,11 +25,17 @@ const closed_fence = """
   """
 
 // Runs a yard with water inside the closed fence, and any other lines.
-fn run_fenced(lines: [Str]) -> CommandResult {
+pub fn run_fenced(lines: [Str]) -> CommandResult {
   run_command("", input: "reach 2\n{closed_fence}\nneed water 20,2\n{lines.join("\n")}\n")
 }
 
 fn verdict_with(lines: Str) -> Text { run_with(lines).stdout.lines()[1].trim() }
+
+// What a report says of the anchors and the lawns, before its advice.
+pub fn sections_of(report: Str) -> Text {
+  parts = report.split_text("\n\n").list()
+  parts[..parts.size - 1].map(section => "{section}\n\n").join("")
+}
 
 test "the garden's tether is tied at the porch" with scenarios {
   expected = """
@@ -374,36 +379,6 @@ test "a lawn gets a stake where the only anchor fails" with scenarios {
   })
 }
 
-fn indented(text: Str) -> Text {
-  text.lines().map(line => if line.is_empty() { "\n" } else { "    {line}\n" }).join("")
-}
-
-test "the README's garden runs as shown" with scenarios {
-  with_tool(() => {
-    expect readme.contains("This is examples/garden.yard:\n\n{indented(garden.utf8_lossy())}\n")
-    expect readme.contains("\n\n{indented(run_command("garden.yard").stdout)}\nEach distance")
-  })
-}
-
-test "the README's lawn runs as shown" with scenarios {
-  with_tool(() => {
-    scenarios.write_file("lawn.yard", lawn_example)
-    shown = "{indented(lawn_example.utf8_lossy())}\n`tmp/tether examples/lawn.yard` prints:\n\n"
-      + "{indented(run_command("lawn.yard").stdout)}\nA lawn's"
-    expect readme.contains(shown)
-  })
-}
-
-test "the help's lawn runs as shown" with scenarios {
-  with_tool(() => {
-    help = run_command("--help").stdout
-    expect help.contains("lawn NAME X,Y X,Y")
-    (_, some(rest)) = help.cut_text("this yard:\n\n") else panic("the help has an example")
-    [example, _, advice, ..] = rest.split_text("\n\n").list() else panic("it has its advice")
-    expect run_command("", input: example).stdout.ends_with("\n\n{advice}\n")
-  })
-}
-
 test "a yard can have a lawn and no anchor, or hazard" with scenarios {
   input = """
     reach 2
@@ -579,58 +554,6 @@ test "a lawn with no spot, or too many points, is refused by its line and name" 
   })
 }
 
-// What a report says of the anchors and the lawns, before its advice.
-fn sections_of(report: Str) -> Text {
-  parts = report.split_text("\n\n").list()
-  parts[..parts.size - 1].map(section => "{section}\n\n").join("")
-}
-
-test "the garden's tether is rounded up to a listed size" with scenarios {
-  ending = """
-    Use anchor porch with a tether of length 20.
-    At full stretch, the puppy stops at least 5.228 short of pond.
-
-    """
-  with_tool(() => {
-    expect run_command("", input: "{garden.utf8_lossy()}sizes 10 15 20 30\n")
-      == CommandResult { stdout: sections_of(run_command("garden.yard").stdout) + ending }
-  })
-}
-
-test "the garden's tether isn't rounded up to a size that gets to the pond" with scenarios {
-  // The porch rules out 26 and up. 15 would work, but only at the tree.
-  (sizes, risky) = each(("26", 26), ("10 15 30", 30))
-  ending = """
-    Use anchor porch with a tether of length 19.
-    No listed size fits here, so have the tether cut to length.
-    Don't round up to {risky}: the puppy could get to pond.
-    At full stretch, the puppy stops at least 6.228 short of pond.
-
-    """
-  with_tool(() => {
-    expect run_command("", input: "{garden.utf8_lossy()}sizes {sizes}\n")
-      == CommandResult { stdout: sections_of(run_command("garden.yard").stdout) + ending }
-  })
-}
-
-test "a size on which the puppy would just touch a hazard is warned against" with scenarios {
-  expected = """
-    Anchor post at 0,0
-      Lengths 5 to 9 work: water takes 5, and gate rules out 10 and up.
-      need    water  exactly 5.000   straight
-      hazard  gate   exactly 12.000  straight
-
-    Use anchor post with a tether of length 5.
-    No listed size fits here, so have the tether cut to length.
-    Don't round up to 10: the puppy could get to gate.
-    At full stretch, the puppy stops at least 5.000 short of gate.
-
-    """
-  with_tool(() => {
-    expect run_with("hazard gate 12,-2 12,2\nsizes 10 4\n") == CommandResult { stdout: expected }
-  })
-}
-
 test "a stake's advice can have every kind of warning, in order" with scenarios {
   input = """
     reach 2
@@ -662,100 +585,6 @@ test "a stake's advice can have every kind of warning, in order" with scenarios 
     """
   with_tool(() => {
     expect run_command("", input: input) == CommandResult { stdout: expected }
-  })
-}
-
-test "the README's sizes run as shown, and the help has the line" with scenarios {
-  line = each("sizes 10 15 20 30", "sizes 10 15 30")
-  with_tool(() => {
-    report = run_command("", input: "{garden.utf8_lossy()}{line}").stdout
-    ending = report.trim_prefix(sections_of(report))
-    expect readme.contains("With `{line}`, the garden gets:\n\n{indented(ending)}\n")
-    expect run_command("--help").stdout.contains("sizes LENGTH ...")
-  })
-}
-
-test "a report doesn't change if its length is a listed size" with scenarios {
-  input = lawn_example.utf8_lossy()
-  with_tool(() => {
-    expect run_command("", input: "sizes 15 6 10 10\n{input}")
-      == CommandResult { stdout: run_command("", input: input).stdout }
-  })
-}
-
-test "when the sizes are all too short, that's said before the other lines" with scenarios {
-  lines = [
-    "anchor post 26,10",
-    "hazard pond 2,8 6,8 6,12 2,12",
-    "hazard gate 31,8 31,12",
-    "sizes 6 9",
-  ]
-  expected = """
-    Anchor post at 26,10
-      Lengths 10 to 17 work: water takes 10, and pond rules out 18 and up.
-      need    water  exactly 10.000  straight
-      hazard  pond   exactly 20.000  straight
-      hazard  gate   closed off
-
-    Use anchor post with a tether of length 10.
-    No listed size fits here, so have the tether cut to length.
-    At full stretch, the puppy stops at least 8.000 short of pond.
-    Check where gate is drawn: it's closed off from post, so it doesn't limit this tether.
-
-    """
-  with_tool(() => {
-    expect run_fenced(lines) == CommandResult { stdout: expected }
-  })
-}
-
-test "a stake's tether is rounded up too, even with no hazard" with scenarios {
-  input = """
-    reach 2
-    lawn grass 6,2 0,-2
-    need water 0,0
-    need shade 5,0
-    sizes 1000000 6 1 10
-    """
-  expected = """
-    Lawn grass, best spot 2,0
-      Spots that work: 35 of 35.
-      Lengths from 3 up work: shade takes 3, and no hazard is listed.
-      need  water  exactly 2.000  straight
-      need  shade  exactly 3.000  straight
-
-    Put a stake in grass at 2,0, with a tether of length 6.
-    No hazard is listed, so this tether wasn't checked against any.
-
-    """
-  with_tool(() => {
-    expect run_command("", input: input) == CommandResult { stdout: expected }
-  })
-}
-
-test "when no tether works, the sizes aren't mentioned" with scenarios {
-  input = "reach 2\nanchor post 0,0\nneed water 6,8\nhazard drain 5,0\nsizes 6 8\n"
-  expected = """
-    Anchor post at 0,0
-      No length works: water takes 10, but drain rules out 3 and up.
-      need    water  exactly 10.000  straight
-      hazard  drain  exactly 5.000   straight
-
-    No tether works at any anchor.
-
-    """
-  with_tool(() => {
-    expect run_command("", input: input) == CommandResult { exit_code: 1, stdout: expected }
-  })
-}
-
-test "a bad sizes line is refused by its number" with scenarios {
-  (lines, message) = each(
-    ("sizes 10 15\nsizes 20\n", "line 5: the sizes were already given"),
-    ("sizes 10 0\n", "line 4: sizes have to be whole numbers from 1 to 1000000, and `0` isn't"),
-    ("sizes\n", "line 4: expected `sizes LENGTH ...`"),
-  )
-  with_tool(() => {
-    expect run_with(lines) == CommandResult { exit_code: 2, stderr: "tether: {message}\n" }
   })
 }
 
