@@ -17,7 +17,7 @@ pub fn run_with(lines: Str) -> CommandResult {
 }
 
 // Its east side is from x = 30 to 31.
-const closed_fence = """
+pub const closed_fence = """
   box fence -1,-1 31,0
   box fence -1,20 31,21
   box fence -1,0 0,20
@@ -141,125 +141,6 @@ test "when no tether works, it says so and exits with 1" with scenarios {
   })
 }
 
-test "a yard with no hazard line is told that none was checked" with scenarios {
-  expected = """
-    Anchor post at 0,0
-      Lengths from 5 up work: water takes 5, and no hazard is listed.
-      need  water  exactly 5.000  straight
-
-    Use anchor post with a tether of length 5.
-    No hazard is listed, so this tether wasn't checked against any.
-
-    """
-  with_tool(() => {
-    expect run_with("# hazard pond 6,0\n") == CommandResult { stdout: expected }
-  })
-}
-
-test "when no tether works, a missing hazard line isn't mentioned" with scenarios {
-  expected = """
-    Anchor lamp at 40,10
-      No length works: water is closed off.
-      need  water  closed off
-
-    No tether works at any anchor.
-
-    """
-  with_tool(() => {
-    expect run_fenced(["anchor lamp 40,10"]) == CommandResult { exit_code: 1, stdout: expected }
-  })
-}
-
-test "a gate on the outer face of a closed fence is named after the advice" with scenarios {
-  lines = ["anchor post 26,10", "hazard gate 31,8 31,12"]
-  expected = """
-    Anchor post at 26,10
-      Lengths from 10 up work: water takes 10, and the puppy can't get to any hazard.
-      need    water  exactly 10.000  straight
-      hazard  gate   closed off
-
-    Use anchor post with a tether of length 10.
-    Check where gate is drawn: it's closed off from post, so it doesn't limit this tether.
-
-    """
-  with_tool(() => {
-    expect run_fenced(lines) == CommandResult { stdout: expected }
-  })
-}
-
-test "when no tether works, a hazard that's closed off gets no closing line" with scenarios {
-  lines = ["anchor post 26,10", "hazard gate 30,8 30,12", "hazard road 45,0 45,20"]
-  expected = """
-    Anchor post at 26,10
-      No length works: water takes 10, but gate rules out 2 and up.
-      need    water  exactly 10.000  straight
-      hazard  gate   exactly 4.000   straight
-      hazard  road   closed off
-
-    No tether works at any anchor.
-
-    """
-  with_tool(() => {
-    expect run_fenced(lines) == CommandResult { exit_code: 1, stdout: expected }
-  })
-}
-
-test "hazards that are closed off are named last, in the file's order" with scenarios {
-  lines = [
-    "anchor lamp 40,10",
-    "anchor post 26,10",
-    "hazard road 45,0 45,20",
-    "hazard pond 2,8 6,8 6,12 2,12",
-    "hazard gate 31,8 31,12",
-  ]
-  expected = """
-    Anchor lamp at 40,10
-      No length works: water is closed off.
-      need    water  closed off
-      hazard  road   exactly 5.000  straight
-      hazard  pond   closed off
-      hazard  gate   exactly 9.000  straight
-
-    Anchor post at 26,10
-      Lengths 10 to 17 work: water takes 10, and pond rules out 18 and up.
-      need    water  exactly 10.000  straight
-      hazard  road   closed off
-      hazard  pond   exactly 20.000  straight
-      hazard  gate   closed off
-
-    Use anchor post with a tether of length 10.
-    At full stretch, the puppy stops at least 8.000 short of pond.
-    Check where road is drawn: it's closed off from post, so it doesn't limit this tether.
-    Check where gate is drawn: it's closed off from post, so it doesn't limit this tether.
-
-    """
-  with_tool(() => {
-    expect run_fenced(lines) == CommandResult { stdout: expected }
-  })
-}
-
-test "a hazard that's closed off only from another anchor isn't named" with scenarios {
-  lines = ["anchor lamp 40,10", "anchor post 26,10", "hazard pond 2,8 6,8 6,12 2,12"]
-  expected = """
-    Anchor lamp at 40,10
-      No length works: water is closed off.
-      need    water  closed off
-      hazard  pond   closed off
-
-    Anchor post at 26,10
-      Lengths 10 to 17 work: water takes 10, and pond rules out 18 and up.
-      need    water  exactly 10.000  straight
-      hazard  pond   exactly 20.000  straight
-
-    Use anchor post with a tether of length 10.
-    At full stretch, the puppy stops at least 8.000 short of pond.
-
-    """
-  with_tool(() => {
-    expect run_fenced(lines) == CommandResult { stdout: expected }
-  })
-}
-
 test "a gate on the far face of an open fence is measured the long way, unwarned" with scenarios {
   with_tool(() => {
     expect run_with("box fence 6,-8 7,8\nhazard gate 7,-2 7,2").stdout
@@ -298,24 +179,6 @@ test "a pond whose corners are out of order doesn't get a tether that reaches it
   })
 }
 
-test "a pond that's given by two corners is said to be taken as a line" with scenarios {
-  input = "reach 2\nanchor post 22,-2\nneed water 22,-10\nhazard pond 0,0 20,20\n"
-  expected = """
-    Anchor post at 22,-2
-      Lengths 8 to 14 work: water takes 8, and pond rules out 15 and up.
-      need    water  exactly 8.000     straight
-      hazard  pond   16.970 to 16.971  straight
-
-    Use anchor post with a tether of length 8.
-    At full stretch, the puppy stops at least 6.970 short of pond.
-    Check pond: it's taken as a line, not an area. For an area, list every corner.
-
-    """
-  with_tool(() => {
-    expect run_command("", input: input) == CommandResult { stdout: expected }
-  })
-}
-
 test "a gate that runs along the seam of a building's pieces is refused" with scenarios {
   building = each("box house 0,0 30,10", "box house 0,0 30,5\nbox porch 0,5 30,10")
   input = "reach 2\nanchor post 15,0\nneed water 15,-8\nhazard gate 0,5 30,5\n{building}\n"
@@ -345,242 +208,6 @@ test "a hazard may run along a face, past a seam's end and between corners" with
 
     Use anchor post with a tether of length 4.
     At full stretch, the puppy stops at least 4.000 short of steps.
-
-    """
-  with_tool(() => {
-    expect run_command("", input: input) == CommandResult { stdout: expected }
-  })
-}
-
-test "a lawn gets a stake where the only anchor fails" with scenarios {
-  input = lawn_example.utf8_lossy()
-  expected = """
-    Anchor post at 27,20
-      No length works: water takes 25, but pond rules out 6 and up.
-      need    water  24.351 to 24.352  straight
-      need    shade  11.224 to 11.226  by way of 20,24
-      hazard  gate   13.601 to 13.602  straight
-      hazard  pond   7.905 to 7.906    straight
-
-    Lawn grass, best spot 8,21
-      Spots that work: 337 of 1041.
-      Lengths 10 to 19 work: shade takes 10, and pond rules out 20 and up.
-      need    water  9.848 to 9.849    straight
-      need    shade  9.870 to 9.872    by way of 14,24
-      hazard  gate   32.784 to 32.786  by way of 14,18
-      hazard  pond   21.268 to 21.270  by way of 14,24
-
-    Put a stake in grass at 8,21, with a tether of length 10.
-    At full stretch, the puppy stops at least 9.268 short of pond.
-
-    """
-  with_tool(() => {
-    expect run_command("", input: input) == CommandResult { stdout: expected }
-  })
-}
-
-test "a yard can have a lawn and no anchor, or hazard" with scenarios {
-  input = """
-    reach 2
-    lawn grass 6,2 0,-2
-    need water 0,0
-    need shade 5,0
-    """
-  expected = """
-    Lawn grass, best spot 2,0
-      Spots that work: 35 of 35.
-      Lengths from 3 up work: shade takes 3, and no hazard is listed.
-      need  water  exactly 2.000  straight
-      need  shade  exactly 3.000  straight
-
-    Put a stake in grass at 2,0, with a tether of length 3.
-    No hazard is listed, so this tether wasn't checked against any.
-
-    """
-  with_tool(() => {
-    expect run_command("", input: input) == CommandResult { stdout: expected }
-  })
-}
-
-test "an anchor beats a lawn on a full tie, though it's listed later" with scenarios {
-  input = """
-    reach 1
-    lawn strip -6,0 -3,0
-    lawn patch 9,0 9,0
-    anchor post -3,0
-    need water 0,0
-    hazard gate 10,-2 10,2
-    """
-  expected = """
-    Anchor post at -3,0
-      Lengths 3 to 11 work: water takes 3, and gate rules out 12 and up.
-      need    water  exactly 3.000   straight
-      hazard  gate   exactly 13.000  straight
-
-    Lawn strip, best spot -3,0
-      Spots that work: 4 of 4.
-      Lengths 3 to 11 work: water takes 3, and gate rules out 12 and up.
-      need    water  exactly 3.000   straight
-      hazard  gate   exactly 13.000  straight
-
-    Lawn patch, nearest miss 9,0
-      Spots that work: 0 of 1.
-      No length works: water takes 9, but gate rules out every length.
-      need    water  exactly 9.000  straight
-      hazard  gate   exactly 1.000  straight
-
-    Use anchor post with a tether of length 3.
-    At full stretch, the puppy stops at least 9.000 short of gate.
-
-    """
-  with_tool(() => {
-    expect run_command("", input: input) == CommandResult { stdout: expected }
-  })
-}
-
-test "when no spot works, each lawn shows its nearest miss, if it has one" with scenarios {
-  input = """
-    reach 2
-    {closed_fence}
-    lawn verge 33,0 35,4
-    lawn grass 22,8 28,12
-    need water 20,10
-    need shade 29,2
-    hazard gate 30,8 30,12
-    """
-  expected = """
-    Lawn verge, where no spot can get to every need
-      Spots that work: 0 of 15.
-
-    Lawn grass, nearest miss 24,8
-      Spots that work: 0 of 35.
-      No length works: shade takes 8, but gate rules out 4 and up.
-      need    water  4.472 to 4.473  straight
-      need    shade  7.810 to 7.811  straight
-      hazard  gate   exactly 6.000   straight
-
-    No tether works at any anchor or on any lawn.
-
-    """
-  with_tool(() => {
-    expect run_command("", input: input) == CommandResult { exit_code: 1, stdout: expected }
-  })
-}
-
-test "a hazard that's closed off from the stake is named after the advice" with scenarios {
-  input = """
-    reach 2
-    {closed_fence}
-    lawn side 26,9 33,11
-    lawn back 10,9 12,11
-    need water 20,10
-    hazard pond 2,8 6,8 6,12 2,12
-    hazard gate 31,8 31,12
-    """
-  expected = """
-    Lawn side, best spot 26,10
-      Spots that work: 15 of 24.
-      Lengths 6 to 17 work: water takes 6, and pond rules out 18 and up.
-      need    water  exactly 6.000   straight
-      hazard  pond   exactly 20.000  straight
-      hazard  gate   closed off
-
-    Lawn back, nearest miss 12,10
-      Spots that work: 0 of 9.
-      No length works: water takes 8, but pond rules out 4 and up.
-      need    water  exactly 8.000  straight
-      hazard  pond   exactly 6.000  straight
-      hazard  gate   closed off
-
-    Put a stake in side at 26,10, with a tether of length 6.
-    At full stretch, the puppy stops at least 12.000 short of pond.
-    Check where gate is drawn: it's closed off from the stake, so it doesn't limit this tether.
-
-    """
-  with_tool(() => {
-    expect run_command("", input: input) == CommandResult { stdout: expected }
-  })
-}
-
-test "a point that's buried, or where obstacles touch, isn't a spot" with scenarios {
-  input = """
-    reach 0
-    box shed 0,0 4,4
-    box bin 4,4 6,6
-    lawn corner 3,3 5,5
-    need water 7,0
-    hazard drain 2,5
-    """
-  expected = """
-    Lawn corner, best spot 5,3
-      Spots that work: 3 of 6.
-      Lengths 4 to 7 work: water takes 4, and drain rules out 8 and up.
-      need    water  3.605 to 3.606  straight
-      hazard  drain  7.650 to 7.652  by way of 6,4 then 6,6 then 4,6
-
-    Put a stake in corner at 5,3, with a tether of length 4.
-    At full stretch, the puppy stops at least 3.650 short of drain.
-
-    """
-  with_tool(() => {
-    expect run_command("", input: input) == CommandResult { stdout: expected }
-  })
-}
-
-test "an earlier lawn beats a later one on a full tie, but not if it has less room" with scenarios {
-  with_tool(() => {
-    lawns = "lawn far 30,30 30,30\nlawn east 4,4 4,4\nlawn west 2,4 2,4"
-    expect run_with(lawns).stdout.contains("\nPut a stake in east at 4,4, with")
-
-    // Between picks even a hair counts. East leaves 901.000, and west 901.002.
-    expect run_with("{lawns}\nhazard drain 4,-900").stdout.contains("\nPut a stake in west at 2,4,")
-  })
-}
-
-test "a lawn with no spot, or too many points, is refused by its line and name" with scenarios {
-  buried = "reach 2\nbox house 0,0 30,10\nanchor porch 8,10\nlawn grass 2,2 8,8\nneed water 4,12\n"
-  too_large = "reach 2\nlawn front 0,0 999,499\nlawn back 0,500 999,1000\nneed water 4,12\n"
-  with_tool(() => {
-    expect run_command("", input: buried) == CommandResult {
-      exit_code: 2,
-      stderr: "tether: line 4: grass has no spot for a stake: obstacles take up all of its points\n",
-    }
-
-    expect run_command("", input: too_large) == CommandResult {
-      exit_code: 2,
-      stderr: "tether: line 3: back takes the lawns past 1,000,000 points in all: "
-        + "give less ground, or use a larger unit\n",
-    }
-  })
-}
-
-test "a stake's advice can have every kind of warning, in order" with scenarios {
-  input = """
-    reach 2
-    {closed_fence}
-    lawn side 26,9 28,11
-    need water 20,10
-    hazard ditch 40,0 44,20
-    hazard gate 0,8 0,12
-    hazard pond 2,8 6,12
-    sizes 50 5 25 30
-    """
-  expected = """
-    Lawn side, best spot 26,10
-      Spots that work: 9 of 9.
-      Lengths 6 to 18 work: water takes 6, and pond rules out 19 and up.
-      need    water  exactly 6.000     straight
-      hazard  ditch  closed off
-      hazard  gate   exactly 26.000    straight
-      hazard  pond   20.099 to 20.100  straight
-
-    Put a stake in side at 26,10, with a tether of length 6.
-    No listed size fits here, so have the tether cut to length.
-    Don't round up to 25: the puppy could get to pond.
-    At full stretch, the puppy stops at least 12.099 short of pond.
-    Check where ditch is drawn: it's closed off from the stake, so it doesn't limit this tether.
-    Check ditch: it's taken as a line, not an area. For an area, list every corner.
-    Check pond: it's taken as a line, not an area. For an area, list every corner.
 
     """
   with_tool(() => {
