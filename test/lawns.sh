@@ -1,16 +1,15 @@
 #!/bin/sh
-# Tries the built program, $PROGRAM, on large lawns in inches. README.md gives their times.
+# Tries the built program, $PROGRAM, on large lawns. README.md gives times for those in inches.
 set -eu
+. "$(dirname "$0")/helpers.sh"
 
 # Checks the count and the advice for the yard on standard input. The limit is on processor time,
 # so that it doesn't matter what else the machine is running.
 expect_in_time() {
   name=$1
   shift
-  (ulimit -t 30 && exec "$PROGRAM") > out || { echo "$name: failed, or took over 30 s"; exit 1; }
-  for line in "$@"; do
-    grep -qF -- "$line" out || { echo "$name: expected '$line', but got: $(cat out)"; exit 1; }
-  done
+  (ulimit -t 30 && exec "$PROGRAM") > "$name" || { echo "$name: failed, or took over 30 s"; exit 1; }
+  for line in "$@"; do expect_text "$name" "$line"; done
 }
 
 lawn() {
@@ -80,6 +79,20 @@ pen() {
 
 house() { echo 'box house 150,400 800,420'; }
 
+# A square lawn with this many points a side, among 20 boxes of 3 by 3 that each bury 4 of them.
+# The gate is beyond the lawn's east edge, so the best spot is just west of the water.
+field() {
+  awk -v side="$1" 'BEGIN {
+    print "reach 2\nlawn grass 0,0 " side - 1 "," side - 1
+    print "need water 5,1\nhazard gate 5000,0 5000,9"
+    for (i = 0; i < 20; i++) {
+      x = 10 + int(side / 21) * i
+      y = 10 + int(side / 21) * (i * 7 % 20)
+      print "box bed " x "," y, x + 3 "," y + 3
+    }
+  }'
+}
+
 { lawn; trees; } | expect_in_time orchard \
   'Spots that work: 428013 of 921021.' \
   'Put a stake in grass at 156,286, with a tether of length 148.' \
@@ -108,3 +121,13 @@ picket_garden | expect_in_time pickets \
   'Spots that work: 122735 of 908690.' \
   'Put a stake in grass at 254,171, with a tether of length 156.' \
   'the puppy stops at least 222.260 short of yew3.'
+
+field 200 | expect_in_time 'small field' 'Spots that work: 39920 of 39920.'
+
+field 1000 | expect_in_time 'largest field' \
+  'Spots that work: 999920 of 999920.' \
+  'Put a stake in grass at 4,1, with a tether of length 1.'
+
+{ field 1000; echo 'lawn tuft -1,-1 -1,-1'; } > too_large
+expect_exit 2 "$PROGRAM" too_large
+expect_text err 'line 25: tuft takes the lawns past 1,000,000 points'

@@ -1,22 +1,7 @@
 #!/bin/sh
-# Tries the built program, $PROGRAM, on each exit code and on large yards.
+# Tries the built program, $PROGRAM, on each exit code and on large yards with anchors.
 set -eu
-
-# Runs a command, saves what it prints in the files out and err, and checks its exit code.
-expect_exit() {
-  expected_code=$1
-  shift
-  code=0
-  "$@" > out 2> err || code=$?
-  if [ "$code" != "$expected_code" ]; then
-    echo "$*: expected exit code $expected_code, but got $code: $(cat err)"
-    exit 1
-  fi
-}
-
-expect_text() {
-  grep -qF -- "$2" "$1" || { echo "expected '$2' in $1, but got: $(cat "$1")"; exit 1; }
-}
+. "$(dirname "$0")/helpers.sh"
 
 printf 'reach 1\nanchor post 0,0\nneed water 3,4\nhazard gate 9,-2 9,2\n' > small
 expect_exit 0 "$PROGRAM" small
@@ -72,30 +57,3 @@ expect_exit 0 "$PROGRAM" wells
 seq -f "Check where well%g is drawn: it's closed off from post, so it doesn't limit this tether." \
   0 4999 > warnings
 tail -n 5000 out | cmp - warnings
-
-# A square lawn with this many points a side, among 20 boxes of 3 by 3 that each bury 4 of them.
-# The gate is beyond the lawn's east edge, so the best spot is just west of the water.
-lawn() {
-  awk -v side="$1" 'BEGIN {
-    print "reach 2\nlawn grass 0,0 " side - 1 "," side - 1
-    print "need water 5,1\nhazard gate 5000,0 5000,9"
-    for (i = 0; i < 20; i++) {
-      x = 10 + int(side / 21) * i
-      y = 10 + int(side / 21) * (i * 7 % 20)
-      print "box bed " x "," y, x + 3 "," y + 3
-    }
-  }'
-}
-
-lawn 200 > yard
-expect_exit 0 "$PROGRAM" yard
-expect_text out 'Spots that work: 39920 of 39920.'
-
-lawn 1000 > field
-expect_exit 0 "$PROGRAM" field
-expect_text out 'Spots that work: 999920 of 999920.'
-expect_text out 'Put a stake in grass at 4,1, with a tether of length 1.'
-
-echo 'lawn tuft -1,-1 -1,-1' >> field
-expect_exit 2 "$PROGRAM" field
-expect_text err 'line 25: tuft takes the lawns past 1,000,000 points'
