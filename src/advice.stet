@@ -2,9 +2,8 @@
 // of its bracket and a hazard by the bottom, so whatever isn't settled counts against the tether.
 import ./geometry { Point }
 import ./lengths { per_unit }
-import ./search { Link, total_cost }
 import ./survey { Reading, Survey }
-import ./taut { is_taut, is_walkable }
+import ./ways { can_walk_to_needs, has_hazards_beyond }
 import ./yard { Reach, ShopSize, Yard }
 
 part proofs/advice
@@ -290,31 +289,13 @@ pub proof fn sizes_never_move_tether(surveys: [Survey], reach: Reach, sizes: [Sh
   claim recommend(surveys, reach, sizes)?.survey == recommend(surveys, reach, [])?.survey
 }
 
-// Whether the puppy can walk to every need on the tether alone.
-spec fn gets_to_needs(yard: Yard, start: Point, length: Int) -> Bool {
-  every need in yard.needs {
-    any path: List<Link> {
-      is_walkable(path, start, :need(need.at), yard.obstacles)
-        and total_cost(path, :high) <= length * per_unit
-    }
-  }
-}
-
-// Whether every taut path to a hazard is longer, by at least `room` thousandths, than the tether
-// and the puppy's reach together.
-spec fn stops_short(yard: Yard, start: Point, length: Int, room: Int) -> Bool {
-  every hazard in yard.hazards {
-    every path: List<Link> {
-      if is_taut(path, start, :hazard(hazard.outline), yard.obstacles) {
-        (length + yard.reach) * per_unit + room <= total_cost(path, :low)
-      }
-    }
-  }
-}
-
+// Whether the puppy can walk to every need on the tether alone, and even with its reach added stops
+// short of every hazard, by at least the tether's room.
 pub spec fn Tether.is_safe_at(self, start: Point, yard: Yard) -> Bool {
   room = @clearance?.room else 1
-  gets_to_needs(yard, start, @length) and room > 0 and stops_short(yard, start, @length, room)
+  can_walk_to_needs(yard, start, @length * per_unit)
+    and room > 0
+    and has_hazards_beyond(yard, start, (@length + yard.reach) * per_unit + room)
 }
 
 pub proof fn fitting_is_safe(tether: Tether, survey: Survey, yard: Yard) {

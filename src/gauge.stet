@@ -7,52 +7,6 @@ part of survey
 // if none can be reached.
 pub data Extremes { need: Int, hazard: Int? }
 
-// Whether a taut path leads to each need, and is no longer than `distance` by its bracket's top.
-pub spec fn has_needs_within(yard: Yard, start: Point, distance: Int) -> Bool {
-  every need in yard.needs { has_path_within(yard, start, need.at, distance) }
-}
-
-spec fn has_path_within(yard: Yard, start: Point, end: Point, distance: Int) -> Bool {
-  any path: List<Link> {
-    is_taut(path, start, :need(end), yard.obstacles) and total_cost(path, :high) <= distance
-  }
-}
-
-// Whether no taut path to a hazard is shorter than `distance`, even by its bracket's bottom.
-pub spec fn has_hazards_beyond(yard: Yard, start: Point, distance: Int) -> Bool {
-  every hazard in yard.hazards {
-    every path: List<Link> {
-      if is_taut(path, start, :hazard(hazard.outline), yard.obstacles) {
-        distance <= total_cost(path, :low)
-      }
-    }
-  }
-}
-
-pub spec fn is_cut_off(yard: Yard, start: Point) -> Bool {
-  any need in yard.needs {
-    every path: List<Link> { not is_taut(path, start, :need(need.at), yard.obstacles) }
-  }
-}
-
-pub spec fn has_no_way_to_hazards(yard: Yard, start: Point) -> Bool {
-  every hazard in yard.hazards {
-    every path: List<Link> {
-      not is_taut(path, start, :hazard(hazard.outline), yard.obstacles)
-    }
-  }
-}
-
-pub spec fn is_nearest_hazard(distance: Int?, yard: Yard, start: Point) -> Bool {
-  nearest = distance else return has_no_way_to_hazards(yard, start)
-  has_hazards_beyond(yard, start, nearest) and not has_hazards_beyond(yard, start, nearest + 1)
-}
-
-pub spec fn is_farthest_need(distance: Int, yard: Yard, start: Point) -> Bool {
-  has_needs_within(yard, start, distance)
-    and (distance == 0 or (distance > 0 and not has_needs_within(yard, start, distance - 1)))
-}
-
 fn Site.extent(self) -> Rectangle {
   claim every leg: Leg {
     if @receives(leg) { ends_in(leg, result) }
@@ -174,7 +128,7 @@ pub fn Gauge.extremes(self, at: Point, edit guesses: Guesses) -> Extremes? {
   claim match result {
     some(found) =>
       is_farthest_need(found.need, yard, at) and is_nearest_hazard(found.hazard, yard, at)
-    none => is_cut_off(yard, at)
+    none => has_need_closed_off(yard, at)
   }
 
   var farthest = 0

@@ -6,7 +6,7 @@ import ./lengths
 import ./search { Link }
 import ./stakes { Finding }
 import ./survey { Mount, Reading, Survey }
-import ./taut { is_taut }
+import ./ways { has_no_way_to_hazards, is_closed_off }
 import ./yard { Hazard, Reach, ShopSize, Yard }
 
 // Where the path changes direction. A joint between legs needn't, since a straight stretch that
@@ -154,18 +154,11 @@ pub fn write(anchors: [Survey], findings: [Finding], yard: Yard, choice: Choice?
   sections.join("") + conclusion(choice, yard)
 }
 
-spec fn is_closed_off(hazard: Hazard, start: Point, yard: Yard) -> Bool {
-  every path: List<Link> {
-    not is_taut(path, start, :hazard(hazard.outline), yard.obstacles)
-  }
-}
-
 // "The puppy can't get to any hazard" is only said of a yard that has some, all closed off.
 pub proof fn reassurance_is_earned(yard: Yard, survey: Survey) {
   require survey.is_true_to(yard)
   claim if verdict(survey, yard.reach).ends_with("any hazard.") {
-    not yard.hazards.is_empty()
-      and every hazard in yard.hazards { is_closed_off(hazard, survey.at, yard) }
+    not yard.hazards.is_empty() and has_no_way_to_hazards(yard, survey.at)
   }
 }
 
@@ -174,14 +167,15 @@ pub proof fn reassurance_is_earned(yard: Yard, survey: Survey) {
 pub proof fn closed_off_hazards_are_named(yard: Yard, survey: Survey) {
   require survey.is_true_to(yard) and not yard.hazards.is_empty()
   claim every hazard in yard.hazards {
-    if is_closed_off(hazard, survey.at, yard) {
+    if is_closed_off(yard, survey.at, :hazard(hazard.outline)) {
       warnings(survey, yard).has(closed_off_line(hazard.name, survey))
     }
   }
 
   claim every line in warnings(survey, yard) {
     slant_warnings(yard.hazards).has(line) or any hazard in yard.hazards {
-      is_closed_off(hazard, survey.at, yard) and line == closed_off_line(hazard.name, survey)
+      is_closed_off(yard, survey.at, :hazard(hazard.outline))
+        and line == closed_off_line(hazard.name, survey)
     }
   }
 }

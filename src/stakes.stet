@@ -3,10 +3,8 @@ import ./advice { Tether, recommend }
 import ./geometry { Point }
 import ./lawns { Lawn }
 import ./lengths { per_unit }
-import ./survey {
-  Chart, Gauge, Guesses, Survey, has_hazards_beyond, has_needs_within, is_cut_off,
-  is_nearest_hazard, measure, measure_stake,
-}
+import ./survey { Chart, Gauge, Guesses, Survey, measure, measure_stake }
+import ./ways { has_hazards_beyond, has_need_closed_off, has_needs_within, is_nearest_hazard }
 import ./yard { Yard }
 
 part proofs/stakes
@@ -53,7 +51,7 @@ spec fn Standing.comes_before(self, other: Standing) -> Bool {
 fn standing_at(at: Point, gauge: Gauge, edit guesses: Guesses) -> Standing? {
   claim match result {
     some(standing) => standing.at == at and standing.is_true_to(gauge.chart.yard)
-    none => is_cut_off(gauge.chart.yard, at)
+    none => has_need_closed_off(gauge.chart.yard, at)
   }
 
   extremes = try gauge.extremes(at, edit guesses)
@@ -102,7 +100,7 @@ spec fn Finding.is_true_to(self, lawn: Lawn, yard: Yard) -> Bool {
         and pick.is_true_to(yard)
         and is_pick(pick.at, lawn, yard)
         and has_tether(pick.at, yard) == (@working > 0)
-      none => @working == 0 and every at in lawn.spots { is_cut_off(yard, at) }
+      none => @working == 0 and every at in lawn.spots { has_need_closed_off(yard, at) }
     }
 }
 

@@ -11,6 +11,9 @@ import ./search {
   Bound, Link, Route, are_costs_to, is_walk, is_within, leads_to_any, node_after, total_cost,
 }
 import ./taut { Goal, is_last_leg, is_open, is_taut, is_walkable, turns_at_corner }
+import ./ways {
+  has_need_closed_off, has_needs_within, has_path_within, is_farthest_need, is_nearest_hazard,
+}
 import ./yard { Yard }
 
 part gauge, proofs/survey, proofs/gauge

@@ -5,7 +5,7 @@ spec fn is_best_of(best: Standing?, spots: [Point], yard: Yard) -> Bool {
     some(known) => spots.has(known.at)
       and known.is_true_to(yard)
       and every spot in spots { holds_off(known, spot, yard) }
-    none => every spot in spots { is_cut_off(yard, spot) }
+    none => every spot in spots { has_need_closed_off(yard, spot) }
   }
 }
 
@@ -18,7 +18,7 @@ proof fn tries_spot(found: Standing?, best: Standing?, spots: [Point], index: In
   require 0 <= index < spots.size, is_best_of(best, spots[..index], yard)
   require match found {
     some(standing) => standing.at == spots[index] and standing.is_true_to(yard)
-    none => is_cut_off(yard, spots[index])
+    none => has_need_closed_off(yard, spots[index])
   }
 
   claim has_tether(spots[index], yard) == (found is some(standing) and standing.works())
