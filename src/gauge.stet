@@ -34,11 +34,13 @@ pub type Gauge {
 pub fn Gauge.new(chart: Chart) -> Gauge {
   claim result.chart == chart
 
-  first_hazard = chart.yard.needs.size
-  hazard_nodes = List.filled_by(chart.yard.hazards.size, i => first_hazard + i)
+  yard = chart.yard
+  hazard_nodes = List.filled_by(yard.hazards.size, i => hazard_node(yard, i))
   Gauge {
     chart,
-    to_needs: List.filled_by(first_hazard, need => search.costs_to(chart.network, [need], :high)),
+    to_needs: List.filled_by(yard.needs.size, i => {
+      search.costs_to(chart.network, [need_node(i)], :high)
+    }),
     to_hazards: search.costs_to(chart.network, hazard_nodes, :low),
     extents: chart.sites.map(site => site.extent()),
   }

@@ -16,7 +16,7 @@ import ./ways {
 }
 import ./yard { Yard }
 
-part gauge, proofs/survey, proofs/gauge
+part nodes, gauge, proofs/survey, proofs/gauge
 
 // No path is shorter than `length.low`, and `path` is no longer than `length.high`.
 pub data Distance { length: Bracket, path: List<Link> }
@@ -143,17 +143,6 @@ fn distances_from(start: Size, network: [List<Link>]) -> List<Distance?> {
   List.filled_by(network.size, node => distance(by_lows[node], by_highs[node]))
 }
 
-// The needs come first, then the hazards, the anchors and the bends.
-fn sites_of(yard: Yard) -> List<Site> {
-  claim is_laid_out(result, yard)
-
-  corners = ground.corners_of(yard.obstacles)
-  yard.needs.map(need => Site.need(need.at))
-    + yard.hazards.map(hazard => Site.hazard(Target(hazard.outline, corners)))
-    + yard.anchors.map(anchor => Site.mount(anchor.at))
-    + ground.bends(yard.obstacles).map(bend => Site.bend(bend))
-}
-
 // A yard and its network, which is slow to build, so the anchors and the lawns share it.
 pub type Chart { pub readonly yard: Yard, sites: List<Site>, network: List<List<Link>> }
   claim is_laid_out(@sites, @yard) and is_network(@network, @sites, @yard.obstacles)
@@ -179,9 +168,8 @@ fn survey_from(
   proved require is_laid_out(sites, yard) and is_network(network, sites, yard.obstacles)
   claim result.mount == mount and result.at == at and result.is_true_to(yard)
 
-  first_hazard = yard.needs.size
   distances = distances_from(start, network)
-  prove every end in 0..first_hazard + yard.hazards.size {
+  prove every end in 0..goal_count(yard) {
     is_distance(distances[end], at, goal_at(yard, end), yard.obstacles)
   } by {
     trip = Trip {
@@ -201,11 +189,11 @@ fn survey_from(
     at,
     needs: List.filled_by(yard.needs.size, i => Reading {
       name: yard.needs[i].name,
-      distance: distances[i],
+      distance: distances[need_node(i)],
     }),
     hazards: List.filled_by(yard.hazards.size, i => Reading {
       name: yard.hazards[i].name,
-      distance: distances[first_hazard + i],
+      distance: distances[hazard_node(yard, i)],
     }),
   }
 }
@@ -220,10 +208,9 @@ pub fn measure(chart: Chart) -> List<Survey> {
   }
 
   yard = chart.yard
-  first = yard.needs.size + yard.hazards.size
   List.filled_by(yard.anchors.size, i => {
-    anchor = yard.anchors[i]
-    survey_from(:anchor(anchor.name), anchor.at, first + i, yard, chart.sites, chart.network)
+    (anchor, start) = (yard.anchors[i], anchor_node(yard, i))
+    survey_from(:anchor(anchor.name), anchor.at, start, yard, chart.sites, chart.network)
   })
 }
 

@@ -1,18 +1,5 @@
 part of survey
 
-spec fn nodes_of_hazards(yard: Yard) -> [Int] {
-  claim every node: Int {
-    result.has(node) == (yard.needs.size <= node < yard.needs.size + yard.hazards.size)
-  }
-
-  nodes = range_list(yard.needs.size, yard.needs.size + yard.hazards.size)
-  prove every node in yard.needs.size..yard.needs.size + yard.hazards.size {
-    nodes[node - yard.needs.size] == node
-  }
-
-  nodes
-}
-
 spec fn are_extents(rectangles: [Rectangle], sites: [Site]) -> Bool {
   rectangles.size == sites.size and every node, site in sites {
     every leg: Leg {
@@ -68,7 +55,7 @@ spec fn is_cost_from(
 
 // The trip to a place, from a stake that's added as the last site.
 spec fn trip_from(at: Point, end: Int, chart: Chart) -> Trip {
-  require 0 <= end < chart.yard.needs.size + chart.yard.hazards.size
+  require is_goal_node(chart.yard, end)
 
   Trip {
     sites: chart.sites + [Site.mount(at)],
@@ -82,7 +69,7 @@ spec fn trip_from(at: Point, end: Int, chart: Chart) -> Trip {
 
 // No step leads to a stake, so a trip from one is a first step and then a walk in the chart.
 proof fn trip_splits(links: [Link], at: Point, end: Int, chart: Chart) {
-  require 0 <= end < chart.yard.needs.size + chart.yard.hazards.size
+  require is_goal_node(chart.yard, end)
   claim trip_from(at, end, chart).is_made_by(links)
     == (links.size > 0
       and is_step(links[0], :mount(at), chart.sites, chart.yard.obstacles)
@@ -99,7 +86,7 @@ proof fn bounds_taut_paths(
   bound: Bound,
   chart: Chart,
 ) {
-  require 0 <= end < chart.yard.needs.size + chart.yard.hazards.size, ends.has(end)
+  require is_goal_node(chart.yard, end), ends.has(end)
   require are_costs_to(costs, chart.network, ends, bound),
     is_cost_from(cost, none, at, costs, bound, chart)
   claim every path: List<Link> {
@@ -118,7 +105,7 @@ proof fn bounds_taut_paths(
 }
 
 spec fn has_taut_path(cost: Int, at: Point, ends: [Int], bound: Bound, yard: Yard) -> Bool {
-  any end in 0..yard.needs.size + yard.hazards.size {
+  any end in 0..goal_count(yard) {
     ends.has(end) and any path: List<Link> {
       is_taut(path, at, goal_at(yard, end), yard.obstacles) and total_cost(path, bound) == cost
     }
@@ -134,7 +121,7 @@ proof fn finds_taut_path(
   bound: Bound,
   chart: Chart,
 ) {
-  require every end in ends { 0 <= end < chart.yard.needs.size + chart.yard.hazards.size }
+  require every end in ends { is_goal_node(chart.yard, end) }
   require are_costs_to(costs, chart.network, ends, bound),
     is_cost_of_step(cost, at, costs, bound, chart)
   claim has_taut_path(cost, at, ends, bound, chart.yard)
@@ -163,7 +150,7 @@ proof fn gauges_need(cost: Int?, enough: Int, index: Int, costs: [Int?], at: Poi
   spec yard = chart.yard
 
   require 0 <= index < yard.needs.size
-  require are_costs_to(costs, chart.network, [index], :high),
+  require are_costs_to(costs, chart.network, [need_node(index)], :high),
     is_cost_from(cost, enough, at, costs, :high, chart)
 
   claim every path: List<Link> {
@@ -175,10 +162,12 @@ proof fn gauges_need(cost: Int?, enough: Int, index: Int, costs: [Int?], at: Poi
   claim if cost is some(least) { has_path_within(yard, at, yard.needs[index].at, least) }
 
   if not is_within(cost, enough) {
-    bounds_taut_paths(cost, at, costs, [index], index, :high, chart)
+    bounds_taut_paths(cost, at, costs, [need_node(index)], need_node(index), :high, chart)
   }
 
-  if cost is some(least) { finds_taut_path(least, at, costs, [index], :high, chart) }
+  if cost is some(least) {
+    finds_taut_path(least, at, costs, [need_node(index)], :high, chart)
+  }
 }
 
 proof fn gauges_hazards(cost: Int?, costs: [Int?], at: Point, chart: Chart) {
@@ -197,7 +186,7 @@ proof fn gauges_hazards(cost: Int?, costs: [Int?], at: Point, chart: Chart) {
       }
     }
   } by {
-    bounds_taut_paths(cost, at, costs, ends, yard.needs.size + i, :low, chart)
+    bounds_taut_paths(cost, at, costs, ends, hazard_node(yard, i), :low, chart)
   }
 
   if cost is some(least) { finds_taut_path(least, at, costs, ends, :low, chart) }

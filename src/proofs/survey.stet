@@ -40,13 +40,6 @@ spec fn Site.stands_for(self, goal: Goal, obstacles: [Obstacle]) -> Bool {
   }
 }
 
-spec fn goal_at(yard: Yard, node: Int) -> Goal {
-  require 0 <= node < yard.needs.size + yard.hazards.size
-
-  if node < yard.needs.size { return :need(yard.needs[node].at) }
-  :hazard(yard.hazards[node - yard.needs.size].outline)
-}
-
 spec fn Site.is_bend_at(self, point: Point) -> Bool { self is :bend(bend) and bend.at == point }
 
 spec fn has_right_bends(sites: [Site], obstacles: [Obstacle]) -> Bool {
@@ -58,16 +51,6 @@ spec fn has_right_bends(sites: [Site], obstacles: [Obstacle]) -> Bool {
         any site in sites { site.is_bend_at(point) }
       }
     }
-}
-
-spec fn is_laid_out(sites: [Site], yard: Yard) -> Bool {
-  first_anchor = yard.needs.size + yard.hazards.size
-  first_anchor + yard.anchors.size <= sites.size
-    and every node in 0..first_anchor {
-      sites[node].stands_for(goal_at(yard, node), yard.obstacles)
-    }
-    and every i, anchor in yard.anchors { sites[first_anchor + i] == :mount(anchor.at) }
-    and has_right_bends(sites, yard.obstacles)
 }
 
 // A proof's lists have no limit, but a link's `to` has to fit in the program.
