@@ -46,82 +46,78 @@ pub fn Gauge.new(chart: Chart) -> Gauge {
   }
 }
 
-// The least cost of a first leg and the way on from its end, given the cost from each node. Returns
-// the limit if nothing costs less, and stops at any cost that's no more than `enough`. Most of the
-// time would go on whether legs are clear, so that's only asked of one that would be the best so
-// far.
-fn Gauge.cost_up_to(
-  self,
-  limit: Int?,
-  enough: Int?,
-  at: Point,
-  costs: [Int?],
-  bound: Bound,
-) -> Int? {
-  require costs.size == @extents.size
-  claim result == limit or is_cost_of_step(result, at, costs, bound, @chart)
-  claim is_low_enough(result, enough)
-    or every link: Link { is_no_shortcut(link, result, at, costs, bound, @chart) }
+// Which costs a search looks at. The lower its limit, the more legs it rules out at a glance.
+type Limit = unlimited | below(Int)
 
-  var least = limit, suspect: Size = 0
+// What a search is after. With `settle_for`, it stops at the first cost that's no more than that,
+// and only goes on to the least if there's none.
+type Aim = least | settle_for(Int)
+
+// The cost of a first leg and the way on from its end, given the cost from each node. Returns none
+// if no way is below the limit. Most of the time would go on whether legs are clear, so that's only
+// asked of one that would be the best so far.
+fn Gauge.cost_below(self, limit: Limit, aim: Aim, at: Point, costs: [Int?], bound: Bound) -> Int? {
+  require costs.size == @extents.size
+  claim match result {
+    some(cost) => is_cost_from(cost, aim, at, costs, bound, @chart)
+    none => every link: Link { is_ruled_out(link, limit, at, costs, bound, @chart) }
+  }
+
+  var best: Int? = none, to_beat = limit, suspect: Size = 0
   for to, cost in costs {
+    invariant to_beat == if best is some(known) { :below(known) } else { limit }
     invariant every link: Link {
-      if link.to < to { is_no_shortcut(link, least, at, costs, bound, @chart) }
+      if link.to < to { is_ruled_out(link, to_beat, at, costs, bound, @chart) }
     }
 
     rest = cost else continue
-    if least is some(known) and extents.is_beyond(@extents[to], at, known - rest) { continue }
+    if to_beat is :below(top) and extents.is_beyond(@extents[to], at, top - rest) { continue }
 
     legs = legs_between(:mount(at), @chart.sites[to])
     for index, leg in legs {
-      invariant least == limit or is_cost_of_step(least, at, costs, bound, @chart)
+      invariant best is none or is_cost_of_step(best, at, costs, bound, @chart)
       invariant every link: Link {
         if link.to < to or (link.to == to and legs[..index].has(link.leg)) {
-          is_no_shortcut(link, least, at, costs, bound, @chart)
+          is_ruled_out(link, to_beat, at, costs, bound, @chart)
         }
       }
 
       proof geometry.has_one_measure(leg)
       total = Link { to, leg, length: leg.length() }.cost(bound) + rest
-      if least is some(known) and known <= total { continue }
+      if to_beat is :below(top) and total >= top { continue }
       if not ground.is_clear(leg, @chart.yard.obstacles, edit suspect) { continue }
-      least = total
-      if enough is some(most) and total <= most { return least }
+      if aim is :settle_for(enough) and total <= enough { return total }
+      best = total
+      to_beat = :below(total)
     }
   }
 
-  least
+  best
+}
+
+// Returns none if there's no way. A good guess rules out nearly every leg from the start. If the
+// cost isn't below the guess, even by being equal to it, that search finds nothing and a second one
+// is needed.
+fn Gauge.cost_from(self, guess: Limit, aim: Aim, at: Point, costs: [Int?], bound: Bound) -> Int? {
+  require costs.size == @extents.size
+  claim is_cost_from(result, aim, at, costs, bound, @chart)
+
+  if guess is :below(_) and @cost_below(guess, aim, at, costs, bound) is some(cost) { return cost }
+  @cost_below(:unlimited, aim, at, costs, bound)
 }
 
 // A lawn's next spot is nearly always a neighbor, which is less than this many thousandths away.
-const guess_margin = 3 * per_unit / 2
+const neighbor_distance = 3 * per_unit / 2
 
-// A good guess rules out nearly every leg from the start, and a bad one costs a second search.
-fn Gauge.cost_from(
-  self,
-  guess: Int?,
-  enough: Int?,
-  at: Point,
-  costs: [Int?],
-  bound: Bound,
-) -> Int? {
-  require costs.size == @extents.size
-  claim is_cost_from(result, enough, at, costs, bound, @chart)
-
-  if guess is some(near) {
-    limit = near + guess_margin
-    cost = @cost_up_to(limit, enough, at, costs, bound)
-    if cost != limit { return cost }
-  }
-
-  @cost_up_to(none, enough, at, costs, bound)
+fn guess_after(cost: Int?) -> Limit {
+  if cost is some(last) { :below(last + neighbor_distance) } else { :unlimited }
 }
 
-// The costs that were last found. They change how long the next spot takes, but never its answer.
-pub type Guesses { needs: List<Int?>, hazard: Int? }
+// The limits to try first at the next spot. They change how long it takes, but never its answer.
+pub type Guesses { needs: List<Limit>, hazard: Limit }
 
 pub fn Guesses.new(yard: Yard) -> Guesses {
-  Guesses { needs: List.filled<Int?>(yard.needs.size, none), hazard: none }
+  Guesses { needs: List.filled(yard.needs.size, Limit.unlimited), hazard: :unlimited }
 }
 
 // Returns what a survey from this point would find, or none if a need is closed off from it.
@@ -140,14 +136,14 @@ pub fn Gauge.extremes(self, at: Point, edit guesses: Guesses) -> Extremes? {
     invariant farthest == 0 or not has_needs_within(yard, at, farthest - 1)
 
     // Only the farthest need counts, so any way that's no longer than that will do.
-    cost = @cost_from(guesses.needs[index], farthest, at, costs, :high)
-    guesses.needs[index] = cost
+    cost = @cost_from(guesses.needs[index], :settle_for(farthest), at, costs, :high)
+    guesses.needs[index] = guess_after(cost)
     proof gauges_need(cost, farthest, index, costs, at, @chart)
     farthest = max(farthest, try cost)
   }
 
-  hazard = @cost_from(guesses.hazard, none, at, @to_hazards, :low)
-  guesses.hazard = hazard
+  hazard = @cost_from(guesses.hazard, :least, at, @to_hazards, :low)
+  guesses.hazard = guess_after(hazard)
   proof gauges_hazards(hazard, @to_hazards, at, @chart)
   Extremes { need: farthest, hazard }
 }

@@ -154,10 +154,10 @@ test "the gauge finds just what a whole survey does, even at a corner or in a ha
   }
 }
 
-test "a guess at or near the limit doesn't change what the gauge finds" {
+test "a guess at or near the true cost doesn't change what the gauge finds" {
   chart = Chart(yard.parse("reach 0\nanchor post 0,0\nneed water 3,4\nhazard gate 9,-2 9,2"))
-  error = each(-1, 0, 1) - guess_margin
-  var guesses = Guesses { needs: [5000 + error], hazard: 9000 + error }
+  error = each(-1, 0, 1)
+  var guesses = Guesses { needs: [:below(5000 + error)], hazard: :below(9000 + error) }
   expect Gauge(chart).extremes(Point { x: 0, y: 0 }, edit guesses)
     == Extremes { need: 5000, hazard: 9000 }
 }

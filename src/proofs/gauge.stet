@@ -30,26 +30,38 @@ spec fn is_no_shortcut(
   }
 }
 
+spec fn is_ruled_out(
+  link: Link,
+  limit: Limit,
+  at: Point,
+  costs: [Int?],
+  bound: Bound,
+  chart: Chart,
+) -> Bool {
+  total = cost_by_step(link, at, costs, bound, chart) else return true
+  limit is :below(top) and top <= total
+}
+
 spec fn is_cost_of_step(cost: Int?, at: Point, costs: [Int?], bound: Bound, chart: Chart) -> Bool {
   any link: Link { cost_by_step(link, at, costs, bound, chart) == cost }
 }
 
-spec fn is_low_enough(cost: Int?, enough: Int?) -> Bool {
-  enough is some(most) and is_within(cost, most)
+spec fn is_low_enough(cost: Int?, aim: Aim) -> Bool {
+  aim is :settle_for(enough) and is_within(cost, enough)
 }
 
 // Whether it's the cost by some first step, is the least unless it's low enough, and is only none
 // if there's no way.
 spec fn is_cost_from(
   cost: Int?,
-  enough: Int?,
+  aim: Aim,
   at: Point,
   costs: [Int?],
   bound: Bound,
   chart: Chart,
 ) -> Bool {
   (cost is none or is_cost_of_step(cost, at, costs, bound, chart))
-    and (is_low_enough(cost, enough)
+    and (is_low_enough(cost, aim)
       or every link: Link { is_no_shortcut(link, cost, at, costs, bound, chart) })
 }
 
@@ -88,7 +100,7 @@ proof fn bounds_taut_paths(
 ) {
   require is_goal_node(chart.yard, end), ends.has(end)
   require are_costs_to(costs, chart.network, ends, bound),
-    is_cost_from(cost, none, at, costs, bound, chart)
+    is_cost_from(cost, :least, at, costs, bound, chart)
   claim every path: List<Link> {
     if is_taut(path, at, goal_at(chart.yard, end), chart.yard.obstacles) {
       is_within(cost, total_cost(path, bound))
@@ -151,7 +163,7 @@ proof fn gauges_need(cost: Int?, enough: Int, index: Int, costs: [Int?], at: Poi
 
   require 0 <= index < yard.needs.size
   require are_costs_to(costs, chart.network, [need_node(index)], :high),
-    is_cost_from(cost, enough, at, costs, :high, chart)
+    is_cost_from(cost, :settle_for(enough), at, costs, :high, chart)
 
   claim every path: List<Link> {
     if is_taut(path, at, :need(yard.needs[index].at), yard.obstacles) {
@@ -175,7 +187,7 @@ proof fn gauges_hazards(cost: Int?, costs: [Int?], at: Point, chart: Chart) {
   spec ends = nodes_of_hazards(yard)
 
   require are_costs_to(costs, chart.network, ends, :low),
-    is_cost_from(cost, none, at, costs, :low, chart)
+    is_cost_from(cost, :least, at, costs, :low, chart)
 
   claim is_nearest_hazard(cost, yard, at)
 
