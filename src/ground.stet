@@ -52,8 +52,17 @@ pub fn is_clear(leg: Leg, obstacles: [Obstacle], edit suspect: Size) -> Bool {
   not (touches_left and touches_right)
 }
 
+// Whether the segment goes inside the solid that the obstacles make together. It may cut into one
+// of them. Or it may run along a seam between two, which is inside neither. Or it may be a single
+// point in a seam, which has no length to run along it.
+pub fn goes_inside(a: Point, b: Point, obstacles: [Obstacle]) -> Bool {
+  obstacles.any(obstacle => obstacle.contact(Leg.between(a, b)) is :blocks)
+    or runs_along_seam(a, b, obstacles)
+    or footing(a, obstacles) is :buried
+}
+
 // Whether some stretch of the segment has a wall on each side of it. One point isn't a stretch.
-pub fn runs_along_seam(a: Point, b: Point, obstacles: [Obstacle]) -> Bool {
+fn runs_along_seam(a: Point, b: Point, obstacles: [Obstacle]) -> Bool {
   if a == b { return false }
 
   // How far along the line each wall that's on it starts and ends. A wall has its solid on its

@@ -79,13 +79,16 @@ fn parse_point(word: Str) -> Point? {
   Point { x: try Coordinate.of(try x.to_int()), y: try Coordinate.of(try (try y).to_int()) }
 }
 
-fn Line.points(self) -> List<Point> {
-  _ = @name()
-  @words[1..].map(word => {
+// The name is read first, so that a line without one is told its form, whatever its points are.
+fn Line.name_and_points(self) -> (Text, List<Point>) {
+  name = @name()
+  points = @words[1..].map(word => {
     parse_point(word) else fail @mistake(
       "`{word}` isn't a point: write X,Y in whole numbers from -{max_coordinate} to {max_coordinate}"
     )
   })
+
+  (name, points)
 }
 
 fn Line.reach(self) -> Reach {
@@ -103,31 +106,31 @@ fn Line.sizes(self) -> List<ShopSize> {
 }
 
 fn Line.box(self) -> Obstacle {
-  [a, b] = @points() else fail @misshapen()
+  (_, [a, b]) = @name_and_points() else fail @misshapen()
   Obstacle.of([a, Point { x: b.x, y: a.y }, b, Point { x: a.x, y: b.y }])
     else fail @mistake("a box needs both width and depth, even if it's a thin fence")
 }
 
 fn Line.polygon(self) -> Obstacle {
-  points = @points()
+  (_, points) = @name_and_points()
   if points.size < 3 { fail @misshapen() }
   Obstacle.of(points)
     else fail @mistake("a polygon has to be convex and have some area: build others from pieces")
 }
 
 fn Line.place(self, obstacles: [Obstacle]) -> Place {
-  [at] = @points() else fail @misshapen()
+  (name, [at]) = @name_and_points() else fail @misshapen()
   footing = ground.footing(at, obstacles)
-  if footing is :buried { fail @mistake("{@name()} is inside an obstacle") }
+  if footing is :buried { fail @mistake("{name} is inside an obstacle") }
   if footing is :pinched {
-    fail @mistake("{@name()} is just where obstacles touch: move it to the side that it's on")
+    fail @mistake("{name} is just where obstacles touch: move it to the side that it's on")
   }
 
-  Place { name: @name(), at }
+  Place { name, at }
 }
 
 fn Line.plot(self) -> Rectangle {
-  [a, b] = @points() else fail @misshapen()
+  (_, [a, b]) = @name_and_points() else fail @misshapen()
   Rectangle.between(a, b)
 }
 
@@ -162,21 +165,19 @@ fn limit_lawns(lines: [Line]) {
 fn Line.hazard(self, obstacles: [Obstacle]) -> Hazard {
   claim if succeeds { keeps_out_of(result.outline, obstacles) }
 
-  outline = Outline.of(@points()) else fail @misshapen()
+  (name, points) = @name_and_points()
+  outline = Outline.of(points) else fail @misshapen()
   if hazards.is_tangled(outline) {
-    fail @mistake("{@name()} runs into itself: list its points in order around its edge")
+    fail @mistake("{name} runs into itself: list its points in order around its edge")
   }
 
   for (a, b) in hazards.sides(outline) {
-    is_cut = obstacles.any(obstacle => obstacle.contact(Leg.between(a, b)) is :blocks)
-    if is_cut
-        or ground.runs_along_seam(a, b, obstacles)
-        or ground.footing(a, obstacles) is :buried {
-      fail @mistake("{@name()} goes inside an obstacle: draw it only as far as the obstacle's edge")
+    if ground.goes_inside(a, b, obstacles) {
+      fail @mistake("{name} goes inside an obstacle: draw it only as far as the obstacle's edge")
     }
   }
 
-  Hazard { name: @name(), outline }
+  Hazard { name, outline }
 }
 
 // Unicode's line breaks, other than LF. A comment that ran on past one could hide a hazard.
