@@ -45,15 +45,16 @@ pub fn Mistake.describe(self) -> Text {
   if @line is some(number) { "line {number}: {@message}" } else { @message }
 }
 
-table Kind | form: Str {
-  reach    | "reach LENGTH"
-  box      | "box NAME X,Y X,Y"
-  polygon  | "polygon NAME X,Y X,Y X,Y ..."
-  anchor   | "anchor NAME X,Y"
-  need     | "need NAME X,Y"
-  hazard   | "hazard NAME X,Y ..."
-  lawn     | "lawn NAME X,Y X,Y"
-  sizes    | "sizes LENGTH ..."
+// The names that the report prints have to be unique.
+table Kind | has_unique_name: Bool | form: Str {
+  reach    | false                 | "reach LENGTH"
+  box      | false                 | "box NAME X,Y X,Y"
+  polygon  | false                 | "polygon NAME X,Y X,Y X,Y ..."
+  anchor   | true                  | "anchor NAME X,Y"
+  need     | true                  | "need NAME X,Y"
+  hazard   | true                  | "hazard NAME X,Y ..."
+  lawn     | true                  | "lawn NAME X,Y X,Y"
+  sizes    | false                 | "sizes LENGTH ..."
 }
 
 // A line of the file, without its first word and its comment.
@@ -207,45 +208,64 @@ fn missing(kinds: [Kind]) -> Mistake {
   Mistake { line: none, message: "add a line {kinds.map(kind => "`{kind.form}`").join(" or ")}" }
 }
 
-pub fn parse(text: Str) -> Yard {
-  lines = split_lines(text)
-  limit_lawns(lines)
-
-  // Obstacles are read first, since places are checked against them wherever they're listed.
+fn read_obstacles(lines: [Line]) -> List<Obstacle> {
   var obstacles = List<Obstacle>()
   for line in lines {
     if line.kind is :box { obstacles.push(line.box()) }
     if line.kind is :polygon { obstacles.push(line.polygon()) }
   }
 
-  var reach: Reach? = none, names = Set<Text>()
-  var anchors = List<Place>(), needs = List<Place>(), dangers = List<Hazard>()
-  var grass = List<Lawn>(), sizes = List<ShopSize>()
-  for line in lines {
-    match line.kind {
-      :box | :polygon => continue
-      :reach => {
-        if reach is not none { fail line.mistake("the reach was already given") }
-        reach = line.reach()
-        continue
-      }
-      :sizes => {
-        if not sizes.is_empty() { fail line.mistake("the sizes were already given") }
-        sizes = line.sizes()
-        continue
-      }
-      :anchor => anchors.push(line.place(obstacles))
-      :lawn => grass.push(line.lawn(obstacles))
-      :need => needs.push(line.place(obstacles))
-      :hazard => dangers.push(line.hazard(obstacles))
-    }
+  obstacles
+}
 
-    if names.has(line.name()) { fail line.mistake("the name {line.name()} is already used") }
-    names.add(line.name())
+// All of a yard's obstacles, and as much of the rest as has been read.
+type Draft {
+  obstacles: List<Obstacle>,
+  reach: Reach? = none,
+  anchors: List<Place> = [],
+  lawns: List<Lawn> = [],
+  needs: List<Place> = [],
+  hazards: List<Hazard> = [],
+  sizes: List<ShopSize> = [],
+  names: Set<Text> = Set(),
+}
+  claim every hazard in @hazards { keeps_out_of(hazard.outline, @obstacles) }
+  claim every lawn in @lawns { are_spots(lawn.spots, lawn.plot, @obstacles) }
+
+fn Draft.add(edit self, line: Line) {
+  match line.kind {
+    :box | :polygon => {}  // These have been read already.
+    :reach if @reach is not none => fail line.mistake("the reach was already given")
+    :reach => @reach = line.reach()
+    :sizes if not @sizes.is_empty() => fail line.mistake("the sizes were already given")
+    :sizes => @sizes = line.sizes()
+    :anchor => @anchors.push(line.place(@obstacles))
+    :lawn => @lawns.push(line.lawn(@obstacles))
+    :need => @needs.push(line.place(@obstacles))
+    :hazard => @hazards.push(line.hazard(@obstacles))
   }
 
+  if line.kind.has_unique_name {
+    name = line.name()
+    if @names.has(name) { fail line.mistake("the name {name} is already used") }
+    @names.add(name)
+  }
+}
+
+fn Draft.finish(take self) -> Yard {
+  Draft { obstacles, reach, anchors, lawns, needs, hazards, sizes, .. } = take self
   given_reach = reach else fail missing([:reach])
-  if anchors.is_empty() and grass.is_empty() { fail missing([:anchor, :lawn]) }
+  if anchors.is_empty() and lawns.is_empty() { fail missing([:anchor, :lawn]) }
   if needs.is_empty() { fail missing([:need]) }
-  Yard { reach: given_reach, obstacles, anchors, lawns: grass, needs, hazards: dangers, sizes }
+  Yard { reach: given_reach, obstacles, anchors, lawns, needs, hazards, sizes }
+}
+
+pub fn parse(text: Str) -> Yard {
+  lines = split_lines(text)
+  limit_lawns(lines)
+
+  // Obstacles are read first, since places are checked against them wherever they're listed.
+  var draft = Draft { obstacles: read_obstacles(lines) }
+  for line in lines { draft.add(line) }
+  draft.finish()
 }
