@@ -1,15 +1,56 @@
 # Puppy Tether Reach
 
-Works out what a tethered puppy can reach around the corners of a yard, and picks an anchor, or a
-spot for a stake, and a length that get it to what it needs and keep hazards out of range. It's for
-supervised yard time, and is only as good as your measurements.
+This command tells you where to tie a puppy's tether, and how long it should be, so that the puppy
+can get to its water and shade but not to the gate or the pond. You describe your yard in a text
+file, and it measures the ways around the corners. It's meant for supervised yard time.
+
+## A first yard
+
+In examples/small.yard, a shed stands between the post and the water. Each point is written as X,Y.
+
+    # In feet. The puppy can stretch 2 past the end of its tether.
+    reach 2
+    box shed 4,-2 8,3
+    anchor post 0,0
+    need water 10,0
+    hazard gate 0,18 4,18
+
+Build the program and run it from the top of this project:
 
     stet build -o tmp/tether
-    tmp/tether examples/garden.yard
+    tmp/tether examples/small.yard
 
-With no file, or `-`, it reads standard input. It exits with 0 if a tether works, 1 if none does,
-2 if the yard can't be read, and 3 if the output can't be written, or 141 if that's because a pipe
-was closed.
+It prints:
+
+    Anchor post at 0,0
+      Lengths 12 to 15 work: water takes 12, and gate rules out 16 and up.
+      need    water  11.300 to 11.302  by way of 4,-2 then 8,-2
+      hazard  gate   exactly 18.000    straight
+
+    Use anchor post with a tether of length 12.
+    At full stretch, the puppy stops at least 4.000 short of gate.
+
+The advice is in the last two lines. Before you rely on it for your own yard, read the next section.
+
+## What can mislead you
+
+The advice is only as good as your drawing. Of these traps, only the two-point pond gets a warning.
+
+- **There's no margin for bad measuring.** A tether works however little it stops short of a hazard,
+  and rounding up to a size can leave the puppy only a hair short. Check that the "stops at least"
+  figure is more than your measurements could be off by.
+- **A gate on the far face of a fence with open ends is measured the long way round.** The program
+  can't know which face you meant. Draw a gate on the puppy's side, or across a gap in the fence.
+- **A hairline gap is a way through,** since the puppy is taken to have no width. Run a fence into a
+  slanted wall, and not just up to it.
+- **A pond that's given by two points is only a line,** though a box is written the same way. List
+  every corner.
+- **A pond with bays can be misordered unnoticed.** A wrong order may draw another good outline that
+  leaves out some of its water, and bays aren't filled in. List the points in order around the edge.
+- **A pond that's traced one way and then back is hollow.** Only its shore counts, so the puppy
+  could be tied in the middle. Go around it just once.
+- **A lawn with one need gets a stake beside it and a tether of 1.** List more needs to give the
+  puppy space to move.
 
 ## Describing a yard
 
@@ -39,24 +80,23 @@ This is examples/garden.yard:
 | `anchor NAME X,Y` | Where a tether could be tied, which may be on a wall. Give at least one anchor or lawn. |
 | `lawn NAME X,Y X,Y` | A rectangle where a stake could go, by two opposite corners. It may be a strip or a point. |
 | `need NAME X,Y` | A point that the puppy has to reach. Give at least one. |
-| `hazard NAME X,Y ...` | A spot (one point), a line such as a gate (two), or an area such as a pond (more). |
+| `hazard NAME X,Y ...` | A single point, a line such as a gate (two points), or an area such as a pond (more). |
 | `sizes LENGTH ...` | The lengths that tethers are sold in: one or more, from 1 to 1,000,000, in any order. Give at most one such line. |
 
 Lines can come in any order, and `#` starts a comment. Numbers are whole, all in one unit, and at
 most 1,000,000 either side of zero. Use a smaller unit, such as inches, for a finer answer. The yard
 has no edge unless you draw its fence as obstacles.
 
-List an area's points in order around its edge. An outline that runs into itself is refused. But a
-pond with bays can be misordered unnoticed, since a wrong order may draw another good outline that
-leaves out some of its water. Bays aren't filled in.
+Obstacles that touch are sealed, even if they only share a corner, so a real gap has to be drawn as
+a gap. An anchor or a need is refused if it's inside an obstacle, in the seam between two, or at a
+point where obstacles touch with open ground on two sides.
 
-A hazard is refused if its outline goes inside an obstacle, or along the seam between two.
-
-Draw a gate on the puppy's side of its fence, or across a gap in it. The program can't know which
-face you meant. A gate on the far face of a fence with open ends is measured the long way round,
-**with no warning.**
+List an area's points in order around its edge. A hazard is refused if its outline runs into itself,
+goes inside an obstacle, or runs along a seam.
 
 ## Reading the answer
+
+`tmp/tether examples/garden.yard` prints:
 
     Anchor porch at 8,10
       Lengths 19 to 25 work: shade takes 19, and pond rules out 26 and up.
@@ -82,11 +122,15 @@ face you meant. A gate on the far face of a fence with open ends is measured the
     Use anchor porch with a tether of length 19.
     At full stretch, the puppy stops at least 6.228 short of pond.
 
-Each distance is along the shortest taut path, and is a bracket that holds the true length. A need
-is judged by the top of its bracket and a hazard by the bottom, so a close call counts against the
-tether. The puppy's reach counts toward hazards only. The recommendation is the shortest length that
-works, at the anchor where that leaves the most room before a hazard. A `sizes` line may then round
-that length up, as described below.
+Each distance is along the shortest path that a taut tether could take. It's given as a *bracket*,
+a pair of numbers that the true length lies between. A need is judged by the top of its bracket and
+a hazard by the bottom, so a close call counts against the tether. The tether alone has to get to
+each need, and the puppy's reach counts toward hazards only.
+
+*Room* is how far the puppy stops short of the nearest hazard, and is unlimited if no hazard can be
+reached. The recommendation is the shortest length that works, at the anchor where that leaves the
+most room. Ties go to the shorter tether, and then to the earlier anchor. A `sizes` line may then
+round that length up, as described below.
 
 `by way of` lists the points where a path changes direction, and not the corners that it only
 brushes past.
@@ -100,13 +144,13 @@ outer face of a closed fence:
 
     Check where gate is drawn: it's closed off from post, so it doesn't limit this tether.
 
-Last of all comes one for each hazard that's given by just two points that differ in both X and Y.
-That's a slanted line, though a box is written the same way:
+Last of all comes one for each hazard that's given by just two points that differ in both X and Y:
 
     Check pond: it's taken as a line, not an area. For an area, list every corner.
 
-With anchors alone, time grows with the cube of the number of corners, and a few hundred obstacles
-take a few seconds. A large lawn takes longer, as described below.
+With no file, or `-`, the program reads standard input. It exits with 0 if a tether works, 1 if none
+does, 2 if the yard can't be read, and 3 if the output can't be written, or 141 if that's because a
+pipe was closed.
 
 ## Getting a length that the shop sells
 
@@ -173,9 +217,8 @@ Each is judged just as an anchor there would be. Lawns block nothing, and may ov
 hazards and each other. A lawn with no spot is refused, and so is one that takes the lawns past
 1,000,000 points in all, counting those that aren't spots.
 
-A spot's *room* is how far the puppy stops short of the nearest hazard, on the shortest tether that
-gets to every need. It may be negative, and is unlimited if no hazard can be reached. Of the spots
-that can get to every need, the lawn's *pick* is the one with:
+A spot's room is measured on the shortest tether that gets to every need, and may be negative. Of
+the spots that can get to every need, the lawn's *pick* is the one with:
 1. The most room, rounded up to a whole unit, since a hair's more isn't worth a far longer tether.
 2. The shorter tether.
 3. The most room, unrounded.
@@ -188,8 +231,13 @@ The recommendation is chosen among the anchors and the picks, with room unrounde
 anchor beats a lawn, and an earlier lawn beats a later one. A stake gets the same warnings as an
 anchor.
 
-These times are for one core, and lawns in inches with two needs and a gate. An 80-foot square has
-923,521 points, which is near the limit.
+## How long it takes
+
+With anchors alone, time grows with the cube of the number of corners, and a few hundred obstacles
+take a few seconds.
+
+A large lawn takes longer. These times are for one core, and lawns in inches with two needs and a
+gate. An 80-foot square has 923,521 points, which is near the limit.
 
 | Lawn | With | Seconds |
 |-|-|-:|
@@ -211,14 +259,16 @@ take 25 MB, and the 280 pickets 65 MB.
 
 ## What's proved, and what's tested
 
+A rule that's proved holds for every yard, while one that's tested has only been tried on some.
+
 The proofs are about *taut paths* (src/taut.stet). Such a path is made of clear, straight legs, and
 turns only at corners that it grazes. It meets a hazard square on, at one of the hazard's points, or
 at an obstacle's corner. That no other way is shorter than the best taut path is a fact of geometry
 which is **only tested, and staying clear of hazards depends on it.**
 
-**Proved,** of the answers that the program works out. Reading the yard and printing the answers are
-only tested, except where a rule speaks of the report. What's said of an anchor holds for a lawn's
-pick too.
+**These rules are proved** of the answers that the program works out. Reading the yard and printing
+the answers are only tested, except where a rule speaks of the report. What's said of an anchor
+holds for a lawn's pick too.
 - **Paths.** Each is unbroken from its anchor, and ends at its required point or on its hazard. No
   point of it is inside an obstacle. Between its two ends it never slips between obstacles that
   touch, either along a leg or at a turn.
@@ -247,34 +297,47 @@ pick too.
   recommends a tether ends with its warnings. Where hazards are listed, those call each hazard
   closed off that no taut path leads to from that anchor, and no other.
 
-**Checked on every run,** by checks that are proved to be enough. A yard that fails one is refused.
+**These are checked on every run,** by checks that are proved to be enough. A yard that fails one is
+refused.
 - An obstacle is the convex shape that was given: none of the given points is left outside it, and
   each given side runs along one of its own. That its corners are all given points is proved.
 - No side of a hazard goes inside an obstacle.
 
-**Only tested:**
-- That no way is shorter than the best taut path. Distances are compared with a separate, plain
-  model on 3,200 random yards. They have up to three anchors, polygons of up to eight corners,
-  concave ponds, coordinates in the hundreds of thousands, and gaps of less than a unit.
-- That the command finishes without crashing, and that src/main.stet passes the right values from
-  one proved step to the next.
-- A little arithmetic that the proofs share with the code: `side` and the vector operations in
-  src/geometry.stet, and the thousand steps to a unit in src/lengths.stet.
-- The test for open ground, which refuses an anchor or a need that's inside an obstacle or just
-  where two touch, and decides what's a spot. A fence of pieces relies on it, since a tether tied at
-  such a joint could leave on either side. It's compared with the model on a small grid, and tried
-  on very narrow angles. Whole fences are compared with a flood fill.
-- That every convex obstacle is accepted. All outlines of up to six points on a 3 by 3 grid are
-  tried.
-- That a hazard is refused if it runs along a seam. That's compared with the model, and 120
-  buildings in pieces are each compared with the whole on 300 hazards.
-- That a convex pond whose points are out of order is either refused or keeps all of its water.
-- That sizes change nothing in the anchors' and lawns' sections.
-- Reading the file. That includes the sizes, making a box or a lawn from its two corners, and
-  refusing a lawn that has no spot or too many points.
-- The rest of the report, and the exit code. That includes every printed name and number, the
-  wording and order of the lines, the warning when no hazard is listed, which hazards are said to be
-  taken as lines, and leaving out the lines about cutting and rounding up when they aren't needed.
-  For 2,700 random yards, each sentence of advice is worked out again from the printed tables. For
-  500 with lawns and 600 with sizes, the whole report is worked out again, with an anchor put at
-  each spot.
+**These are only tested.**
+- No way is shorter than the best taut path. Distances are compared with a separate, plain model on
+  3,200 random yards. They have up to three anchors, polygons of up to eight corners, concave ponds,
+  coordinates in the hundreds of thousands, and gaps of less than a unit.
+- The command finishes without crashing, and src/main.stet passes the right values from one proved
+  step to the next.
+- The little arithmetic that the proofs share with the code is right. That's `side` and the vector
+  operations in src/geometry.stet, and the thousand steps to a unit in src/lengths.stet.
+- The test for open ground refuses an anchor or a need that's inside an obstacle or just where two
+  touch. It also decides what's a spot. A fence of pieces relies on it, since a tether tied at such
+  a joint could leave on either side. It's compared with the model on a small grid, and tried on
+  very narrow angles. Whole fences are compared with a flood fill.
+- Every convex obstacle is accepted. All outlines of up to six points on a 3 by 3 grid are tried.
+- A hazard is refused if it runs along a seam. That's compared with the model, and 120 buildings in
+  pieces are each compared with the whole on 300 hazards.
+- A convex pond whose points are out of order is either refused or keeps all of its water.
+- Sizes change nothing in the anchors' and lawns' sections.
+- The file is read as it's written. That includes the sizes, making a box or a lawn from its two
+  corners, and refusing a lawn that has no spot or too many points.
+- The rest of the report is right, and so is the exit code. That includes every printed name and
+  number, the wording and order of the lines, the warning when no hazard is listed, which hazards
+  are said to be taken as lines, and leaving out the lines about cutting and rounding up when they
+  aren't needed. For 2,700 random yards, each sentence of advice is worked out again from the
+  printed tables. For 500 with lawns and 600 with sizes, the whole report is worked out again, with
+  an anchor put at each spot.
+
+## Changing the program
+
+Start at src/main.stet. It reads the yard (src/yard.stet), measures from each anchor
+(src/survey.stet), searches the lawns (src/stakes.stet), chooses a tether (src/advice.stet) and puts
+it all into words (src/report.stet). The claims use the terms in src/taut.stet and src/ways.stet.
+
+A module's tests are beside it, those of the whole command are in src/command/, and the scripts in
+test/ try large yards. These two commands check everything. The scripts' time limits are for the
+optimized build that `--thorough` gives them.
+
+    stet prove --thorough
+    stet test --thorough --scripts

@@ -3,9 +3,19 @@ import server/scenarios { run_command }
 import ../main { garden, lawn_example, sections_of, with_tool }
 
 const readme: [u8] = embed "../../README.md"
+const small_example: [u8] = embed "../../examples/small.yard"
 
 fn indented(text: Str) -> Text {
   text.lines().map(line => if line.is_empty() { "\n" } else { "    {line}\n" }).join("")
+}
+
+test "the README's first yard runs as shown" with scenarios {
+  with_tool(() => {
+    scenarios.write_file("small.yard", small_example)
+    report = indented(run_command("small.yard").stdout)
+    expect readme.contains("\n\n{indented(small_example.utf8_lossy())}\nBuild the program")
+    expect readme.contains("tmp/tether examples/small.yard\n\nIt prints:\n\n{report}\nThe advice")
+  })
 }
 
 test "the README's garden runs as shown" with scenarios {
