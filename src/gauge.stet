@@ -102,7 +102,11 @@ fn Gauge.cost_from(self, guess: Limit, aim: Aim, at: Point, costs: [Int?], bound
   require costs.size == @extents.size
   claim is_cost_from(result, aim, at, costs, bound, @chart)
 
-  if guess is :below(_) and @cost_below(guess, aim, at, costs, bound) is some(cost) { return cost }
+  // Passing `guess` itself is 4% slower, since the search's loops then keep testing its case.
+  if guess is :below(top) and @cost_below(:below(top), aim, at, costs, bound) is some(cost) {
+    return cost
+  }
+
   @cost_below(:unlimited, aim, at, costs, bound)
 }
 
