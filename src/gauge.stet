@@ -137,6 +137,8 @@ pub fn Gauge.extremes(self, at: Point, edit guesses: Guesses) -> Extremes? {
   for index, costs in @to_needs {
     invariant farthest >= 0
       and every need in yard.needs[..index] { has_path_within(yard, at, need.at, farthest) }
+
+    // No shorter distance would do for every need.
     invariant farthest == 0 or not has_needs_within(yard, at, farthest - 1)
 
     // Only the farthest need counts, so any way that's no longer than that will do.

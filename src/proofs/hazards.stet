@@ -77,7 +77,6 @@ proof fn crossings_add_up(outline: [Point], point: Point, count: Int) {
     crossings_add_up(outline, point, count - 1)
     (from, to) = sides_of(outline)[count - 1]
     rises_if_east(from, to, point)
-    rises_if_east(to, from, point)
   }
 }
 
