@@ -34,7 +34,8 @@ The advice is in the last two lines. Before you rely on it for your own yard, re
 
 ## What can mislead you
 
-The advice is only as good as your drawing. Of these traps, only the two-point pond gets a warning.
+The advice is only as good as your drawing. Of these traps, only the two-point pond gets a warning,
+and only if it's slanted.
 
 - **There's no margin for bad measuring.** A tether works however little it stops short of a hazard,
   and rounding up to a size can leave the puppy only a hair short. Check that the "stops at least"
